@@ -1,0 +1,149 @@
+// A settings file, split into lines that keep every byte. Any bytes at all can be read.
+import ./values
+
+pub data Line {
+  number: Size,
+  bytes: List<u8>,  // These include the line break, if there is one.
+  role: Role,
+}
+
+pub type Role = blank | comment | header(section: Text) | entry(key: Text) | unrecognized
+
+pub type Document { pub readonly byte_order_mark: List<u8>, pub readonly lines: List<Line> }
+
+pub spec fn bytes_of(lines: [Line]) -> [u8] { lines.flat_map(line => line.bytes) }
+
+const spaces = ascii_set(" \t")
+const breaks = ascii_set("\r\n")
+const comment_marks = ascii_set("#;")
+const utf8_mark: [u8] = [0xef, 0xbb, 0xbf]
+
+pub fn parse(source: [u8]) -> Document {
+  claim result.byte_order_mark + bytes_of(result.lines) == source
+
+  start = if source.starts_with(utf8_mark) { utf8_mark.size } else { 0 }
+  Document { byte_order_mark: copy source[..start], lines: split_lines(source[start..]) }
+}
+
+fn split_lines(source: [u8]) -> List<Line> {
+  claim bytes_of(result) == source
+
+  var lines = List<Line>(), section = "", start = 0
+  while start < source.size {
+    invariant 0 <= start <= source.size and bytes_of(lines) == source[..start]
+
+    end = start + first_line_size(source[start..])
+    role = role_of(source[start..end], section)
+    if role is :header(name) { section = name }
+    lines.push(Line { number: lines.size + 1, bytes: copy source[start..end], role })
+    start = end
+  }
+
+  lines
+}
+
+fn first_line_size(source: [u8]) -> Size {
+  claim result <= source.size
+
+  at = source.find_in(breaks) else return source.size
+  if source[at..].starts_with("\r\n") { at + 2 } else { at + 1 }
+}
+
+fn role_of(line: [u8], section: Str) -> Role {
+  text = line.trim()
+  first = text.first() else return :blank
+  if comment_marks.has(first) { return :comment }
+  if first == '[' { return :header(section_name(text)) }
+  (name, some(_)) = text.cut('=') else return :unrecognized
+  key = name.trim().utf8_lossy()
+  :entry(if section.is_empty() { key } else { "{section}.{key}" })
+}
+
+// A damaged header keeps its bracket, which no key can have. So the lines below it are unknown
+// settings, and aren't taken for part of the section above.
+fn section_name(header: [u8]) -> Text {
+  (inside, rest) = header[1..].cut(']')
+  name = inside.trim()
+  if rest is none or name.is_empty() { header.utf8_lossy() } else { name.utf8_lossy() }
+}
+
+// A value as it's written, without the spaces or the comment around it.
+pub data Entry { line_number: Size, text: List<u8> }
+
+// If a key is on several lines, the last one counts.
+pub fn Document.entries(self) -> Map<Text, Entry> {
+  var entries = Map<Text, Entry>()
+  for line in @lines {
+    :entry(key) = line.role else continue
+    entries[key] = Entry { line_number: line.number, text: copy line.parts().value }
+  }
+
+  entries
+}
+
+// The line break that new lines should have.
+pub fn Document.line_break(self) -> List<u8> {
+  if @lines.first() is some(line) and line.has_break() { return copy line.line_break() }
+  copy "\n".bytes
+}
+
+// The line without its break.
+pub fn Line.content(self) -> [u8] { @bytes[..(@bytes.find_in(breaks) else @bytes.size)] }
+
+pub fn Line.line_break(self) -> [u8] { @bytes[@content().size..] }
+
+pub fn Line.has_break(self) -> Bool { not @line_break().is_empty() }
+
+// Returns an entry's bytes with another value, and everything around the value as it was.
+pub fn Line.with_value(self, value: Str) -> List<u8> {
+  parts = @parts()
+  gap = if value.is_empty() { "".bytes } else { parts.gap }
+  concat([parts.name, "=", gap, value, parts.trailer, @line_break()])
+}
+
+// Returns an entry's bytes with only its comment left, or none if it has no comment.
+pub fn Line.comment_alone(self) -> List<u8>? {
+  comment = @parts().trailer.trim_start()
+  if comment.is_empty() { return none }
+  concat([@indent(), comment, @line_break()])
+}
+
+// Writes a new entry that's indented and spaced like this one. It has no line break.
+pub fn Line.similar_entry(self, name: Str, value: Str) -> List<u8> {
+  is_spaced = not @parts().gap.is_empty()
+  concat([@indent(), if is_spaced { new_entry(name, value) } else { "{name}={value}" }])
+}
+
+pub fn new_entry(name: Str, value: Str) -> Text {
+  if value.is_empty() { "{name} =" } else { "{name} = {value}" }
+}
+
+fn Line.indent(self) -> [u8] { @bytes[..@bytes.skip(0, spaces)] }
+
+// An entry is its name, "=", a gap, its value, and a trailer of spaces and perhaps a comment.
+data Parts { name: [u8], gap: [u8], value: [u8], trailer: [u8] }
+
+fn Line.parts(self) -> Parts {
+  (name, some(rest)) = @content().cut('=') else panic("an entry has an equals sign")
+  padded = rest[..comment_start(rest)].trim_end()
+  value = padded.trim_start()
+
+  // A missing value has no gap to go by, so that mirrors the other side of the equals sign.
+  is_mirrored = value.is_empty() and name.ends_with(" ")
+  gap = if is_mirrored { " ".bytes } else { padded[..padded.size - value.size] }
+  Parts { name, gap, value, trailer: rest[padded.size..] }
+}
+
+// A comment starts at a # or ; that follows a space and isn't inside a quoted word.
+fn comment_start(text: [u8]) -> Size {
+  var at = 0, is_before_word = true
+  while at < text.size {
+    byte = text[at]
+    if comment_marks.has(byte) and at > 0 and spaces.has(text[at - 1]) { return at }
+    if byte == '"' and is_before_word and values.closing_quote(text, at) is some(end) { at = end }
+    if not spaces.has(byte) { is_before_word = byte == ',' }
+    at += 1
+  }
+
+  text.size
+}

@@ -1,0 +1,63 @@
+fn entries_of(source: [u8]) -> Text {
+  parse(source)
+    .entries()
+    .map((key, entry) => "{entry.line_number}:{key}=<{entry.text.utf8_lossy()}>")
+    .join(" ")
+}
+
+fn line_of(source: Str) -> Line { parse(source).lines[0] }
+
+test "a key begins with its section" {
+  expect entries_of("a = 1\nb.c=2\n\n[ d.e ] # why\n\tf = 3") == "1:a=<1> 2:b.c=<2> 5:d.e.f=<3>"
+}
+
+test "the last line for a key counts" {
+  expect entries_of("a.b = 1\n[a]\nb = 2\n[c]\n[a]\nb = 3\n") == "6:a.b=<3>"
+}
+
+test "comments and stray lines set nothing" {
+  expect entries_of("# a = 1\n  ; b = 2\nwhat is this\n") == ""
+}
+
+test "the lines below a damaged header aren't in any real section" {
+  expect entries_of("[a]\n[b\nc = 1\n[]\nd = 2") == "3:[b.c=<1> 5:[].d=<2>"
+}
+
+test "a byte order mark and line breaks aren't part of a key or a value" {
+  end = each("\n", "\r\n", "\r")
+  source = concat([utf8_mark, "a = 1{end}b = 2{end}"])
+  expect entries_of(source) == "1:a=<1> 2:b=<2>"
+  expect parse(source).line_break() == end.bytes
+}
+
+test "a comment follows a space, outside quotes" {
+  expect entries_of("a = 1 # one") == "1:a=<1>"
+  expect entries_of("a = C#;F#\t; two") == "1:a=<C#;F#>"
+  expect entries_of(`a = x, "y \" # z" # three`) == `1:a=<x, "y \" # z">`
+  expect entries_of(`a = 12" # or 14" wide`) == `1:a=<12">`
+  expect entries_of(`a = "open # four`) == `1:a=<"open>`
+  expect entries_of("a = # five") == "1:a=<>"
+}
+
+test "a new value leaves the rest of its line alone" {
+  expect line_of("\ta   =  1  # one \r\n").with_value("22") == "\ta   =  22  # one \r\n"
+  expect line_of("a=1").with_value("2") == "a=2"
+  expect line_of("a = # none yet\n").with_value("x") == "a = x # none yet\n"
+  expect line_of("a = x # some\n").with_value("") == "a = # some\n"
+}
+
+test "a comment can outlive its entry" {
+  expect line_of("  a = 1  # one\r\n").comment_alone() == copy "  # one\r\n".bytes
+  expect line_of("a = 1  \n").comment_alone() is none
+}
+
+test "a new entry is laid out like its neighbor" {
+  expect line_of("\ta = 1 # one\n").similar_entry("b", "2") == "\tb = 2"
+  expect line_of("a=1\n").similar_entry("b", "2") == "b=2"
+}
+
+test "any bytes can be read" (source: List<u8>) {
+  document = parse(source)
+  _ = document.entries()
+  expect document.byte_order_mark + document.lines.flat_map(line => line.bytes) == source
+}
