@@ -1,0 +1,55 @@
+fn patched(source: [u8], edits: [(Text, Edit)]) -> List<u8> {
+  plan(ini.parse(source), Map.of_pairs(edits)).bytes()
+}
+
+fn set(key: Str, number: Int) -> (Text, Edit) { (copy key, :set(:number(number, 0))) }
+
+fn reset(key: Str) -> (Text, Edit) { (copy key, :reset) }
+
+test "with no edits, any file stays as it is" (source: List<u8>) {
+  expect patched(source, []) == source
+}
+
+test "only the value of the line that counts is replaced" {
+  expect patched("# top\na = 1\nodd line\r\n  a  =  2 ; why\nb = 3", [set("a", 9)])
+    == "# top\na = 1\nodd line\r\n  a  =  9 ; why\nb = 3"
+}
+
+test "a reset removes every line for its key, but not their comments" {
+  expect patched("s.a = 0\n[s]\n# above\na = 1\n  a = 2 # why\n", [reset("s.a")])
+    == "[s]\n# above\n  # why\n"
+}
+
+test "a byte order mark and bytes that aren't UTF-8 are kept" {
+  mark: List<u8> = [0xef, 0xbb, 0xbf]
+  latin: List<u8> = ['#', 0xe9, 0, '\n']
+  expect patched(concat([mark, "a = 1\n", latin]), [reset("a")]) == mark + latin
+  expect patched(concat([mark, "[s]\n"]), [set("a", 1)]) == concat([mark, "a = 1\n[s]\n"])
+}
+
+test "a new entry ends its section, in the file's own style" {
+  expect patched("[s]\r\n\ta=1\r\n\r\n# about t\r\n[t]\r\n", [set("s.b", 2)])
+    == "[s]\r\n\ta=1\r\n\tb=2\r\n\r\n# about t\r\n[t]\r\n"
+}
+
+test "a new entry doesn't split an unknown setting that runs over several lines" {
+  expect patched("x = [\n  1,\n]\n", [set("a", 1)]) == "x = [\n  1,\n]\na = 1\n"
+}
+
+test "a key with no section goes above the first header and its comment" {
+  expect patched("# file\n\n# about s\n[s]\n", [set("a", 1)]) == "# file\n\na = 1\n# about s\n[s]\n"
+}
+
+test "new sections follow everything else" {
+  expect patched("", [set("s.a", 1), set("b", 2), set("t.u.c", 3), set("s.d", 4)])
+    == "b = 2\n\n[s]\na = 1\nd = 4\n\n[t.u]\nc = 3\n"
+}
+
+test "a file that ends without a line break still does" {
+  expect patched("a = 1", [set("b", 2), set("s.c", 3)]) == "a = 1\nb = 2\n\n[s]\nc = 3"
+  expect patched("a = 1 # why", [reset("a"), set("b", 2)]) == "# why\nb = 2"
+}
+
+test "a removed last line leaves no gap before a new one" {
+  expect patched("x = 0\na = 1", [reset("a"), set("b", 2)]) == "x = 0\nb = 2\n"
+}
