@@ -1,0 +1,152 @@
+// One setting across the three layers, with the edits to it that aren't saved yet.
+import ./description { Setting }
+import ./ini
+import ./patch { Edit }
+import ./values { Value }
+
+pub type Layer = default | user | project
+
+// The layers that can be edited.
+pub table File | layer: Layer {
+  user         | :user
+  project      | :project
+}
+
+// What a file says about a setting.
+pub type Saved = absent | valid(ini.Entry, Value) | invalid(ini.Entry)
+
+pub data Slot { saved: Saved = :absent, pending: Edit? = none }
+
+// The value that the file will give once it's saved.
+pub fn Slot.value(self) -> Value? {
+  claim if @pending is some(:set(value)) { result == value }
+  claim if @pending is some(:reset) { result is none }
+  claim if @pending is none {
+    if @saved is :valid(_, value) { result == value } else { result is none }
+  }
+
+  match (@pending, @saved) {
+    (some(:set(value)), _) | (none, :valid(_, value)) => value
+    else => none
+  }
+}
+
+// Asking for what the file already has is no edit, so that line keeps its own spelling.
+fn Slot.request(edit self, wanted: Edit) {
+  is_already_so = match wanted {
+    :set(value) => @saved is :valid(_, held) and held == value
+    :reset => @saved is :absent
+  }
+
+  @pending = if is_already_so { none } else { wanted }
+}
+
+pub type Field {
+  pub readonly setting: Setting,
+  pub readonly user: Slot = Slot {},
+  pub readonly project: Slot = Slot {},
+}
+
+pub data Resolved { value: Value, source: Layer }
+
+pub fn Field.new(take setting: Setting) -> Field { Field { setting } }
+
+pub fn Field.slot(self, file: File) -> read Slot {
+  match file {
+    :user => @user
+    :project => @project
+  }
+}
+
+// The value that the application will use.
+pub fn Field.effective(self) -> Resolved {
+  claim match result.source {
+    :project => @project.value() == result.value
+    :user => @project.value() is none and @user.value() == result.value
+    :default =>
+      @project.value() is none and @user.value() is none and result.value == @setting.default
+  }
+
+  @seen_from(:project)
+}
+
+// The value that this file has or inherits, whatever is above it.
+pub fn Field.seen_from(self, file: File) -> Resolved {
+  value = @slot(file).value() else return @inherited_by(file)
+  Resolved { value, source: file.layer }
+}
+
+pub fn Field.inherited_by(self, file: File) -> Resolved {
+  if file is :project and @user.value() is some(value) { return Resolved { value, source: :user } }
+  Resolved { value: @setting.default, source: :default }
+}
+
+// Whether a higher layer hides whatever this file says.
+pub fn Field.is_hidden_in(self, file: File) -> Bool {
+  file is :user and @project.value() is not none
+}
+
+pub fn Field.has_hidden_edit(self) -> Bool {
+  // With no warning, each value that was set is the one in effect, and comes from its own file.
+  claim every file: File {
+    if not result and @slot(file).pending is some(:set(value)) {
+      @effective() == Resolved { value, source: file.layer }
+    }
+  }
+
+  claim result == (@user.pending is not none and @effective().source is :project)
+
+  @user.pending is not none and @is_hidden_in(:user)
+}
+
+pub fn Field.edit_count(self) -> Size { File.all.count(file => @slot(file).pending is not none) }
+
+spec fn differs_only_in(file: File, before: Field, after: Field) -> Bool {
+  before.setting == after.setting
+    and every other: File { other == file or before.slot(other) == after.slot(other) }
+}
+
+pub fn Field.set(edit self, file: File, value: Value) {
+  claim @seen_from(file) == Resolved { value, source: file.layer }
+  claim differs_only_in(file, old self, self)
+
+  @edit_slot(file, (edit slot) => slot.request(:set(value)))
+}
+
+pub fn Field.reset(edit self, file: File) {
+  claim @slot(file).value() is none
+  claim @seen_from(file) == (old self).inherited_by(file)
+  claim differs_only_in(file, old self, self)
+
+  @edit_slot(file, (edit slot) => slot.request(:reset))
+}
+
+// Goes back to what the file has.
+pub fn Field.undo(edit self, file: File) { @edit_slot(file, (edit slot) => slot.pending = none) }
+
+// Takes in what the file says now. An edit stays, unless the file has caught up with it.
+pub fn Field.load(edit self, file: File, entry: ini.Entry?) {
+  claim if (old self).slot(file).pending is not none {
+    @slot(file).value() == (old self).slot(file).value()
+  }
+
+  saved = judge(entry, @setting.kind)
+  @edit_slot(file, (edit slot) => {
+    slot.saved = saved
+    if slot.pending.take() is some(wanted) { slot.request(wanted) }
+  })
+}
+
+fn judge(found: ini.Entry?, kind: values.Kind) -> Saved {
+  entry = found else return :absent
+  text = entry.text.utf8() else return :invalid(entry)
+  value = kind.parse(text) else return :invalid(entry)
+  :valid(entry, value)
+}
+
+fn Field.edit_slot(edit self, file: File, change: fn(edit Slot)) {
+  match file {
+    :user => change(edit @user)
+    :project => change(edit @project)
+  }
+}
