@@ -1,0 +1,61 @@
+// All of the settings, with the files that they were read from and the unsaved edits.
+import ./description { Description }
+import ./field { Field, File }
+import ./ini
+import ./patch { Edits, Patch }
+
+// A file's bytes, or none if it doesn't exist.
+pub type Contents = List<u8>?
+
+pub type Draft {
+  pub fields: List<Field>,  // These are in the description's order.
+  // The dialog copies its state at every key, so the files are shared.
+  user: Frozen<Contents>,
+  project: Frozen<Contents>,
+}
+
+// Neither file exists until it's loaded.
+pub fn Draft.new(described: Description) -> Draft {
+  fields = described.pages.flat_map(page => page.settings.map(setting => Field.new(setting)))
+  Draft { fields, user: Frozen.of(none), project: Frozen.of(none) }
+}
+
+// Takes in what a file holds now, and keeps the edits that it doesn't have yet.
+pub fn Draft.load(edit self, file: File, take contents: Contents) {
+  entries = ini.parse(contents else []).entries()
+  for edit each in @fields { each.load(file, entries.get(each.setting.key)) }
+  match file {
+    :user => @user = Frozen.of(contents)
+    :project => @project = Frozen.of(contents)
+  }
+}
+
+pub fn Draft.contents(self, file: File) -> read Contents {
+  match file {
+    :user => @user.value
+    :project => @project.value
+  }
+}
+
+pub fn Draft.edit_count(self) -> Int { @fields.sum(each => each.edit_count()) }
+
+pub fn Draft.hidden_edit_count(self) -> Size { @fields.count(each => each.has_hidden_edit()) }
+
+pub fn Draft.patch(self, file: File) -> Patch {
+  patch.plan(ini.parse(@contents(file) else []), @edits(file))
+}
+
+fn Draft.edits(self, file: File) -> Edits {
+  claim every key, wanted in result {
+    any each in @fields {
+      each.setting.key == key and each.slot(file).pending == wanted
+    }
+  }
+
+  var edits: Edits = Map()
+  for each in @fields {
+    if each.slot(file).pending is some(wanted) { edits[each.setting.key] = wanted }
+  }
+
+  edits
+}

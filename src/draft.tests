@@ -1,0 +1,133 @@
+// Makes generated edits to generated files, and reads back what would be saved.
+import ./values { Value }
+
+// These are all lists, since a list can hold the most awkward text.
+table Key | text: Str {
+  top     | "a"
+  first   | "s.a"
+  second  | "s.b"
+  nested  | "t.u.a"
+}
+
+// None of the comments is in any other piece.
+table Piece      | text: Str                | comment: Str {
+  blank          | ""                       | ""
+  commented_out  | "# a = old"              | "# a = old"
+  stray          | "what is this"           | ""
+  unknown        | "zz   =  1 ; unknown"    | "; unknown"
+  section        | "[s]"                    | ""
+  nested_section | " [ t.u ] # nested"      | "# nested"
+  damaged_header | "[s"                     | ""
+  plain          | "a = x, y"               | ""
+  tight          | "\tb=x"                  | ""
+  dotted         | "s.a = z  "              | ""
+  empty          | "a ="                    | ""
+  only_comment   | "b = ; nothing yet"      | "; nothing yet"
+  quoted         | `a  =  "x # y"   # why`  | "# why"
+  invalid        | `b = "open # unfinished` | "# unfinished"
+}
+
+table Break | text: Str {
+  unix      | "\n"
+  windows   | "\r\n"
+  old_mac   | "\r"
+}
+
+data Sample { lines: List<(Piece, Break)>, last_line: Piece }
+
+fn Sample.text(self) -> Text {
+  @lines.map(((piece, end)) => piece.text + end.text).join("") + @last_line.text
+}
+
+// Each piece with its break. A CR, nothing and then an LF are one break, and not two lines.
+fn Sample.real_lines(self) -> List<(Piece, Text)> {
+  var lines = List<(Piece, Text)>()
+  for (piece, end) in @lines {
+    if piece is :blank and end is :unix and lines.last() is some((_, "\r")) {
+      lines[lines.size - 1].1.add("\n")
+    } else {
+      lines.push((piece, copy end.text))
+    }
+  }
+
+  lines.push((@last_line, ""))
+  lines
+}
+
+// The dialog can't put a line break in an item.
+type Item = Text where not it.has('\n') and not it.has('\r')
+type Action = set(List<Item>) | reset | undo
+data Step { file: File, key: Key, action: Action }
+
+fn draft_of(user: [u8], project: [u8]) -> Draft {
+  settings = Key.all.map(key => {
+    description.Setting { key: key.text, label: "", help: "", kind: :list, default: :list([]) }
+  })
+
+  var draft =
+    Draft.new(Description { title: "", pages: [description.Page { title: "", settings }] })
+  draft.load(:user, copy user)
+  draft.load(:project, copy project)
+  draft
+}
+
+fn edited(user: Sample, project: Sample, steps: [Step]) -> Draft {
+  var draft = draft_of(user.text(), project.text())
+  for step in steps {
+    edit target = draft.fields[Int(step.key)]
+    match step.action {
+      :set(items) => target.set(step.file, Value.list(items.map(item => "{item}")))
+      :reset => target.reset(step.file)
+      :undo => target.undo(step.file)
+    }
+  }
+
+  draft
+}
+
+test "each layer reads back as the dialog showed it" (
+  user: Sample,
+  project: Sample,
+  steps: List<Step>,
+) {
+  draft = edited(user, project, steps)
+  reopened = draft_of(draft.patch(:user).bytes(), draft.patch(:project).bytes())
+  for index, shown in draft.fields {
+    for file in File.all {
+      slot = reopened.fields[index].slot(file)
+      expect slot.value() == shown.slot(file).value()
+      if shown.slot(file).pending == :reset { expect slot.saved is :absent }
+    }
+  }
+}
+
+test "no edit is left once the files have them" (user: Sample, project: Sample, steps: List<Step>) {
+  var draft = edited(user, project, steps)
+  for file in File.all { draft.load(file, draft.patch(file).bytes()) }
+  expect draft.edit_count() == 0
+}
+
+// A model that knows the pieces, and not the parser: returns each line that no step names, with its
+// break, and the comment of each of the others.
+fn untouched_parts(sample: Sample, steps: [Step]) -> List<Text> {
+  var parts = List<Text>(), prefix = ""
+  for (piece, end) in sample.real_lines() {
+    if piece is :section { prefix = "s." }
+    if piece is :nested_section { prefix = "t.u." }
+    if piece is :damaged_header { prefix = "?" }
+    key = prefix + piece.text.cut('=').0.trim()
+    is_named = steps.any(step => step.file is :user and step.key.text == key)
+    parts.push(if is_named { copy piece.comment } else { piece.text + end })
+  }
+
+  parts
+}
+
+test "other lines and all comments are saved, in order" (sample: Sample, steps: List<Step>) {
+  saved = edited(sample, sample, steps).patch(:user).bytes()
+  var at = 0
+  for part in untouched_parts(sample, steps) {
+    offset = saved[at..].find_bytes(part) else panic("{part} was lost")
+    at += offset + part.size
+  }
+}
