@@ -1,0 +1,65 @@
+// What a save would do, in the form that the user approves it.
+import ./draft { Draft }
+import ./field { Field, File }
+import ./patch { Change, Patch }
+
+// `new_number` is the line's number in the new file. A removed line has that of the one above it.
+pub data Row { change: Change, new_number: Size }
+
+pub type FileReview { pub readonly patch: Patch, pub readonly rows: List<Row> }
+  // The rows have every change in the patch, in order, and no others.
+  claim without_kept(@rows.map(row => row.change)) == without_kept(@patch.changes)
+
+spec fn without_kept(changes: [Change]) -> [Change] {
+  changes.filter(change => change is not :kept(_))
+}
+
+pub type Review {
+  pub readonly hidden: List<Field>,
+  pub readonly user: FileReview,
+  pub readonly project: FileReview,
+}
+
+pub fn Review.new(draft: Draft) -> Review {
+  claim every each in draft.fields {
+    if each.has_hidden_edit() { result.hidden.has(each) }
+  }
+
+  Review {
+    hidden: draft.fields.filter(each => each.has_hidden_edit()),
+    user: FileReview.new(draft.patch(:user)),
+    project: FileReview.new(draft.patch(:project)),
+  }
+}
+
+pub fn Review.of_file(self, file: File) -> read FileReview {
+  match file {
+    :user => @user
+    :project => @project
+  }
+}
+
+// Each change comes with the lines next to it, and with its section's header.
+fn FileReview.new(take planned: Patch) -> FileReview {
+  var rows = List<Row>(), new_number = 0
+  for index, change in planned.changes {
+    invariant without_kept(rows.map(row => row.change)) == without_kept(planned.changes[..index])
+
+    if change is not :removed(_) { new_number += 1 }
+    if change is not :kept(_) or is_context(planned.changes, index) {
+      rows.push(Row { change, new_number })
+    }
+  }
+
+  FileReview { patch: planned, rows }
+}
+
+fn is_context(changes: [Change], index: Size) -> Bool {
+  below = changes[index + 1..]
+  reach = if is_header(changes[index]) { below.find_where(is_header) else below.size } else { 1 }
+  has_change(changes[..index].last_items(1)) or has_change(below.first_items(reach))
+}
+
+fn is_header(change: Change) -> Bool { change is :kept(line) and line.role is :header(_) }
+
+fn has_change(changes: [Change]) -> Bool { changes.any(change => change is not :kept(_)) }
