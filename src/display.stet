@@ -1,0 +1,43 @@
+// The wording and the colors that the screens share.
+import extra/tui { Style }
+import ./field { Layer }
+import ./values { Value }
+
+pub const strong = Style { bold: true }
+pub const muted = Style { dim: true }
+pub const warning = Style { color: :yellow, bold: true }
+pub const problem = Style { color: :red, bold: true }
+
+pub table layer_style(layer: Layer) -> Style {
+  :default => muted
+  :user    => Style { color: :cyan }
+  :project => Style { color: :magenta }
+}
+
+pub fn value_text(value: Value) -> Text {
+  match value {
+    :toggle(true) => "[x] on"
+    :toggle(false) => "[ ] off"
+    :list([]) => "(empty)"
+    else => escaped(value.spelling())
+  }
+}
+
+// Spells out the bytes that a terminal can't show, or would obey.
+pub fn escaped(bytes: [u8]) -> Text {
+  var text = "", at = 0
+  while at < bytes.size {
+    if bytes.decode_char(at) is some((char, size))
+        and (char == '\t' or not char.is_unsafe_to_print()) {
+      text.push_char(char)
+      at += size
+    } else {
+      text.add("\\x{Int(bytes[at]).hex(2)}")
+      at += 1
+    }
+  }
+
+  text
+}
+
+expect escaped(concat(["é\x1b[2J", [0xff]])) == `é\x1b[2J\xff`

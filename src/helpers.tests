@@ -1,0 +1,38 @@
+// Runs the dialog on the example, with no terminal. Its files are on the test's fake disk.
+import io
+import extra/term_ui as ui
+import ./app { App }
+import ./description
+import ./storage { Paths }
+import ./view
+
+pub const example: [u8] = embed "../example/description.json"
+
+pub const up = "\x1b[A"
+pub const down = "\x1b[B"
+pub const right = "\x1b[C"
+pub const left = "\x1b[D"
+pub const back_tab = "\x1b[Z"
+pub const escape = "\x1b"
+
+pub data Dialog { app: App, session: ui.Session }
+
+fn paths() -> Paths { Paths { user: "user.ini", project: "project.ini" } }
+
+pub fn open(user: [u8] = "", project: [u8] = "") -> Dialog {
+  io.save(paths().user, user)
+  io.save(paths().project, project)
+  var app = App.new(description.parse(example))
+  _ = storage.refresh(edit app.draft, paths())
+  Dialog { app, session: ui.Session.new((80, 24)) }
+}
+
+// Types the keys, and returns the screen with each run of spaces shortened to one.
+pub fn Dialog.press(edit self, keys: Str) -> Text {
+  @session.send_keys(keys, uses_alt: false)
+  frame = @session.render((edit provider) => with ui.View = edit provider {
+    view.show(edit @app, paths())
+  })
+
+  frame.text().lines().map(line => line.words().list().join(" ")).join("\n")
+}
