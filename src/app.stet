@@ -2,9 +2,12 @@
 import ./description { Description }
 import ./draft { Draft }
 import ./field { Field, File }
+import ./values { Direction, Value }
 
 // A page shows the draft's fields from `start` up to `end`.
 pub data Page { title: Text, start: Size, end: Size }
+
+pub type Notice = news(Text) | warning(Text)
 
 pub data App {
   title: Text,
@@ -12,7 +15,8 @@ pub data App {
   draft: Draft,
   page: Size = 0,
   row: Size = 0,
-  target: File = :user,  // Edits go to this file.
+  target: File = :user,    // Edits go to this file.
+  notice: Notice? = none,  // It lasts until the next key.
 }
 
 pub fn App.new(described: Description) -> App {
@@ -40,4 +44,31 @@ pub fn App.turn_page(edit self, offset: Int) { @open_page((@page + offset).floor
 
 pub fn App.switch_file(edit self) {
   @target = if @target is :user { :project } else { :user }
+}
+
+// What an edit starts from. A higher layer has no part in it, so a project's value is never copied
+// into the user file by accident.
+pub fn App.target_value(self) -> Value { @selected().seen_from(@target).value }
+
+pub fn App.set(edit self, value: Value) { @selected().set(@target, value) }
+
+pub fn App.step(edit self, direction: Direction) {
+  next = @selected().setting.kind.step(@target_value(), direction)
+  if next != @target_value() { @set(next) }
+}
+
+pub fn App.reset(edit self) {
+  if @selected().slot(@target) is field.Slot { saved: :absent, pending: none } {
+    @notice = :news("The {@target.name} file doesn't set this, so there's nothing to reset.")
+  }
+
+  @selected().reset(@target)
+}
+
+pub fn App.undo(edit self) {
+  if @selected().slot(@target).pending is none {
+    @notice = :news("This has no unsaved edit in the {@target.name} file.")
+  }
+
+  @selected().undo(@target)
 }

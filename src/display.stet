@@ -1,6 +1,6 @@
 // The wording and the colors that the screens share.
 import extra/tui { Style }
-import ./field { Layer }
+import ./field { Field, Layer }
 import ./values { Value }
 
 pub const strong = Style { bold: true }
@@ -21,6 +21,11 @@ pub fn value_text(value: Value) -> Text {
     :list([]) => "(empty)"
     else => escaped(value.spelling())
   }
+}
+
+pub fn hidden_edit_warning(field: Field) -> Text {
+  winner = value_text(field.effective().value)
+  "Your edit to {field.setting.key} is hidden: the project file sets {winner}."
 }
 
 // Spells out the bytes that a terminal can't show, or would obey.

@@ -57,6 +57,31 @@ pub fn Kind.requirement(self) -> Text {
   }
 }
 
+pub table Direction | sign: Int {
+  back              | -1
+  forward           | 1
+}
+
+// The value next to this one. Toggles and choices go round, a number stops at its limits, and a
+// list has no next.
+pub fn Kind.step(self, value: Value, direction: Direction) -> Value {
+  claim if @allows(value) { @allows(result) }
+
+  match (self, value) {
+    (:toggle, :toggle(is_on)) => :toggle(not is_on)
+    (:choice(options), :choice(option)) => {
+      index = options.find(option) else panic("a choice is one of its options")
+      :choice(options[(index + direction.sign).floor_mod(options.size)])
+    }
+    (:number(range), :number(units, places)) => {
+      moved = i128(units) + i128(range.step) * direction.sign
+      :number(Int(min(max(moved, i128(range.low)), i128(range.high))), places)
+    }
+    (:list, :list(_)) => value
+    else => panic("a value is of its setting's kind")
+  }
+}
+
 fn Range.parse(self, word: Str) -> Int? {
   units = try decimal.read(word, @places)
   if @low <= units <= @high { units } else { none }

@@ -53,3 +53,9 @@ test "any number reads back" (units: Int, places: decimal.Places) {
   value = Value.number(units, places)
   expect Kind.number(Range { places }).parse(value.spelling()) == value
 }
+
+test "a step stops at the limit, even at the end of all numbers" {
+  expect Kind.number(Range { low: 0, step: 250 }).step(:number(100, 0), :back) == :number(0, 0)
+  largest = Value.number(Int.max_value(), 0)
+  expect Kind.number(Range {}).step(largest, :forward) == largest
+}

@@ -2,7 +2,7 @@
 import extra/term_ui as ui
 import extra/tui { Style }
 import ./app { App }
-import ./display { layer_style, muted, problem, strong, value_text }
+import ./display { layer_style, muted, problem, strong, value_text, warning }
 import ./field { Field, File, Layer, Slot }
 import ./storage { Paths }
 
@@ -15,19 +15,29 @@ const field_columns = [
 
 // This runs several times for each key, so the state only changes inside handlers.
 pub fn show(edit app: App, paths: Paths) {
+  ui.intercept_keys(_ => {
+    app.notice = none
+    false
+  })
+
   heading(app, paths)
   ui.row(height: :fill, () => {
     page_list(edit app)
     field_table(edit app)
   })
 
-  layers(app.selected())
+  layers(app.selected(), app.target)
+  notice_line(app)
   ui.key_help()
   ui.autofocus("fields")
   commands(edit app)
 }
 
 fn commands(edit app: App) {
+  if ui.is_pressed(:left) { app.step(:back) }
+  if ui.is_pressed(:right) { app.step(:forward) }
+  if ui.is_pressed(:char('r'), help: "reset") { app.reset() }
+  if ui.is_pressed(:char('u'), help: "undo") { app.undo() }
   if ui.is_pressed(:tab, help: "page") { app.turn_page(1) }
   if ui.is_pressed(:tab, mods: :shift) { app.turn_page(-1) }
   if ui.is_pressed(:char('f'), help: "file") { app.switch_file() }
@@ -35,7 +45,13 @@ fn commands(edit app: App) {
 }
 
 fn heading(app: App, paths: Paths) {
-  ui.label(app.title, style: strong)
+  ui.row(gap: 2, () => {
+    ui.label(app.title, style: strong, width: :fill)
+    (edits, hidden) = (app.draft.edit_count(), app.draft.hidden_edit_count())
+    if edits > 0 { ui.label(edits.with_noun("unsaved edit", "unsaved edits")) }
+    if hidden > 0 { ui.label("{hidden} hidden", style: warning) }
+  })
+
   ui.row(gap: 2, () => {
     ui.label("Changing:")
     for file in File.all {
@@ -50,12 +66,31 @@ fn heading(app: App, paths: Paths) {
   })
 }
 
+fn notice_line(app: App) {
+  match app.notice {
+    some(:news(text)) => ui.text(text, style: strong)
+    some(:warning(text)) => ui.text(text, style: warning)
+    none => ui.label("↑ ↓ choose a setting, and ← → change it.", style: muted)
+  }
+}
+
 fn page_list(edit app: App) {
   ui.panel("Pages", width: :percent(22), () => {
     app.open_page(ui.list("pages", app.pages.size, app.page, takes_focus: false, page => {
-      ui.label(app.pages[page].title)
+      ui.row(() => {
+        ui.label(app.pages[page].title, width: :fill)
+        page_status(app.fields_on(page))
+      })
     }))
   })
+}
+
+fn page_status(fields: [Field]) {
+  if fields.any(field => field.has_hidden_edit()) {
+    ui.label("!", style: warning)
+  } else if fields.any(field => field.edit_count() > 0) {
+    ui.label("*")
+  }
 }
 
 fn field_table(edit app: App) {
@@ -78,12 +113,16 @@ fn field_cell(field: Field, column: Size) {
 }
 
 fn field_status(field: Field) {
-  if File.all.any(file => field.slot(file).saved is :invalid(_)) {
+  if field.has_hidden_edit() {
+    ui.label("edit hidden", style: warning)
+  } else if field.edit_count() > 0 {
+    ui.label("edited", style: strong)
+  } else if File.all.any(file => field.slot(file).saved is :invalid(_)) {
     ui.label("invalid", style: problem)
   }
 }
 
-fn layers(field: Field) {
+fn layers(field: Field, target: File) {
   setting = field.setting
   ui.panel(setting.key, () => {
     ui.text(if setting.help.is_empty() { setting.label } else { setting.help })
@@ -94,6 +133,12 @@ fn layers(field: Field) {
 
     if File.all.any(file => field.slot(file) is Slot { saved: :invalid(_), pending: none }) {
       ui.text("It has to be {setting.kind.requirement()}.", style: problem)
+    }
+
+    if field.has_hidden_edit() {
+      ui.text(display.hidden_edit_warning(field), style: warning)
+    } else if field.is_hidden_in(target) {
+      ui.text("The project file sets this, and would hide an edit to the user file.", style: muted)
     }
   })
 }

@@ -1,5 +1,5 @@
 import system { FakeDisk }
-import ./helpers { back_tab, down, open, up }
+import ./helpers { back_tab, down, left, open, right, up }
 
 with Fs, Disk, FileInfo, FileControl = FakeDisk.new()
 
@@ -38,4 +38,45 @@ test "f chooses the file to change" {
   var dialog = open()
   expect dialog.press("").contains("(•) user ( ) project user.ini")
   expect dialog.press("f").contains("( ) user (•) project project.ini")
+}
+
+test "the arrows change a value in the chosen file" {
+  var dialog = open()
+  expect dialog.press(right).contains("Tab width 5 user edited")
+  expect dialog.press(left.repeat(9)).contains("Tab width 1 user edited")
+  expect dialog.press("f{down}{right}").contains("Word wrap [x] on project edited")
+  screen = dialog.press(down + left)
+  expect screen.contains("Keymap emacs project edited")
+  expect screen.contains("3 unsaved edits") and screen.contains("Editor *")
+}
+
+test "a hidden edit is pointed out, even from another page" {
+  var dialog = open("editor.tab_width = 8\n", "editor.tab_width = 2\n")
+  expect dialog.press("").contains("would hide an edit")
+  screen = dialog.press(each(right, "r"))
+  expect screen.contains("Tab width 2 project edit hidden")
+  expect screen.contains("Your edit to editor.tab_width is hidden: the project file sets 2.")
+  elsewhere = dialog.press("\t")
+  expect elsewhere.contains("1 hidden") and elsewhere.contains("Editor !")
+}
+
+test "a hidden edit starts from the user's own value" {
+  var dialog = open("editor.tab_width = 8\n", "editor.tab_width = 2\n")
+  screen = dialog.press("{right}fr")
+  expect screen.contains("Tab width 9 user edited") and not screen.contains("hidden")
+}
+
+test "r reveals the inherited value, and u takes that back" {
+  var dialog = open("editor.tab_width = 8\n", "editor.tab_width = 2\n")
+  expect dialog.press("fr").contains("Tab width 8 user edited")
+  expect dialog.press("fr").contains("Tab width 4 default edited")
+  screen = dialog.press("ufu")
+  expect screen.contains("Tab width 2 project") and not screen.contains("unsaved")
+}
+
+test "r and u say so when they have nothing to do, until the next key" {
+  var dialog = open()
+  expect dialog.press("r").contains("nothing to reset")
+  expect dialog.press("u").contains("no unsaved edit")
+  expect not dialog.press(down).contains("no unsaved edit")
 }
