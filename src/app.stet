@@ -2,10 +2,20 @@
 import ./description { Description }
 import ./draft { Draft }
 import ./field { Field, File }
+import ./list_editor { ListEditor }
 import ./values { Direction, Value }
 
 // A page shows the draft's fields from `start` up to `end`.
 pub data Page { title: Text, start: Size, end: Size }
+
+pub type Mode = browsing | editing(Editor)
+
+pub type Editor =
+  | choice(options: List<Text>, selected: Size)
+  | number(NumberEditor)
+  | list(ListEditor)
+
+pub data NumberEditor { current: Value, text: Text = "", was_refused: Bool = false }
 
 pub type Notice = news(Text) | warning(Text)
 
@@ -15,6 +25,7 @@ pub data App {
   draft: Draft,
   page: Size = 0,
   row: Size = 0,
+  mode: Mode = :browsing,
   target: File = :user,    // Edits go to this file.
   notice: Notice? = none,  // It lasts until the next key.
 }
@@ -55,6 +66,19 @@ pub fn App.set(edit self, value: Value) { @selected().set(@target, value) }
 pub fn App.step(edit self, direction: Direction) {
   next = @selected().setting.kind.step(@target_value(), direction)
   if next != @target_value() { @set(next) }
+}
+
+// Flips a toggle, and opens an editor for anything else.
+pub fn App.activate(edit self) {
+  match (@selected().setting.kind, @target_value()) {
+    (:toggle, _) => @step(:forward)
+    (:choice(options), :choice(option)) if options.find(option) is some(index) => {
+      @mode = :editing(:choice(options, index))
+    }
+    (:number(_), current) => @mode = :editing(:number(NumberEditor { current }))
+    (:list, :list(items)) => @mode = :editing(:list(ListEditor { items }))
+    else => panic("a value is of its setting's kind")
+  }
 }
 
 pub fn App.reset(edit self) {

@@ -3,6 +3,7 @@ import extra/term_ui as ui
 import extra/tui { Style }
 import ./app { App }
 import ./display { layer_style, muted, problem, strong, value_text, warning }
+import ./editor_views
 import ./field { Field, File, Layer, Slot }
 import ./storage { Paths }
 
@@ -28,12 +29,24 @@ pub fn show(edit app: App, paths: Paths) {
 
   layers(app.selected(), app.target)
   notice_line(app)
-  ui.key_help()
+  if app.mode is :browsing { ui.key_help() } else { ui.label("") }
   ui.autofocus("fields")
   commands(edit app)
+  editor_dialog(edit app)
+}
+
+fn editor_dialog(edit app: App) {
+  setting = app.selected().setting
+  if edit app.mode is :editing(editor) {
+    outcome = editor_views.show(edit editor, setting, app.target)
+    if outcome is :accepted(value) { app.set(value) }
+    if outcome is not :still_open { app.mode = :browsing }
+  }
 }
 
 fn commands(edit app: App) {
+  if ui.is_pressed(:enter, help: "edit") { app.activate() }
+  if ui.is_pressed(:char(' ')) { app.activate() }
   if ui.is_pressed(:left) { app.step(:back) }
   if ui.is_pressed(:right) { app.step(:forward) }
   if ui.is_pressed(:char('r'), help: "reset") { app.reset() }
