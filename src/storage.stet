@@ -1,11 +1,14 @@
 // Reads and writes the two settings files.
 import file_changes
-import ./draft { Draft }
+import io
+import ./draft { Contents, Draft }
 import ./field { File }
+import ./review { Review }
 
-pub data Paths { user: Path, project: Path }
+pub data Location { path: Path, folder: Path }
+pub data Paths { user: Location, project: Location }
 
-pub fn Paths.of_file(self, file: File) -> Path {
+pub fn Paths.of_file(self, file: File) -> read Location {
   match file {
     :user => @user
     :project => @project
@@ -16,11 +19,43 @@ pub fn Paths.of_file(self, file: File) -> Path {
 pub fn refresh(edit draft: Draft, paths: Paths) -> List<File> {
   var changed = List<File>()
   for file in File.all {
-    contents = file_changes.snapshot(paths.of_file(file)).bytes
+    contents = file_changes.snapshot(paths.of_file(file).path).bytes
     if contents == draft.contents(file) { continue }
     draft.load(file, contents)
     changed.push(file)
   }
 
   changed
+}
+
+pub type SaveError = changed_on_disk(File) | failed(io.Error)
+
+// Saves the review of this draft. After a failure, the draft still has each edit that isn't saved.
+pub fn save(edit draft: Draft, approved: Review, paths: Paths) fails SaveError {
+  claim before file_changes.Snapshot.replace_if_unchanged(_, path, bytes, _) {
+    any file: File {
+      identical(path, paths.of_file(file).path) and bytes == approved.of_file(file).patch.bytes()
+    }
+  }
+
+  // A file with no edits is checked too, since a change to it may hide an edit to the other.
+  changed = refresh(edit draft, paths) catch e { fail SaveError.failed(e) }
+  if changed.first() is some(file) { fail SaveError.changed_on_disk(file) }
+
+  // The project goes first. Otherwise a failure between the two could leave a saved user edit
+  // hidden behind an override that was about to be removed.
+  for file in [File.project, File.user] {
+    if approved.of_file(file).rows.is_empty() { continue }
+    bytes = approved.of_file(file).patch.bytes()
+    write(paths.of_file(file), draft.contents(file), bytes) catch e { fail SaveError.failed(e) }
+    draft.load(file, bytes)
+  }
+}
+
+fn write(location: Location, expected: Contents, bytes: [u8]) {
+  snapshot = file_changes.Snapshot { bytes: expected }
+  snapshot.replace_if_unchanged(location.path, bytes) catch io.Error { reason: :missing, .. } {
+    io.make_folders(location.folder)
+    snapshot.replace_if_unchanged(location.path, bytes)
+  }
 }

@@ -75,7 +75,7 @@ fn heading(app: App, paths: Paths) {
       }
     }
 
-    ui.label(paths.of_file(app.target).display(), width: :fill)
+    ui.label(paths.of_file(app.target).path.display(), width: :fill)
   })
 }
 

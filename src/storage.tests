@@ -1,0 +1,90 @@
+import system { FakeDisk }
+import tasks
+import ./helpers { down, open, right }
+
+with Fs, Disk, FileInfo, FileControl = FakeDisk.new()
+
+const old_user = "[editor]\ntab_width = 8 # mine\n"
+const new_user = "[editor]\ntab_width = 9 # mine\n"
+const old_project = "# ours\neditor.word_wrap = no\n"
+const new_project = "# ours\neditor.word_wrap = true\n"
+
+fn draft_after(keys: Str) -> Draft {
+  var dialog = open(old_user, old_project)
+  _ = dialog.press(keys)
+  dialog.app.draft
+}
+
+fn both_edited() -> Draft { draft_after("{right}f{down}{right}") }
+
+fn save_now(edit draft: Draft) {
+  approved = Review.new(draft)
+  save(edit draft, approved, helpers.paths())
+}
+
+fn on_disk() -> (Text, Text) { (io.read_text("user.ini"), io.read_text("project.ini")) }
+
+test "each edit is saved in its own file" {
+  var draft = both_edited()
+  save_now(edit draft)
+  expect on_disk() == (new_user, new_project) and draft.edit_count() == 0
+}
+
+test "if either file has changed, neither is saved until the next review" {
+  var draft = both_edited()
+  file = each(File.all)
+  path = helpers.paths().of_file(file).path
+  io.append_lines(path, "# theirs\n")
+  before = on_disk()
+  expect save_now(edit draft) fails :changed_on_disk(_)
+  expect on_disk() == before
+
+  save_now(edit draft)
+  expect io.read_text(path) == "{if file is :user { new_user } else { new_project }}# theirs\n"
+}
+
+test "a full disk keeps the files and the edits" {
+  var draft = both_edited()
+  Fs.free_bytes = 0
+  expect save_now(edit draft) fails :failed(io.Error { reason: :full, .. })
+  expect on_disk() == (old_user, old_project) and draft.edit_count() == 2
+}
+
+test "whichever step of a save fails, another save finishes the job" {
+  var draft = both_edited()
+  Fs.failing_changes = [each(0..20)]
+  save_now(edit draft) catch _ {
+    _ = refresh(edit draft, helpers.paths())
+    save_now(edit draft)
+  }
+
+  expect on_disk() == (new_user, new_project) and draft.edit_count() == 0
+}
+
+test "after a power cut each file is whole, and the user file is never ahead" {
+  var draft = both_edited()
+  Disk.power_loss_after = each(0..20)
+  save_now(edit draft) catch _ {}
+  Disk.restart(each(0..5))
+  found = on_disk()
+  expect found == (old_user, old_project)
+    or found == (old_user, new_project)
+    or found == (new_user, new_project)
+}
+
+test "of two dialogs that save one file at once, only one succeeds" {
+  drafts: List<Draft> = [draft_after(right), draft_after(down + right)]
+  var has_saved = List<Bool>()
+  simulate(() => {
+    has_saved = tasks.map(drafts, original => {
+      var draft = copy original
+      save_now(edit draft) catch _ { return false }
+      true
+    })
+  })
+
+  if has_saved[0] { expect Fs.files["user.ini"] == new_user }
+  if has_saved[1] {
+    expect Fs.files["user.ini"] == "{old_user}word_wrap = true\n"
+  }
+}
