@@ -3,12 +3,13 @@ import ./description { Description }
 import ./draft { Draft }
 import ./field { Field, File }
 import ./list_editor { ListEditor }
+import ./review { Review }
 import ./values { Direction, Value }
 
 // A page shows the draft's fields from `start` up to `end`.
 pub data Page { title: Text, start: Size, end: Size }
 
-pub type Mode = browsing | editing(Editor)
+pub type Mode = browsing | editing(Editor) | reviewing(Frozen<Review>)
 
 pub type Editor =
   | choice(options: List<Text>, selected: Size)

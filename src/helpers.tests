@@ -17,16 +17,11 @@ pub const escape = "\x1b"
 
 pub data Dialog { app: App, session: ui.Session }
 
-pub fn paths() -> Paths {
-  Paths {
-    user: storage.Location { path: "user.ini", folder: "." },
-    project: storage.Location { path: "project.ini", folder: "." },
-  }
-}
+pub fn paths() -> Paths { Paths { user: "user.ini", project: "project.ini" } }
 
 pub fn open(user: [u8] = "", project: [u8] = "") -> Dialog {
-  io.save(paths().user.path, user)
-  io.save(paths().project.path, project)
+  io.save(paths().user, user)
+  io.save(paths().project, project)
   var app = App.new(description.parse(example))
   _ = storage.refresh(edit app.draft, paths())
   Dialog { app, session: ui.Session.new((80, 24)) }

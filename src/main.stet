@@ -19,6 +19,9 @@ Options is cli.Cli {
   description as "DESCRIPTION", user as "USER_FILE", project as "PROJECT_FILE"
 }
 
+// Files are only written by saving a review.
+claim never uses files except [files.read, storage.save]
+
 // How long the program has to finish after a signal such as SIGTERM.
 const time_to_stop = 5s
 
@@ -26,10 +29,6 @@ const time_to_stop = 5s
 const ui_options = ui.Options { uses_alt: false }
 
 type Failure { message: LogLine }
-
-fn location_of(file: cli.File) -> storage.Location {
-  storage.Location { path: file.path(), folder: "{file.setting().parent_folder()}" }
-}
 
 fn load(description_path: Path, paths: Paths) -> App {
   described = description.parse(io.read(description_path)) catch e {
@@ -41,8 +40,7 @@ fn load(description_path: Path, paths: Paths) -> App {
     _ = storage.refresh(edit app.draft, paths)
 
     // The second test covers a file that doesn't exist yet.
-    (user, project) = (paths.user.path, paths.project.path)
-    io.is_same_file(user, project) or io.is_within(user, project)
+    io.is_same_file(paths.user, paths.project) or io.is_within(paths.user, paths.project)
   } catch e {
     fail Failure { message: "can't read the settings: {e}" }
   }
@@ -71,7 +69,7 @@ fn run_on_screen(take app: App, paths: Paths) -> ui.Ending {
 
 fn main() -> u8 {
   options = cli.read<Options>("settings") catch e { return cli.report(e) }
-  paths = Paths { user: location_of(options.user), project: location_of(options.project) }
+  paths = Paths { user: options.user.path(), project: options.project.path() }
   ending = run_on_screen(load(options.description.path(), paths), paths) catch failure {
     return io.report(1, "settings: {failure.message}")
   }

@@ -1,7 +1,9 @@
 // These tests run the real main on a simulated machine.
 import extra/tui
-import server/scenarios { HostProcess, becomes_true, run_command, start_command, write_file }
-import ./helpers { example }
+import server/scenarios {
+  HostProcess, becomes_true, read_file, run_command, start_command, write_file,
+}
+import ./helpers { down, example, right }
 
 const arguments = "description.json user.ini project.ini"
 
@@ -21,8 +23,8 @@ fn press(process: HostProcess, keys: Str, expected: Str) {
   expect becomes_true(5s, () => screen_of(process).contains(expected))
 }
 
-fn start_dialog() -> HostProcess {
-  process = start_command(arguments, has_terminal: true)
+fn start_dialog(command: Str = arguments) -> HostProcess {
+  process = start_command(command, has_terminal: true)
   press(process, "", "Quill settings")
   process
 }
@@ -50,5 +52,28 @@ test "it says why it can't start" with scenarios {
     expect complaint("description.json folder b").contains("can't read the settings")
     expect complaint("description.json a ./a").contains("must differ")
     expect complaint(arguments).contains("can't use the terminal")
+  })
+}
+
+test "a missing file is made for an edit, once its folder exists" with scenarios {
+  on_machine(() => {
+    dialog = start_dialog("description.json config/quill/user.ini project.ini")
+    press(dialog, "{right}sy", "Make the folder for config/quill/user.ini")
+    write_file("config/quill/other", "")
+    press(dialog, "sy", "Saved.")
+    expect read_file("config/quill/user.ini") == "[editor]\ntab_width = 5\n"
+    expect read_file("project.ini") is none
+  })
+}
+
+test "two dialogs on one file keep each other's edits" with scenarios {
+  on_machine(() => {
+    (first, second) = (start_dialog(), start_dialog())
+    press(first, "{right}s", "Review")
+    press(second, "{down} s", "Review")
+    press(first, "y", "Saved.")
+    press(second, "y", "Not saved")
+    press(second, "sy", "Saved.")
+    expect read_file("user.ini") == "[editor]\ntab_width = 5\nword_wrap = true\n"
   })
 }

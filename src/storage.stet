@@ -1,14 +1,13 @@
 // Reads and writes the two settings files.
 import file_changes
 import io
-import ./draft { Contents, Draft }
+import ./draft { Draft }
 import ./field { File }
 import ./review { Review }
 
-pub data Location { path: Path, folder: Path }
-pub data Paths { user: Location, project: Location }
+pub data Paths { user: Path, project: Path }
 
-pub fn Paths.of_file(self, file: File) -> read Location {
+pub fn Paths.of_file(self, file: File) -> Path {
   match file {
     :user => @user
     :project => @project
@@ -19,7 +18,7 @@ pub fn Paths.of_file(self, file: File) -> read Location {
 pub fn refresh(edit draft: Draft, paths: Paths) -> List<File> {
   var changed = List<File>()
   for file in File.all {
-    contents = file_changes.snapshot(paths.of_file(file).path).bytes
+    contents = file_changes.snapshot(paths.of_file(file)).bytes
     if contents == draft.contents(file) { continue }
     draft.load(file, contents)
     changed.push(file)
@@ -34,7 +33,7 @@ pub type SaveError = changed_on_disk(File) | failed(io.Error)
 pub fn save(edit draft: Draft, approved: Review, paths: Paths) fails SaveError {
   claim before file_changes.Snapshot.replace_if_unchanged(_, path, bytes, _) {
     any file: File {
-      identical(path, paths.of_file(file).path) and bytes == approved.of_file(file).patch.bytes()
+      identical(path, paths.of_file(file)) and bytes == approved.of_file(file).patch.bytes()
     }
   }
 
@@ -47,15 +46,8 @@ pub fn save(edit draft: Draft, approved: Review, paths: Paths) fails SaveError {
   for file in [File.project, File.user] {
     if approved.of_file(file).rows.is_empty() { continue }
     bytes = approved.of_file(file).patch.bytes()
-    write(paths.of_file(file), draft.contents(file), bytes) catch e { fail SaveError.failed(e) }
+    snapshot = file_changes.Snapshot { bytes: draft.contents(file) }
+    snapshot.replace_if_unchanged(paths.of_file(file), bytes) catch e { fail SaveError.failed(e) }
     draft.load(file, bytes)
-  }
-}
-
-fn write(location: Location, expected: Contents, bytes: [u8]) {
-  snapshot = file_changes.Snapshot { bytes: expected }
-  snapshot.replace_if_unchanged(location.path, bytes) catch io.Error { reason: :missing, .. } {
-    io.make_folders(location.folder)
-    snapshot.replace_if_unchanged(location.path, bytes)
   }
 }

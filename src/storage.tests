@@ -33,7 +33,7 @@ test "each edit is saved in its own file" {
 test "if either file has changed, neither is saved until the next review" {
   var draft = both_edited()
   file = each(File.all)
-  path = helpers.paths().of_file(file).path
+  path = helpers.paths().of_file(file)
   io.append_lines(path, "# theirs\n")
   before = on_disk()
   expect save_now(edit draft) fails :changed_on_disk(_)

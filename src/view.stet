@@ -5,6 +5,7 @@ import ./app { App }
 import ./display { layer_style, muted, problem, strong, value_text, warning }
 import ./editor_views
 import ./field { Field, File, Layer, Slot }
+import ./review_view
 import ./storage { Paths }
 
 const field_columns = [
@@ -21,6 +22,11 @@ pub fn show(edit app: App, paths: Paths) {
     false
   })
 
+  if app.mode is :reviewing(shown) {
+    shared = copy shown
+    return review_view.show(edit app, shared.value, paths)
+  }
+
   heading(app, paths)
   ui.row(height: :fill, () => {
     page_list(edit app)
@@ -31,7 +37,7 @@ pub fn show(edit app: App, paths: Paths) {
   notice_line(app)
   if app.mode is :browsing { ui.key_help() } else { ui.label("") }
   ui.autofocus("fields")
-  commands(edit app)
+  commands(edit app, paths)
   editor_dialog(edit app)
 }
 
@@ -44,7 +50,7 @@ fn editor_dialog(edit app: App) {
   }
 }
 
-fn commands(edit app: App) {
+fn commands(edit app: App, paths: Paths) {
   if ui.is_pressed(:enter, help: "edit") { app.activate() }
   if ui.is_pressed(:char(' ')) { app.activate() }
   if ui.is_pressed(:left) { app.step(:back) }
@@ -54,6 +60,7 @@ fn commands(edit app: App) {
   if ui.is_pressed(:tab, help: "page") { app.turn_page(1) }
   if ui.is_pressed(:tab, mods: :shift) { app.turn_page(-1) }
   if ui.is_pressed(:char('f'), help: "file") { app.switch_file() }
+  if ui.is_pressed(:char('s'), help: "review and save") { review_view.open(edit app, paths) }
   if ui.is_pressed(:char('q'), help: "quit") { ui.quit() }
 }
 
@@ -75,7 +82,7 @@ fn heading(app: App, paths: Paths) {
       }
     }
 
-    ui.label(paths.of_file(app.target).path.display(), width: :fill)
+    ui.label(paths.of_file(app.target).display(), width: :fill)
   })
 }
 

@@ -1,0 +1,118 @@
+// The review screen, which is the only way to save.
+import io
+import extra/term_ui as ui
+import extra/tui { Style }
+import ./app { App, Notice }
+import ./display { muted, strong, warning }
+import ./field { File }
+import ./review { Review, Row }
+import ./storage { Paths }
+
+table Action | verb: Str | sign: Str | style: Style {
+  keep       | ""        | " "       | muted
+  add        | "add"     | "+"       | Style { color: :green }
+  remove     | "remove"  | "-"       | Style { color: :red }
+  replace    | "replace" | "-"       | Style { color: :red }
+  replace_by | "with"    | "+"       | Style { color: :green }
+}
+
+type Item =
+  | prose(Text, Style)
+  | line(action: Action, old_number: Size?, new_number: Size?, bytes: [u8])
+
+// The files are read again first, so that the review is of what's there now.
+pub fn open(edit app: App, paths: Paths) {
+  _ = storage.refresh(edit app.draft, paths) catch e {
+    app.notice = :warning("Can't read {e.unquoted()}.")
+    return
+  }
+
+  if app.draft.edit_count() == 0 {
+    app.notice = :news("There's nothing to save.")
+  } else {
+    app.mode = :reviewing(Frozen.of(Review.new(app.draft)))
+  }
+}
+
+pub fn show(edit app: App, shown: Review, paths: Paths) {
+  items = items_of(shown, paths)
+  ui.panel("Review", height: :fill, () => {
+    ui.scroll_list("review", items.size, index => show_item(items[index]))
+  })
+
+  // The warnings themselves can be scrolled out of sight.
+  if not shown.hidden.is_empty() { ui.text("{hidden_count(shown)}.", style: warning) }
+  ui.key_help()
+  if ui.is_pressed(:char('y'), help: "save") {
+    app.notice = save(edit app, shown, paths)
+    app.mode = :browsing
+  }
+
+  if ui.is_pressed(:escape, help: "back") { app.mode = :browsing }
+}
+
+fn save(edit app: App, approved: Review, paths: Paths) -> Notice {
+  storage.save(edit app.draft, approved, paths) catch e {
+    return :warning(match e {
+      :changed_on_disk(file) =>
+        "Not saved: the {file.name} file has changed. Press s to review again."
+      :failed(io.Error { reason: :missing, path, .. }) =>
+        "Make the folder for {path}, and save again."
+      :failed(cause) => "The save stopped at {cause.unquoted()}. Unsaved edits are still here."
+    })
+  }
+
+  if approved.hidden.is_empty() { return :news("Saved.") }
+  keys = approved.hidden.map(each => each.setting.key).join(", ")
+  :warning("Saved, but {hidden_count(approved)}: {keys}.")
+}
+
+fn hidden_count(shown: Review) -> Text {
+  "{shown.hidden.size.with_noun("edit is", "edits are")} hidden by the project file"
+}
+
+fn items_of(shown: Review, paths: Paths) -> List<Item> {
+  var items = shown.hidden.map(each => Item.prose(display.hidden_edit_warning(each), warning))
+  for file in File.all {
+    rows = shown.of_file(file).rows
+    if rows.is_empty() { continue }
+    if not items.is_empty() { items.push(:prose(" ", muted)) }
+    items.push(:prose("The {file.name} file, {paths.of_file(file).display()}", strong))
+    for row in rows { items.append(row_items(row)) }
+  }
+
+  items
+}
+
+fn row_items(row: Row) -> List<Item> {
+  match row.change {
+    :kept(line) => [:line(:keep, line.number, row.new_number, line.bytes)]
+    :added(bytes) => [:line(:add, none, row.new_number, bytes)]
+    :removed(line) => [:line(:remove, line.number, none, line.bytes)]
+    :replaced(line, bytes) => {
+      [
+        :line(:replace, line.number, none, line.bytes),
+        :line(:replace_by, none, row.new_number, bytes),
+      ]
+    }
+  }
+}
+
+const breaks = ascii_set("\r\n")
+
+fn show_item(item: Item) {
+  match item {
+    :prose(text, style) => ui.text(text, style: style)
+    :line(action, old_number, new_number, bytes) => ui.row(gap: 1, style: action.style, () => {
+      ui.label(
+        "{action.verb.pad_start(7)} {number_cell(old_number)} {number_cell(new_number)} {action.sign}"
+      )
+      text = display.escaped(bytes.trim_chars(breaks))
+
+      // Context may be cut short, but a line that changes wraps so that all of it can be seen.
+      if action is :keep { ui.label(text, width: :fill) } else { ui.text(text, width: :fill) }
+    })
+  }
+}
+
+fn number_cell(number: Size?) -> Text { (number.map(known => "{known}") else "").pad_start(3) }

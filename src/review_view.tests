@@ -1,0 +1,65 @@
+import io
+import system { FakeDisk }
+import ./helpers { back_tab, down, escape, right }
+
+with Fs, Disk, FileInfo, FileControl = FakeDisk.new()
+
+const user = "[editor]\ntab_width = 8 # mine\nkeymap = vim\n"
+
+test "the review shows each line, and nothing is saved until y" {
+  var dialog = helpers.open(user)
+  screen = dialog.press("{right}{down} {down}rs")
+  expect screen.lines()[1..7].map(line => line.replace("│", " ").words().list().join(" ")) == [
+    "The user file, user.ini",
+    "1 1 [editor]",
+    "replace 2 - tab_width = 8 # mine",
+    "with 2 + tab_width = 9 # mine",
+    "remove 3 - keymap = vim",
+    "add 3 + word_wrap = true",
+  ]
+  expect dialog.press("s\r{escape}").contains("3 unsaved edits")
+  expect io.read_text("user.ini") == user
+
+  saved = dialog.press("sy")
+  expect saved.contains("Saved.") and not saved.contains("unsaved")
+  expect io.read_text("user.ini") == "[editor]\ntab_width = 9 # mine\nword_wrap = true\n"
+  expect dialog.press(down).contains("editor.format_on_save")
+}
+
+test "all of a long line can be seen" {
+  var dialog = helpers.open("files.exclude = {"x".repeat(3000)}\n")
+  expect not dialog.press("{back_tab}\rathe-end\r\rs").contains("the-end")
+  expect dialog.press(down.repeat(100)).contains("the-end")
+}
+
+test "an edit that's hidden behind the dialog's back is pointed out, before and after the save" {
+  var dialog = helpers.open(user)
+  _ = dialog.press(right)
+  io.save("project.ini", "editor.tab_width = 2\n")
+  expect dialog.press("s").contains("Your edit to editor.tab_width is hidden")
+  expect dialog.press("y").contains("1 edit is hidden by the project file: editor.tab_width.")
+}
+
+test "a change during the review calls for another, even in a file with no edits" {
+  var dialog = helpers.open(user)
+  _ = dialog.press("{right}s")
+  io.save("project.ini", "editor.tab_width = 2\n")
+  expect dialog.press("y").contains("Not saved: the project file has changed.")
+  expect dialog.press("y").contains("edit hidden") and io.read_text("user.ini") == user
+}
+
+test "a failed save is reported, and can be tried again" {
+  var dialog = helpers.open(user)
+  Fs.free_bytes = 0
+  screen = dialog.press("{right}sy")
+  expect screen.contains("The save stopped at user.ini") and screen.contains("1 unsaved edit")
+  Fs.free_bytes = 1 << 20
+  expect dialog.press("sy").contains("Saved.")
+}
+
+test "there's no review without an edit, or without a readable file" {
+  var dialog = helpers.open(user)
+  expect dialog.press("s").contains("nothing to save")
+  Fs.denied = ["project.ini"]
+  expect dialog.press("{right}s").contains("Can't read project.ini")
+}
