@@ -9,7 +9,7 @@ import ./values { Direction, Value }
 // A page shows the draft's fields from `start` up to `end`.
 pub data Page { title: Text, start: Size, end: Size }
 
-pub type Mode = browsing | editing(Editor) | reviewing(Frozen<Review>)
+pub type Mode = browsing | editing(Editor) | reviewing(Frozen<Review>) | confirming_quit
 
 pub type Editor =
   | choice(options: List<Text>, selected: Size)

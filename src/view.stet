@@ -39,6 +39,20 @@ pub fn show(edit app: App, paths: Paths) {
   ui.autofocus("fields")
   commands(edit app, paths)
   editor_dialog(edit app)
+  if app.mode is :confirming_quit { quit_dialog(edit app, paths) }
+}
+
+fn quit_dialog(edit app: App, paths: Paths) {
+  ui.dialog("quit", "Quit without saving?", width: :fixed(60), () => {
+    if ui.is_pressed(:char('d'), help: "discard and quit") { ui.quit() }
+    if ui.is_pressed(:char('s'), help: "review and save") {
+      app.mode = :browsing
+      review_view.open(edit app, paths)
+    }
+
+    if ui.is_pressed(:escape, help: "stay") { app.mode = :browsing }
+    ui.key_help()
+  })
 }
 
 fn editor_dialog(edit app: App) {
@@ -61,7 +75,9 @@ fn commands(edit app: App, paths: Paths) {
   if ui.is_pressed(:tab, mods: :shift) { app.turn_page(-1) }
   if ui.is_pressed(:char('f'), help: "file") { app.switch_file() }
   if ui.is_pressed(:char('s'), help: "review and save") { review_view.open(edit app, paths) }
-  if ui.is_pressed(:char('q'), help: "quit") { ui.quit() }
+  if ui.is_pressed(:char('q'), help: "quit") {
+    if app.draft.edit_count() == 0 { ui.quit() } else { app.mode = :confirming_quit }
+  }
 }
 
 fn heading(app: App, paths: Paths) {

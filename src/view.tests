@@ -1,5 +1,5 @@
 import system { FakeDisk }
-import ./helpers { back_tab, down, left, open, right, up }
+import ./helpers { back_tab, down, escape, left, open, right, up }
 
 with Fs, Disk, FileInfo, FileControl = FakeDisk.new()
 
@@ -79,4 +79,33 @@ test "r and u say so when they have nothing to do, until the next key" {
   expect dialog.press("r").contains("nothing to reset")
   expect dialog.press("u").contains("no unsaved edit")
   expect not dialog.press(down).contains("no unsaved edit")
+}
+
+test "q asks before it drops an edit" {
+  var dialog = open()
+  expect dialog.press("{right}qq").contains("Quit without saving?")
+  expect dialog.press("{escape}dqs").contains("Review") and not dialog.session.has_quit()
+  _ = dialog.press("{escape}qd")
+  expect dialog.session.has_quit() and Fs.files["user.ini"].is_empty()
+}
+
+test "whatever is pressed, on any screen, files only change to what was reviewed" (
+  choices: [u8; 40],
+  columns: u8,
+  rows: u8,
+) {
+  var dialog = open("[editor]\ntab_width = 8\nkeymap = nano\n", "editor.tab_width = 2 # ours")
+  dialog.session.resize((Int(columns) % 100, Int(rows) % 40))
+  _ = dialog.press("")
+  for choice in choices {
+    before = (Fs.files["user.ini"], Fs.files["project.ini"])
+    mode = dialog.app.mode
+    events = dialog.session.active_events()
+    dialog.session.send_event(events[choice % events.size])
+    _ = dialog.press("")
+    after = (Fs.files["user.ini"], Fs.files["project.ini"])
+    expect after == before
+      or (mode is :reviewing(shown)
+        and after == (shown.user.patch.bytes(), shown.project.patch.bytes()))
+  }
 }
