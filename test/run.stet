@@ -1,7 +1,7 @@
-// Types into the built program, PROGRAM, on a terminal of its own, and checks what it draws.
-//
-// Keep this to starting, a key or two and quitting. Test whole screens with a ui.Session.
+// Types into the built program, PROGRAM, on a terminal of its own, and checks what it saves in a
+// file of half a million lines that it reaches through a link.
 import exec
+import file_details
 import io
 import net
 import settings
@@ -18,6 +18,16 @@ fn wait_for(terminal: net.Conn, edit screen: tui.Pane, text: Str) {
   }
 }
 
+fn large_file(tab_width: Int) -> List<u8> {
+  var bytes: List<u8> = ['#', 0xff, '\r', '\n']
+  for n in 0..125_000 {
+    bytes.extend("\r\n# plugin {n}\r\n[plugin{n}]\r\n\tlevel={n}\r\n")
+  }
+
+  bytes.extend("[editor]\r\ntab_width  =  {tab_width}  ; mine")
+  bytes
+}
+
 fn main() {
   program = settings.program("PROGRAM") else panic("PROGRAM isn't set")
   options = exec.Start {
@@ -29,16 +39,21 @@ fn main() {
   }
 
   io.save("description.json", example)
+  io.save("dotfile.ini", large_file(8))
+  file_details.make_symlink("dotfile.ini", "user.ini")
   :started(child) = exec.start("{program} description.json user.ini project.ini", options)
     else panic("it didn't start")
   terminal = Exec.stream(child, :input) else panic("it has no terminal")
   var screen = tui.Pane.new(80, 24, 0)
   wait_for(terminal, edit screen, "Tab width")
-  terminal.add("\t".bytes)
-  wait_for(terminal, edit screen, "Font size")
+  terminal.add("\r12\rs".bytes)
+  wait_for(terminal, edit screen, "+ tab_width  =  12  ; mine")
+  terminal.add("y".bytes)
+  wait_for(terminal, edit screen, "Saved.")
   terminal.add("q".bytes)
 
   // Read to the end, since it can't end while the terminal's buffer is full.
   while tasks.limit_waits(10s, () => terminal.next()) is not none {}
   if not exec.wait_for_end(child) is :exited(0) { panic("it didn't end cleanly") }
+  if io.read("dotfile.ini") != large_file(12) { panic("it saved the wrong bytes") }
 }
