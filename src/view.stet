@@ -28,12 +28,15 @@ pub fn show(edit app: App, paths: Paths) {
   }
 
   heading(app, paths)
-  ui.row(height: :fill, () => {
-    page_list(edit app)
-    field_table(edit app)
+  ui.with_size((_, rows) => {
+    ui.row(height: :fill, () => {
+      page_list(edit app)
+      field_table(edit app)
+    })
+
+    layers(app.selected(), app.target, rows / 2)
   })
 
-  layers(app.selected(), app.target)
   notice_line(app)
   if app.mode is :browsing { ui.key_help() } else { ui.label("") }
   ui.autofocus("fields")
@@ -158,10 +161,9 @@ fn field_status(field: Field) {
   }
 }
 
-fn layers(field: Field, target: File) {
+fn layers(field: Field, target: File, max_rows: Size) {
   setting = field.setting
-  ui.panel(setting.key, () => {
-    ui.text(if setting.help.is_empty() { setting.label } else { setting.help })
+  ui.panel(setting.key, height: :at_most(max_rows), () => {
     layer_row(field, :default, value_text(setting.default), "")
     for file in File.all {
       layer_row(field, file.layer, slot_text(field.slot(file)), slot_note(field.slot(file)))
@@ -176,6 +178,9 @@ fn layers(field: Field, target: File) {
     } else if field.is_hidden_in(target) {
       ui.text("The project file sets this, and would hide an edit to the user file.", style: muted)
     }
+
+    // The help comes last, so that it's what gets cut off when there's no room.
+    if not setting.help.is_empty() { ui.text(setting.help) }
   })
 }
 

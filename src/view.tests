@@ -109,3 +109,9 @@ test "whatever is pressed, on any screen, files only change to what was reviewed
         and after == (shown.user.patch.bytes(), shown.project.patch.bytes()))
   }
 }
+
+test "a small screen still shows the selected field" {
+  var dialog = open("", "editor.tab_width = 2\n")
+  dialog.session.resize((60, 12))
+  expect dialog.press(right).contains("Tab width 2 project edit hidden")
+}
