@@ -41,7 +41,23 @@ pub fn Draft.edit_count(self) -> Int { @fields.sum(each => each.edit_count()) }
 
 pub fn Draft.hidden_edit_count(self) -> Size { @fields.count(each => each.has_hidden_edit()) }
 
+// The patch accounts for every byte of the file, and keeps each line that isn't an edited
+// setting's.
+pub spec fn Draft.is_respected_by(self, planned: Patch, file: File) -> Bool {
+  planned.byte_order_mark + ini.bytes_of(patch.old_lines(planned.changes))
+      == (@contents(file) else [])
+    and every change in planned.changes {
+      if change is :replaced(line, _) | :removed(line) {
+        line.role is :entry(key) and any each in @fields {
+          each.setting.key == key and each.slot(file).pending is not none
+        }
+      }
+    }
+}
+
 pub fn Draft.patch(self, file: File) -> Patch {
+  claim @is_respected_by(result, file)
+
   patch.plan(ini.parse(@contents(file) else []), @edits(file))
 }
 

@@ -52,6 +52,8 @@ pub data Resolved { value: Value, source: Layer }
 pub fn Field.new(take setting: Setting) -> Field { Field { setting } }
 
 pub fn Field.slot(self, file: File) -> read Slot {
+  claim result == if file is :user { @user } else { @project }
+
   match file {
     :user => @user
     :project => @project
@@ -77,6 +79,14 @@ pub fn Field.seen_from(self, file: File) -> Resolved {
 }
 
 pub fn Field.inherited_by(self, file: File) -> Resolved {
+  claim result.source is not :project
+  claim (result.source is :user) == (file is :project and @user.value() is not none)
+  claim if result.source is :user {
+    @user.value() == result.value
+  } else {
+    result.value == @setting.default
+  }
+
   if file is :project and @user.value() is some(value) { return Resolved { value, source: :user } }
   Resolved { value: @setting.default, source: :default }
 }
@@ -116,6 +126,7 @@ pub fn Field.set(edit self, file: File, value: Value) {
 pub fn Field.reset(edit self, file: File) {
   claim @slot(file).value() is none
   claim @seen_from(file) == (old self).inherited_by(file)
+  claim @slot(file).pending == :reset or @slot(file).saved is :absent
   claim differs_only_in(file, old self, self)
 
   @edit_slot(file, (edit slot) => slot.request(:reset))

@@ -25,6 +25,9 @@ pub fn Review.new(draft: Draft) -> Review {
     if each.has_hidden_edit() { result.hidden.has(each) }
   }
 
+  claim draft.is_respected_by(result.user.patch, :user)
+  claim draft.is_respected_by(result.project.patch, :project)
+
   Review {
     hidden: draft.fields.filter(each => each.has_hidden_edit()),
     user: FileReview.new(draft.patch(:user)),

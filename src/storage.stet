@@ -32,9 +32,8 @@ pub type SaveError = changed_on_disk(File) | failed(io.Error)
 // Saves the review of this draft. After a failure, the draft still has each edit that isn't saved.
 pub fn save(edit draft: Draft, approved: Review, paths: Paths) fails SaveError {
   claim before file_changes.Snapshot.replace_if_unchanged(_, path, bytes, _) {
-    any file: File {
-      identical(path, paths.of_file(file)) and bytes == approved.of_file(file).patch.bytes()
-    }
+    (identical(path, paths.user) and bytes == approved.user.patch.bytes())
+      or (identical(path, paths.project) and bytes == approved.project.patch.bytes())
   }
 
   // A file with no edits is checked too, since a change to it may hide an edit to the other.
