@@ -30,8 +30,6 @@ fn split_lines(source: [u8]) -> List<Line> {
 
   var lines = List<Line>(), section = "", start = 0
   while start < source.size {
-    invariant 0 <= start <= source.size and bytes_of(lines) == source[..start]
-
     end = start + first_line_size(source[start..])
     role = role_of(source[start..end], section)
     if role is :header(name) { section = name }

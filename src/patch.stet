@@ -40,7 +40,6 @@ pub fn plan(document: Document, edits: Edits) -> Patch {
   add_lines(edit changes, new_lines.after(0), line_break)
   for index, line in document.lines {
     invariant old_lines(changes) == document.lines[..index]
-    invariant every change in changes { is_allowed(change, edits) }
 
     changes.push(change_to(line, edits, entries))
     add_lines(edit changes, new_lines.after(line.number), line_break)

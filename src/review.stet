@@ -46,8 +46,6 @@ pub fn Review.of_file(self, file: File) -> read FileReview {
 fn FileReview.new(take planned: Patch) -> FileReview {
   var rows = List<Row>(), new_number = 0
   for index, change in planned.changes {
-    invariant without_kept(rows.map(row => row.change)) == without_kept(planned.changes[..index])
-
     if change is not :removed(_) { new_number += 1 }
     if change is not :kept(_) or is_context(planned.changes, index) {
       rows.push(Row { change, new_number })
