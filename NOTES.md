@@ -17,3 +17,25 @@
 6. When I open the dialog again after a save, it shows the values that I saved.
 7. A save doesn't overwrite what someone else wrote while the dialog was open, and never leaves a
    file half written.
+
+## Other rules
+- A list in a higher layer replaces the one below. Lists aren't merged.
+- Keys and options are case-sensitive. A toggle is read in any case, and written as true or false.
+- An edit starts from what the chosen file has or inherits, and not from a layer above it.
+- Setting a field to the value that it inherits still writes an override, so a project can pin a
+  default. Setting it to what the file already has is no edit.
+- An edit changes only the value on the last line for its key. A reset removes every line for the
+  key, but a comment at the end of one stays, on a line of its own.
+- A new line goes at the end of its section, indented like the setting above it, with the line
+  break of the file's first line. A new section goes at the end of the file.
+- Lines below a header that's empty or has no closing bracket count as unknown settings.
+- The arrows stop at a number's limits. A number that's typed or read is never rounded or clamped.
+- The review shows control characters, and bytes that aren't UTF-8, as `\xNN`, and tabs as spaces.
+- Both files are read again when the review opens. If either changes during it, nothing is saved,
+  and the edits wait for another review. Another program's write in the instant between the last
+  check and the save can't be detected, though another dialog's can.
+- The two files are saved one after the other, the project's first, so a failure can leave just
+  that one saved. The dialog keeps the edits that weren't saved.
+- A missing file counts as empty, and is made when it has an edit to save. Its folder has to exist.
+- Ctrl-C drops unsaved edits without asking, and exits with 130. The exit code is 1 if the dialog
+  can't start, as when both layers name one file, and 2 for a wrong command line.
