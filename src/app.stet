@@ -83,7 +83,7 @@ pub fn App.activate(edit self) {
 }
 
 pub fn App.reset(edit self) {
-  if @selected().slot(@target) is field.Slot { saved: :absent, pending: none } {
+  if @selected().slot(@target) is field.Slot { saved: :absent, pending: none, .. } {
     @notice = :news("The {@target.name} file doesn't set this, so there's nothing to reset.")
   }
 

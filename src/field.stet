@@ -15,7 +15,23 @@ pub table File | layer: Layer {
 // What a file says about a setting.
 pub type Saved = absent | valid(ini.Entry, Value) | invalid(ini.Entry)
 
-pub data Slot { saved: Saved = :absent, pending: Edit? = none }
+// The value on each of the setting's lines, as it's written. That's all that a save can overwrite,
+// since it keeps their comments.
+pub fn Saved.texts(self) -> List<List<u8>> {
+  match self {
+    :absent => []
+    :valid(entry, _) | :invalid(entry) => entry.earlier + [entry.text]
+  }
+}
+
+pub data Slot {
+  saved: Saved = :absent,
+  pending: Edit? = none,
+  seen: Saved = :absent,  // While there's an edit, this is what the user meant it to replace.
+}
+
+// Whether saving the edit would overwrite something that someone else wrote.
+pub fn Slot.has_conflict(self) -> Bool { @pending is not none and @seen.texts() != @saved.texts() }
 
 // The value that the file will give once it's saved.
 pub fn Slot.value(self) -> Value? {
@@ -33,6 +49,9 @@ pub fn Slot.value(self) -> Value? {
 
 // Asking for what the file already has is no edit, so that line keeps its own spelling.
 fn Slot.request(edit self, wanted: Edit) {
+  // The screen shows an edit in place of the file's value, so a second edit has seen nothing new.
+  if @pending is none { @seen = @saved }
+
   is_already_so = match wanted {
     :set(value) => @saved is :valid(_, held) and held == value
     :reset => @saved is :absent
@@ -116,7 +135,14 @@ spec fn differs_only_in(file: File, before: Field, after: Field) -> Bool {
     and every other: File { other == file or before.slot(other) == after.slot(other) }
 }
 
+// An edit has a conflict only if it goes on from an edit that had one, and then it keeps it.
+spec fn inherits_conflict(before: Slot, after: Slot) -> Bool {
+  after.saved == before.saved
+    and after.has_conflict() == (before.has_conflict() and after.pending is not none)
+}
+
 pub fn Field.set(edit self, file: File, value: Value) {
+  claim inherits_conflict((old self).slot(file), @slot(file))
   claim @seen_from(file) == Resolved { value, source: file.layer }
   claim differs_only_in(file, old self, self)
 
@@ -124,6 +150,7 @@ pub fn Field.set(edit self, file: File, value: Value) {
 }
 
 pub fn Field.reset(edit self, file: File) {
+  claim inherits_conflict((old self).slot(file), @slot(file))
   claim @slot(file).value() is none
   claim @seen_from(file) == (old self).inherited_by(file)
   claim @slot(file).pending == :reset or @slot(file).saved is :absent
@@ -135,16 +162,34 @@ pub fn Field.reset(edit self, file: File) {
 // Goes back to what the file has.
 pub fn Field.undo(edit self, file: File) { @edit_slot(file, (edit slot) => slot.pending = none) }
 
+// Settles a conflict in favor of the edit.
+pub fn Field.keep_edit(edit self, file: File) {
+  claim not @slot(file).has_conflict()
+  claim @slot(file).pending == (old self).slot(file).pending
+  claim differs_only_in(file, old self, self)
+
+  @edit_slot(file, (edit slot) => slot.seen = slot.saved)
+}
+
 // Takes in what the file says now. An edit stays, unless the file has caught up with it.
 pub fn Field.load(edit self, file: File, entry: ini.Entry?) {
   claim if (old self).slot(file).pending is not none {
     @slot(file).value() == (old self).slot(file).value()
   }
 
+  // An edit that's left has a conflict exactly if the file no longer has what it was to replace.
+  claim if @slot(file).pending is not none {
+    @slot(file).pending == (old self).slot(file).pending
+      and @slot(file).has_conflict()
+        == (@slot(file).saved.texts() != (old self).slot(file).seen.texts())
+  }
+
+  claim differs_only_in(file, old self, self)
+
   saved = judge(entry, @setting.kind)
   @edit_slot(file, (edit slot) => {
     slot.saved = saved
-    if slot.pending.take() is some(wanted) { slot.request(wanted) }
+    if copy slot.pending is some(wanted) { slot.request(wanted) }
   })
 }
 

@@ -70,3 +70,43 @@ test "an edit lasts until the file has it" {
   field.load(:user, entry("5"))
   expect field.shown() == "5 from user" and field.edit_count() == 0
 }
+
+test "an edit has a conflict once someone else changes, adds or removes its line" {
+  (before, after) = each(("2", "3"), ("2", "+2"), ("2", "wide"), ("2", ""), ("", "3"))
+  var field = field_with(if before.is_empty() { none } else { before }, none)
+  field.set(:user, number(5))
+  expect not field.user.has_conflict()
+  field.load(:user, entry(if after.is_empty() { none } else { after }))
+  expect field.user.has_conflict() and not field.project.has_conflict()
+}
+
+test "a line that only moves is no conflict, but a new one above it is" {
+  var field = field_with("2", none)
+  field.reset(:user)
+  field.load(:user, ini.Entry { line_number: 7, text: "2" })
+  expect not field.user.has_conflict()
+  field.load(:user, ini.Entry { line_number: 7, text: "2", earlier: ["3"] })
+  expect field.user.has_conflict()
+}
+
+test "a conflict outlasts more edits and loads, until the edit is kept" {
+  var field = field_with("2", none)
+  field.set(:user, number(5))
+  field.load(:user, entry("3"))
+  field.load(:user, entry("3"))
+  field.set(:user, number(6))
+  field.reset(:user)
+  expect field.user.has_conflict()
+  field.keep_edit(:user)
+  expect not field.user.has_conflict() and field.user.pending == :reset
+  field.load(:user, entry("4"))
+  expect field.user.has_conflict()
+}
+
+test "a conflict ends if the file goes back, or agrees with the edit" {
+  var field = field_with("2", none)
+  field.set(:user, number(5))
+  field.load(:user, entry("3"))
+  field.load(:user, entry(each("2", "5")))
+  expect not field.user.has_conflict() and field.shown() == "5 from user"
+}

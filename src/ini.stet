@@ -65,15 +65,22 @@ fn section_name(header: [u8]) -> Text {
   if rest is none or name.is_empty() { header.utf8_lossy() } else { name.utf8_lossy() }
 }
 
-// A value as it's written, without the spaces or the comment around it.
-pub data Entry { line_number: Size, text: List<u8> }
+// A value as it's written, without the spaces or the comment around it. `earlier` has the values on
+// its key's earlier lines.
+pub data Entry { line_number: Size, text: List<u8>, earlier: List<List<u8>> = [] }
 
 // If a key is on several lines, the last one counts.
 pub fn Document.entries(self) -> Map<Text, Entry> {
   var entries = Map<Text, Entry>()
   for line in @lines {
     :entry(key) = line.role else continue
-    entries[key] = Entry { line_number: line.number, text: copy line.parts().value }
+    text = copy line.parts().value
+    if edit entries.get(key) is some(entry) {
+      entry.earlier.push(replace(edit entry.text, text))
+      entry.line_number = line.number
+    } else {
+      entries[key] = Entry { line_number: line.number, text }
+    }
   }
 
   entries

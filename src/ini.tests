@@ -15,6 +15,10 @@ test "the last line for a key counts" {
   expect entries_of("a.b = 1\n[a]\nb = 2\n[c]\n[a]\nb = 3\n") == "6:a.b=<3>"
 }
 
+test "an entry remembers the values that it overrides" {
+  expect parse("a = 1\nb = 2\na = 3 # why\na = 4").entries()["a"].earlier == ["1", "3"]
+}
+
 test "comments and stray lines set nothing" {
   expect entries_of("# a = 1\n  ; b = 2\nwhat is this\n") == ""
 }

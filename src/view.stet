@@ -169,7 +169,7 @@ fn layers(field: Field, target: File, max_rows: Size) {
       layer_row(field, file.layer, slot_text(field.slot(file)), slot_note(field.slot(file)))
     }
 
-    if File.all.any(file => field.slot(file) is Slot { saved: :invalid(_), pending: none }) {
+    if File.all.any(file => field.slot(file) is Slot { saved: :invalid(_), pending: none, .. }) {
       ui.text("It has to be {setting.kind.requirement()}.", style: problem)
     }
 
@@ -196,7 +196,10 @@ fn layer_row(field: Field, layer: Layer, value: Str, note: Str) {
 
 fn slot_text(slot: Slot) -> Text {
   if slot.value() is some(value) { return value_text(value) }
-  if slot is Slot { saved: :invalid(entry), pending: none } { return display.escaped(entry.text) }
+  if slot is Slot { saved: :invalid(entry), pending: none, .. } {
+    return display.escaped(entry.text)
+  }
+
   "not set"
 }
 
