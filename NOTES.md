@@ -16,7 +16,8 @@
 5. Resetting a field removes its override, and shows the value that it inherits.
 6. When I open the dialog again after a save, it shows the values that I saved.
 7. A save doesn't overwrite what someone else wrote while the dialog was open, and never leaves a
-   file half written.
+   file half written. If they changed a setting that I've edited, I'm shown their value, and only
+   my own choice replaces it.
 
 ## Other rules
 - A list in a higher layer replaces the one below. Lists aren't merged.
@@ -34,6 +35,9 @@
 - Both files are read again when the review opens. If either changes during it, nothing is saved,
   and the edits wait for another review. Another program's write in the instant between the last
   check and the save can't be detected, though another dialog's can.
+- An edit is in conflict if the values on its key's lines, as they're spelled, aren't those that the
+  dialog had read when it was made. A moved line or a new comment is no conflict. s asks about each
+  conflict before it opens the review, and editing the setting again doesn't settle one.
 - The two files are saved one after the other, the project's first, so a failure can leave just
   that one saved. The dialog keeps the edits that weren't saved.
 - A missing file counts as empty, and is made when it has an edit to save. Its folder has to exist.

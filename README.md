@@ -38,6 +38,9 @@ saves changes without disturbing the comments or layout of hand-edited files.
 | s | Review the lines that will be added, replaced or removed. Then y saves, and Esc goes back |
 | q | Quit, after asking about any unsaved edits |
 
+If someone else has changed a setting that you've edited, s first shows their value beside yours.
+Then t takes theirs, k keeps yours, and Esc leaves the choice for later.
+
 ## The description
 
 It's JSON, as in [example/description.json](example/description.json): an optional `title`, and

@@ -1,6 +1,6 @@
 // The dialog's state, and what each command does to it. It knows nothing of the screen or the disk.
 import ./description { Description }
-import ./draft { Draft }
+import ./draft { Conflict, Draft }
 import ./field { Field, File }
 import ./list_editor { ListEditor }
 import ./review { Review }
@@ -9,7 +9,12 @@ import ./values { Direction, Value }
 // A page shows the draft's fields from `start` up to `end`.
 pub data Page { title: Text, start: Size, end: Size }
 
-pub type Mode = browsing | editing(Editor) | reviewing(Frozen<Review>) | confirming_quit
+pub type Mode =
+  | browsing
+  | editing(Editor)
+  | settling(Conflict)
+  | reviewing(Frozen<Review>)
+  | confirming_quit
 
 pub type Editor =
   | choice(options: List<Text>, selected: Size)

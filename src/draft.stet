@@ -41,6 +41,25 @@ pub fn Draft.edit_count(self) -> Int { @fields.sum(each => each.edit_count()) }
 
 pub fn Draft.hidden_edit_count(self) -> Size { @fields.count(each => each.has_hidden_edit()) }
 
+// An edit to `fields[index]` that would overwrite what someone else wrote in this file.
+pub data Conflict { index: Size, file: File }
+
+pub spec fn Draft.has_conflict(self) -> Bool {
+  any each in @fields { each.user.has_conflict() or each.project.has_conflict() }
+}
+
+pub fn Draft.first_conflict(self) -> Conflict? {
+  claim (result is not none) == @has_conflict()
+  claim if result is some(found) { @fields[found.index].slot(found.file).has_conflict() }
+
+  for index, each in @fields {
+    if each.user.has_conflict() { return Conflict { index, file: :user } }
+    if each.project.has_conflict() { return Conflict { index, file: :project } }
+  }
+
+  none
+}
+
 // The patch accounts for every byte of the file, and keeps each line that isn't an edited
 // setting's.
 pub spec fn Draft.is_respected_by(self, planned: Patch, file: File) -> Bool {

@@ -21,6 +21,9 @@ pub type Review {
 }
 
 pub fn Review.new(draft: Draft) -> Review {
+  // Only a review can be saved, so no save overwrites a change that the user hasn't seen.
+  proved require not draft.has_conflict()
+
   claim every each in draft.fields {
     if each.has_hidden_edit() { result.hidden.has(each) }
   }

@@ -27,7 +27,9 @@ pub fn open(edit app: App, paths: Paths) {
     return
   }
 
-  if app.draft.edit_count() == 0 {
+  if app.draft.first_conflict() is some(conflict) {
+    app.mode = :settling(conflict)
+  } else if app.draft.edit_count() == 0 {
     app.notice = :news("There's nothing to save.")
   } else {
     app.mode = :reviewing(Frozen.of(Review.new(app.draft)))

@@ -2,6 +2,7 @@
 import extra/term_ui as ui
 import extra/tui { Style }
 import ./app { App }
+import ./conflict_view
 import ./display { layer_style, muted, problem, strong, value_text, warning }
 import ./editor_views
 import ./field { Field, File, Layer, Slot }
@@ -42,6 +43,7 @@ pub fn show(edit app: App, paths: Paths) {
   ui.autofocus("fields")
   commands(edit app, paths)
   editor_dialog(edit app)
+  if copy app.mode is :settling(conflict) { conflict_view.show(edit app, conflict, paths) }
   if app.mode is :confirming_quit { quit_dialog(edit app, paths) }
 }
 

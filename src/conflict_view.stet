@@ -1,0 +1,60 @@
+// Asks what to do with an edit whose setting someone else has changed in the same file.
+import extra/term_ui as ui
+import ./app { App }
+import ./display { escaped, muted, warning }
+import ./draft { Conflict }
+import ./field { Saved, Slot }
+import ./review_view
+import ./storage { Paths }
+
+// Neither answer is a key of another screen, so one that's typed ahead, such as y, settles nothing.
+pub fn show(edit app: App, conflict: Conflict, paths: Paths) {
+  (index, file) = (conflict.index, conflict.file)
+  key = copy app.draft.fields[index].setting.key
+  ui.dialog("conflict {file.name} {key}", "Changed on disk", width: :percent(80), () => {
+    ui.text("Someone else changed {key} in the {file.name} file.", style: warning)
+    versions(app.draft.fields[index].slot(file))
+    if ui.is_pressed(:char('t'), help: "take theirs") {
+      app.draft.fields[index].undo(file)
+      go_on(edit app, paths)
+    }
+
+    if ui.is_pressed(:char('k'), help: "keep mine") {
+      app.draft.fields[index].keep_edit(file)
+      go_on(edit app, paths)
+    }
+
+    if ui.is_pressed(:escape, help: "back") { app.mode = :browsing }
+    ui.separator()
+    ui.key_help()
+  })
+}
+
+// Opens the next conflict, or else the review.
+fn go_on(edit app: App, paths: Paths) {
+  app.mode = :browsing
+  review_view.open(edit app, paths)
+}
+
+fn versions(slot: Slot) {
+  version("It was", saved_text(slot.seen))
+  version("Theirs", saved_text(slot.saved))
+  version("Mine", slot.value().map(value => written_text(value.spelling())) else "not set")
+}
+
+fn version(title: Str, text: Str) {
+  ui.row(gap: 1, () => {
+    ui.label(title, style: muted, width: :fixed(7))
+    ui.text(text, width: :fill)
+  })
+}
+
+// A row for each of the setting's lines.
+fn saved_text(saved: Saved) -> Text {
+  if saved is :absent { return "not set" }
+  saved.texts().map(text => written_text(text)).join("\n")
+}
+
+fn written_text(text: [u8]) -> Text {
+  if text.is_empty() { "(empty)" } else { escaped(text) }
+}

@@ -1,0 +1,84 @@
+import io
+import system { FakeDisk }
+import ./helpers { Dialog, down, escape, right }
+
+with Fs, Disk, FileInfo, FileControl = FakeDisk.new()
+
+fn user_with(tab_width: Int) -> Text { "[editor]\ntab_width = {tab_width}\n" }
+
+// The user has stepped from 8 to 9, and someone else has written 3.
+fn in_conflict() -> Dialog {
+  var dialog = helpers.open(user_with(8))
+  _ = dialog.press(right)
+  io.save("user.ini", user_with(3))
+  dialog
+}
+
+test "someone else's change to an edited setting is shown, and y doesn't overwrite it" {
+  var dialog = in_conflict()
+  screen = dialog.press(each("s", "sy", "sy\rsy", "qsy"))
+  expect screen.contains("Someone else changed editor.tab_width in the user file.")
+  expect screen.contains("It was 8") and screen.contains("Theirs 3") and screen.contains("Mine 9")
+  expect io.read_text("user.ini") == user_with(3)
+}
+
+test "t takes their value" {
+  var dialog = in_conflict()
+  screen = dialog.press("st")
+  expect screen.contains("Tab width 3 user") and screen.contains("nothing to save")
+}
+
+test "k keeps the edit, which still has to be reviewed" {
+  var dialog = in_conflict()
+  expect dialog.press("sk").contains("replace 2 - tab_width = 3")
+  expect io.read_text("user.ini") == user_with(3)
+  expect dialog.press("y").contains("Saved.") and io.read_text("user.ini") == user_with(9)
+}
+
+test "Esc and another edit only put off the choice" {
+  var dialog = in_conflict()
+  screen = dialog.press("s{escape}{right}sy")
+  expect screen.contains("Theirs 3") and screen.contains("Mine 10")
+}
+
+test "k only overrules the value that was shown" {
+  var dialog = in_conflict()
+  _ = dialog.press("s")
+  io.save("user.ini", user_with(5))
+  expect dialog.press("ky").contains("Theirs 5") and io.read_text("user.ini") == user_with(5)
+}
+
+test "a change during the review is a conflict at the next one" {
+  var dialog = helpers.open(user_with(8))
+  _ = dialog.press("{right}s")
+  io.save("user.ini", user_with(3))
+  expect dialog.press("y").contains("Not saved")
+  expect dialog.press("sy").contains("Theirs 3") and io.read_text("user.ini") == user_with(3)
+}
+
+test "a reset asks before it removes a line that someone else added" {
+  var dialog = helpers.open(user_with(8))
+  _ = dialog.press("r")
+  io.save("user.ini", "editor.tab_width = 3\n{user_with(8)}")
+  screen = dialog.press("s")
+  expect screen.contains("Theirs 3") and screen.contains("Mine not set")
+}
+
+test "each conflict is asked about in turn" {
+  var dialog = in_conflict()
+  _ = dialog.press("f{down} ")
+  io.save("project.ini", "editor.word_wrap =\n")
+  screen = dialog.press("st")
+  expect screen.contains("editor.word_wrap in the project file")
+  expect screen.contains("It was not set") and screen.contains("Theirs (empty)")
+  expect dialog.press("ky").contains("Saved.") and io.read_text("user.ini") == user_with(3)
+  expect io.read_text("project.ini") == "editor.word_wrap = true\n"
+}
+
+test "their other changes are no conflict, and are kept" {
+  var dialog = helpers.open(user_with(8))
+  _ = dialog.press(right)
+  io.save("user.ini", "[editor]\nkeymap = vim\n  tab_width=8 # theirs\n")
+  expect dialog.press("sy").contains("Saved.")
+  expect io.read_text("user.ini") == "[editor]\nkeymap = vim\n  tab_width=9 # theirs\n"
+}
