@@ -22,6 +22,11 @@ pub fn Draft.new(described: Description) -> Draft {
 
 // Takes in what a file holds now, and keeps the edits that it doesn't have yet.
 pub fn Draft.load(edit self, file: File, take contents: Contents) {
+  claim @contents(file).value == old contents
+  claim every other: File {
+    other == file or @contents(other).value == (old self).contents(other).value
+  }
+
   entries = ini.parse(contents else []).entries()
   for edit each in @fields { each.load(file, entries.get(each.setting.key)) }
   match file {
@@ -30,10 +35,10 @@ pub fn Draft.load(edit self, file: File, take contents: Contents) {
   }
 }
 
-pub fn Draft.contents(self, file: File) -> read Contents {
+pub fn Draft.contents(self, file: File) -> read Frozen<Contents> {
   match file {
-    :user => @user.value
-    :project => @project.value
+    :user => @user
+    :project => @project
   }
 }
 
@@ -64,7 +69,7 @@ pub fn Draft.first_conflict(self) -> Conflict? {
 // setting's.
 pub spec fn Draft.is_respected_by(self, planned: Patch, file: File) -> Bool {
   planned.byte_order_mark + ini.bytes_of(patch.old_lines(planned.changes))
-      == (@contents(file) else [])
+      == (@contents(file).value else [])
     and every change in planned.changes {
       if change is :replaced(line, _) | :removed(line) {
         line.role is :entry(key) and any each in @fields {
@@ -77,7 +82,7 @@ pub spec fn Draft.is_respected_by(self, planned: Patch, file: File) -> Bool {
 pub fn Draft.patch(self, file: File) -> Patch {
   claim @is_respected_by(result, file)
 
-  patch.plan(ini.parse(@contents(file) else []), @edits(file))
+  patch.plan(ini.parse(@contents(file).value else []), @edits(file))
 }
 
 fn Draft.edits(self, file: File) -> Edits {

@@ -1,17 +1,25 @@
 // What a save would do, in the form that the user approves it.
-import ./draft { Draft }
+import ./draft { Contents, Draft }
 import ./field { Field, File }
 import ./patch { Change, Patch }
 
 // `new_number` is the line's number in the new file. A removed line has that of the one above it.
 pub data Row { change: Change, new_number: Size }
 
-pub type FileReview { pub readonly patch: Patch, pub readonly rows: List<Row> }
+pub type FileReview {
+  pub readonly original: Frozen<Contents>,  // The patch may only be saved over these bytes.
+  pub readonly patch: Patch,
+  pub readonly rows: List<Row>,
+}
   // The rows have every change in the patch, in order, and no others.
   claim without_kept(@rows.map(row => row.change)) == without_kept(@patch.changes)
 
 spec fn without_kept(changes: [Change]) -> [Change] {
   changes.filter(change => change is not :kept(_))
+}
+
+pub spec fn FileReview.has_change(self) -> Bool {
+  any change in @patch.changes { change is not :kept(_) }
 }
 
 pub type Review {
@@ -30,11 +38,14 @@ pub fn Review.new(draft: Draft) -> Review {
 
   claim draft.is_respected_by(result.user.patch, :user)
   claim draft.is_respected_by(result.project.patch, :project)
+  claim every file: File {
+    result.of_file(file).original.value == draft.contents(file).value
+  }
 
   Review {
     hidden: draft.fields.filter(each => each.has_hidden_edit()),
-    user: FileReview.new(draft.patch(:user)),
-    project: FileReview.new(draft.patch(:project)),
+    user: FileReview.new(draft.contents(:user), draft.patch(:user)),
+    project: FileReview.new(draft.contents(:project), draft.patch(:project)),
   }
 }
 
@@ -46,7 +57,7 @@ pub fn Review.of_file(self, file: File) -> read FileReview {
 }
 
 // Each change comes with the lines next to it, and with its section's header.
-fn FileReview.new(take planned: Patch) -> FileReview {
+fn FileReview.new(take original: Frozen<Contents>, take planned: Patch) -> FileReview {
   var rows = List<Row>(), new_number = 0
   for index, change in planned.changes {
     if change is not :removed(_) { new_number += 1 }
@@ -55,7 +66,7 @@ fn FileReview.new(take planned: Patch) -> FileReview {
     }
   }
 
-  FileReview { patch: planned, rows }
+  FileReview { original, patch: planned, rows }
 }
 
 fn is_context(changes: [Change], index: Size) -> Bool {

@@ -1,7 +1,8 @@
 import ./ini
 
 fn rows_for(source: Str, edits: [(Text, patch.Edit)]) -> Text {
-  reviewed = FileReview.new(patch.plan(ini.parse(source), Map.of_pairs(edits)))
+  reviewed =
+    FileReview.new(Frozen.of(copy source.bytes), patch.plan(ini.parse(source), Map.of_pairs(edits)))
   words = reviewed.rows.map(row => match row.change {
     :kept(line) => "{line.number}={row.new_number}"
     :replaced(line, _) => "{line.number}>{row.new_number}"

@@ -54,6 +54,9 @@ pub fn show(edit app: App, shown: Review, paths: Paths) {
 }
 
 fn save(edit app: App, approved: Review, paths: Paths) -> Notice {
+  // A plain "Saved." means that the save succeeded, and that no edit is hidden.
+  claim (result is :news(_)) == (storage.save returned _ and approved.hidden.is_empty())
+
   storage.save(edit app.draft, approved, paths) catch e {
     return :warning(match e {
       :changed_on_disk(file) =>

@@ -1,9 +1,9 @@
 // Reads and writes the two settings files.
-import file_changes
+import file_changes { Snapshot }
 import io
 import ./draft { Draft }
 import ./field { File }
-import ./review { Review }
+import ./review { FileReview, Review }
 
 pub data Paths { user: Path, project: Path }
 
@@ -19,7 +19,7 @@ pub fn refresh(edit draft: Draft, paths: Paths) -> List<File> {
   var changed = List<File>()
   for file in File.all {
     contents = file_changes.snapshot(paths.of_file(file)).bytes
-    if contents == draft.contents(file) { continue }
+    if contents == draft.contents(file).value { continue }
     draft.load(file, contents)
     changed.push(file)
   }
@@ -31,9 +31,24 @@ pub type SaveError = changed_on_disk(File) | failed(io.Error)
 
 // Saves the review of this draft. After a failure, the draft still has each edit that isn't saved.
 pub fn save(edit draft: Draft, approved: Review, paths: Paths) fails SaveError {
-  claim before file_changes.Snapshot.replace_if_unchanged(_, path, bytes, _) {
-    (identical(path, paths.user) and bytes == approved.user.patch.bytes())
-      or (identical(path, paths.project) and bytes == approved.project.patch.bytes())
+  // It writes only the reviewed bytes, and only over the bytes that the review was made from.
+  claim never uses files except [files.read, Snapshot.replace_if_unchanged]
+  claim before Snapshot.replace_if_unchanged(seen, path, bytes, _) {
+    (identical(path, paths.user) and is_write_of(approved.user, seen, bytes))
+      or (identical(path, paths.project) and is_write_of(approved.project, seen, bytes))
+  }
+
+  // It succeeds only once each file that has a change has been written.
+  claim if succeeds and approved.user.has_change() {
+    any Snapshot.replace_if_unchanged(_, path, bytes, _) returned _ {
+      identical(path, paths.user) and bytes == approved.user.patch.bytes()
+    }
+  }
+
+  claim if succeeds and approved.project.has_change() {
+    any Snapshot.replace_if_unchanged(_, path, bytes, _) returned _ {
+      identical(path, paths.project) and bytes == approved.project.patch.bytes()
+    }
   }
 
   // A file with no edits is checked too, since a change to it may hide an edit to the other.
@@ -42,11 +57,18 @@ pub fn save(edit draft: Draft, approved: Review, paths: Paths) fails SaveError {
 
   // The project goes first. Otherwise a failure between the two could leave a saved user edit
   // hidden behind an override that was about to be removed.
-  for file in [File.project, File.user] {
-    if approved.of_file(file).rows.is_empty() { continue }
-    bytes = approved.of_file(file).patch.bytes()
-    snapshot = file_changes.Snapshot { bytes: draft.contents(file) }
-    snapshot.replace_if_unchanged(paths.of_file(file), bytes) catch e { fail SaveError.failed(e) }
-    draft.load(file, bytes)
-  }
+  save_file(edit draft, :project, approved.project, paths.project)
+  save_file(edit draft, :user, approved.user, paths.user)
+}
+
+spec fn is_write_of(approved: FileReview, seen: Snapshot, bytes: [u8]) -> Bool {
+  seen.bytes == approved.original.value and bytes == approved.patch.bytes()
+}
+
+fn save_file(edit draft: Draft, file: File, approved: FileReview, path: Path) fails SaveError {
+  if approved.rows.is_empty() { return }
+  bytes = approved.patch.bytes()
+  snapshot = Snapshot { bytes: approved.original.value }
+  snapshot.replace_if_unchanged(path, bytes) catch e { fail SaveError.failed(e) }
+  draft.load(file, bytes)
 }

@@ -43,6 +43,19 @@ test "if either file has changed, neither is saved until the next review" {
   expect io.read_text(path) == "{if file is :user { new_user } else { new_project }}# theirs\n"
 }
 
+test "a review isn't saved over other bytes, even if the draft has read them since" {
+  var draft = draft_after(right)
+  approved = Review.new(draft)
+  io.append_lines("user.ini", "# theirs\n")
+  _ = refresh(edit draft, helpers.paths())
+  expect save(edit draft, approved, helpers.paths()) fails :failed(io.Error {
+    reason: :changed,
+    ..,
+  })
+
+  expect on_disk() == ("{old_user}# theirs\n", old_project)
+}
+
 test "a full disk keeps the files and the edits" {
   var draft = both_edited()
   Fs.free_bytes = 0
@@ -72,17 +85,27 @@ test "after a power cut each file is whole, and the user file is never ahead" {
     or found == (new_user, new_project)
 }
 
+// Returns whether each save succeeded.
+fn save_at_once(drafts: [Draft]) -> List<Bool> {
+  tasks.map(drafts, original => {
+    var draft = copy original
+    save_now(edit draft) catch _ { return false }
+    true
+  })
+}
+
+test "on a sound disk, exactly one of two saves at once succeeds" {
+  drafts: List<Draft> = [draft_after(right), draft_after(down + right)]
+  var has_saved = List<Bool>()
+  simulate(only: [], () => { has_saved = save_at_once(drafts) })
+  expect has_saved[0] != has_saved[1]
+  expect on_disk().0 == if has_saved[0] { copy new_user } else { "{old_user}word_wrap = true\n" }
+}
+
 test "of two dialogs that save one file at once, only one succeeds" {
   drafts: List<Draft> = [draft_after(right), draft_after(down + right)]
   var has_saved = List<Bool>()
-  simulate(() => {
-    has_saved = tasks.map(drafts, original => {
-      var draft = copy original
-      save_now(edit draft) catch _ { return false }
-      true
-    })
-  })
-
+  simulate(() => { has_saved = save_at_once(drafts) })
   if has_saved[0] { expect Fs.files["user.ini"] == new_user }
   if has_saved[1] {
     expect Fs.files["user.ini"] == "{old_user}word_wrap = true\n"
