@@ -81,11 +81,25 @@ pub spec fn Draft.is_respected_by(self, planned: Patch, file: File) -> Bool {
 
 pub fn Draft.patch(self, file: File) -> Patch {
   claim @is_respected_by(result, file)
+  claim result.carries_out(@edits(file), @document(file))
 
-  patch.plan(ini.parse(@contents(file).value else []), @edits(file))
+  patch.plan(@document(file), @edits(file))
 }
 
-fn Draft.edits(self, file: File) -> Edits {
+pub fn Draft.document(self, file: File) -> ini.Document { ini.parse(@contents(file).value else []) }
+
+// A description can't have a key twice.
+spec fn Draft.has_unique_keys(self) -> Bool {
+  every a in 0..@fields.size {
+    every b in 0..a { @fields[a].setting.key != @fields[b].setting.key }
+  }
+}
+
+pub fn Draft.edits(self, file: File) -> Edits {
+  claim if @has_unique_keys() {
+    every each in @fields { result.get(each.setting.key) == each.slot(file).pending }
+  }
+
   claim every key, wanted in result {
     any each in @fields {
       each.setting.key == key and each.slot(file).pending == wanted

@@ -10,6 +10,20 @@ pub data Line {
 pub type Role = blank | comment | header(section: Text) | entry(key: Text) | unrecognized
 
 pub type Document { pub readonly byte_order_mark: List<u8>, pub readonly lines: List<Line> }
+  claim is_numbered(@lines)
+
+spec fn is_numbered(lines: [Line]) -> Bool {
+  every index, line in lines { line.number == index + 1 }
+}
+
+pub spec fn Line.sets(self, key: Str) -> Bool { @role is :entry(own) and own == key }
+
+// Whether this is the number of the key's last line.
+pub spec fn is_last_for(lines: [Line], key: Str, number: Int) -> Bool {
+  1 <= number <= lines.size
+    and lines[number - 1].sets(key)
+    and every index in number..lines.size { not lines[index].sets(key) }
+}
 
 pub spec fn bytes_of(lines: [Line]) -> [u8] { lines.flat_map(line => line.bytes) }
 
@@ -26,7 +40,7 @@ pub fn parse(source: [u8]) -> Document {
 }
 
 fn split_lines(source: [u8]) -> List<Line> {
-  claim bytes_of(result) == source
+  claim bytes_of(result) == source and is_numbered(result)
 
   var lines = List<Line>(), section = "", start = 0
   while start < source.size {
@@ -69,10 +83,21 @@ fn section_name(header: [u8]) -> Text {
 // its key's earlier lines.
 pub data Entry { line_number: Size, text: List<u8>, earlier: List<List<u8>> = [] }
 
+// Each key that a line sets has an entry, which is from its last line, and no other key has one.
+pub spec fn are_entries_of(entries: Map<Text, Entry>, lines: [Line]) -> Bool {
+  every line in lines {
+    if line.role is :entry(key) { entries.has(key) }
+  } and every key, entry in entries { is_last_for(lines, key, entry.line_number) }
+}
+
 // If a key is on several lines, the last one counts.
 pub fn Document.entries(self) -> Map<Text, Entry> {
+  claim are_entries_of(result, @lines)
+
   var entries = Map<Text, Entry>()
-  for line in @lines {
+  for index, line in @lines {
+    invariant are_entries_of(entries, @lines[..index])
+
     :entry(key) = line.role else continue
     text = copy line.parts().value
     if edit entries.get(key) is some(entry) {

@@ -28,10 +28,40 @@ spec fn is_allowed(change: Change, edits: Edits) -> Bool {
   }
 }
 
+// A new value replaces its key's last line and no other, and a reset leaves none of its key's lines
+// but their comments.
+spec fn is_as_asked(change: Change, edits: Edits, lines: [Line]) -> Bool {
+  match change {
+    :kept(line) | :replaced(line, _) | :removed(line) => {
+      :entry(key) = line.role else return change is :kept(_)
+      match edits.get(key) {
+        none => change is :kept(_)
+        some(:set(value)) => if ini.is_last_for(lines, key, line.number) {
+          change is :replaced(_, bytes) and bytes == line.with_value(value.spelling())
+        } else {
+          change is :kept(_)
+        }
+        some(:reset) => match line.comment_alone() {
+          some(comment) => change is :replaced(_, bytes) and bytes == comment
+          none => change is :removed(_)
+        }
+      }
+    }
+    :added(_) => true
+  }
+}
+
+// The patch makes these edits to the document, and does nothing else.
+pub spec fn Patch.carries_out(self, edits: Edits, document: Document) -> Bool {
+  old_lines(@changes) == document.lines
+    and every change in @changes { is_as_asked(change, edits, document.lines) }
+}
+
 pub fn plan(document: Document, edits: Edits) -> Patch {
   claim result.byte_order_mark == document.byte_order_mark
   claim old_lines(result.changes) == document.lines
   claim every change in result.changes { is_allowed(change, edits) }
+  claim result.carries_out(edits, document)
 
   entries = document.entries()
   new_lines = placement.place(document, missing_entries(edits, entries))
@@ -40,6 +70,7 @@ pub fn plan(document: Document, edits: Edits) -> Patch {
   add_lines(edit changes, new_lines.after(0), line_break)
   for index, line in document.lines {
     invariant old_lines(changes) == document.lines[..index]
+    invariant every change in changes { is_as_asked(change, edits, document.lines) }
 
     changes.push(change_to(line, edits, entries))
     add_lines(edit changes, new_lines.after(line.number), line_break)

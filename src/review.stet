@@ -39,6 +39,10 @@ pub fn Review.new(draft: Draft) -> Review {
   claim draft.is_respected_by(result.user.patch, :user)
   claim draft.is_respected_by(result.project.patch, :project)
   claim every file: File {
+    result.of_file(file).patch.carries_out(draft.edits(file), draft.document(file))
+  }
+
+  claim every file: File {
     result.of_file(file).original.value == draft.contents(file).value
   }
 
