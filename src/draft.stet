@@ -22,6 +22,13 @@ pub fn Draft.new(described: Description) -> Draft {
 
 // Takes in what a file holds now, and keeps the edits that it doesn't have yet.
 pub fn Draft.load(edit self, file: File, take contents: Contents) {
+  // Each field takes its own key's entry, and keeps what its edit was meant to replace.
+  claim @fields.size == (old @fields).size and every index, each in @fields {
+    before = (old @fields)[index]
+    each.slot(file).saved.is_from(@document(file).entries().get(before.setting.key))
+      and (each.slot(file).pending is none or each.slot(file).seen == before.slot(file).seen)
+  }
+
   claim @contents(file).value == old contents
   claim every other: File {
     other == file or @contents(other).value == (old self).contents(other).value

@@ -15,6 +15,13 @@ pub table File | layer: Layer {
 // What a file says about a setting.
 pub type Saved = absent | valid(ini.Entry, Value) | invalid(ini.Entry)
 
+pub spec fn Saved.is_from(self, found: ini.Entry?) -> Bool {
+  match self {
+    :absent => found is none
+    :valid(entry, _) | :invalid(entry) => found is some(read_entry) and entry == read_entry
+  }
+}
+
 // The value on each of the setting's lines, as it's written. That's all that a save can overwrite,
 // since it keeps their comments.
 pub fn Saved.texts(self) -> List<List<u8>> {
@@ -173,6 +180,8 @@ pub fn Field.keep_edit(edit self, file: File) {
 
 // Takes in what the file says now. An edit stays, unless the file has caught up with it.
 pub fn Field.load(edit self, file: File, entry: ini.Entry?) {
+  claim @slot(file).saved.is_from(entry)
+  claim if (old self).slot(file).pending is none { @slot(file).pending is none }
   claim if (old self).slot(file).pending is not none {
     @slot(file).value() == (old self).slot(file).value()
   }

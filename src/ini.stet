@@ -90,16 +90,24 @@ pub spec fn are_entries_of(entries: Map<Text, Entry>, lines: [Line]) -> Bool {
   } and every key, entry in entries { is_last_for(lines, key, entry.line_number) }
 }
 
+spec fn texts_for(lines: [Line], key: Str) -> [List<u8>] {
+  lines.filter(line => line.sets(key)).map(line => line.value())
+}
+
 // If a key is on several lines, the last one counts.
 pub fn Document.entries(self) -> Map<Text, Entry> {
   claim are_entries_of(result, @lines)
+  claim every key, entry in result { entry.earlier + [entry.text] == texts_for(@lines, key) }
 
   var entries = Map<Text, Entry>()
   for index, line in @lines {
     invariant are_entries_of(entries, @lines[..index])
+    invariant every key, entry in entries {
+      entry.earlier + [entry.text] == texts_for(@lines[..index], key)
+    }
 
     :entry(key) = line.role else continue
-    text = copy line.parts().value
+    text = line.value()
     if edit entries.get(key) is some(entry) {
       entry.earlier.push(replace(edit entry.text, text))
       entry.line_number = line.number
@@ -123,6 +131,8 @@ pub fn Line.content(self) -> [u8] { @bytes[..(@bytes.find_in(breaks) else @bytes
 pub fn Line.line_break(self) -> [u8] { @bytes[@content().size..] }
 
 pub fn Line.has_break(self) -> Bool { not @line_break().is_empty() }
+
+fn Line.value(self) -> List<u8> { copy @parts().value }
 
 // Returns an entry's bytes with another value, and everything around the value as it was.
 pub fn Line.with_value(self, value: Str) -> List<u8> {
