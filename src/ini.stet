@@ -148,8 +148,22 @@ pub fn Line.comment_alone(self) -> List<u8>? {
   concat([@indent(), comment, @line_break()])
 }
 
+// The line is the name, an equals sign and the value, with nothing else but spaces.
+pub spec fn spells_entry(content: [u8], name: [u8], value: [u8]) -> Bool {
+  is_indented(content, name + "=".bytes + value)
+    or is_indented(content, name + " = ".bytes + value)
+    or (value.is_empty() and is_indented(content, name + " =".bytes))
+}
+
+spec fn is_indented(content: [u8], text: [u8]) -> Bool {
+  width = content.size - text.size
+  width >= 0 and content[width..] == text and every at in 0..width { content[at] is ' ' | '\t' }
+}
+
 // Writes a new entry that's indented and spaced like this one. It has no line break.
 pub fn Line.similar_entry(self, name: Str, value: Str) -> List<u8> {
+  claim spells_entry(result, name, value)
+
   is_spaced = not @parts().gap.is_empty()
   concat([@indent(), if is_spaced { new_entry(name, value) } else { "{name}={value}" }])
 }

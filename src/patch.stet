@@ -1,6 +1,6 @@
 // Turns edits into changes to a file's lines. The review and the save both come from one Patch.
 import ./ini { Document, Line }
-import ./placement
+import ./placement { NewEntry, NewLine }
 import ./values { Value }
 
 pub type Edit = set(Value) | reset
@@ -8,7 +8,8 @@ pub type Edit = set(Value) | reset
 // The edits to one file, by key.
 pub type Edits = Map<Text, Edit>
 
-pub type Change = kept(Line) | replaced(Line, List<u8>) | removed(Line) | added(List<u8>)
+// The bytes include the line break, if there is one.
+pub type Change = kept(Line) | replaced(Line, List<u8>) | removed(Line) | added(NewLine, List<u8>)
 
 // Each line of the old file is in `changes` once, in order, with the added lines among them.
 pub type Patch { pub readonly byte_order_mark: List<u8>, pub readonly changes: List<Change> }
@@ -16,7 +17,7 @@ pub type Patch { pub readonly byte_order_mark: List<u8>, pub readonly changes: L
 pub spec fn old_lines(changes: [Change]) -> [Line] {
   changes.flat_map(change => match change {
     :kept(line) | :replaced(line, _) | :removed(line) => [line]
-    :added(_) => []
+    :added(_, _) => []
   })
 }
 
@@ -24,13 +25,13 @@ pub spec fn old_lines(changes: [Change]) -> [Line] {
 spec fn is_allowed(change: Change, edits: Edits) -> Bool {
   match change {
     :replaced(line, _) | :removed(line) => line.role is :entry(key) and edits.has(key)
-    :kept(_) | :added(_) => true
+    :kept(_) | :added(_, _) => true
   }
 }
 
 // A new value replaces its key's last line and no other, and a reset leaves none of its key's lines
 // but their comments.
-spec fn is_as_asked(change: Change, edits: Edits, lines: [Line]) -> Bool {
+spec fn is_as_asked(change: Change, edits: Edits, lines: [Line], line_break: [u8]) -> Bool {
   match change {
     :kept(line) | :replaced(line, _) | :removed(line) => {
       :entry(key) = line.role else return change is :kept(_)
@@ -47,14 +48,35 @@ spec fn is_as_asked(change: Change, edits: Edits, lines: [Line]) -> Bool {
         }
       }
     }
-    :added(_) => true
+    :added(line, bytes) => is_spelled_as_asked(line, edits)
+      and (bytes == line.content + line_break or bytes == line_break + line.content)
+  }
+}
+
+spec fn is_spelled_as_asked(line: NewLine, edits: Edits) -> Bool {
+  :entry(key) = line.role else return line.is_spelled([])
+  edits.get(key) is some(:set(value)) and line.is_spelled(value.spelling())
+}
+
+spec fn added_for(changes: [Change], key: Str) -> Int {
+  changes.count(change => change is :added(line, _) and line.sets(key))
+}
+
+// A key gets one new line if it has a new value and no line yet, and otherwise none.
+spec fn adds_missing_keys(changes: [Change], edits: Edits, lines: [Line]) -> Bool {
+  every key: Text {
+    is_missing = edits.get(key) is some(:set(_)) and every line in lines { not line.sets(key) }
+    added_for(changes, key) == if is_missing { 1 } else { 0 }
   }
 }
 
 // The patch makes these edits to the document, and does nothing else.
 pub spec fn Patch.carries_out(self, edits: Edits, document: Document) -> Bool {
   old_lines(@changes) == document.lines
-    and every change in @changes { is_as_asked(change, edits, document.lines) }
+    and every change in @changes {
+      is_as_asked(change, edits, document.lines, document.line_break())
+    }
+    and adds_missing_keys(@changes, edits, document.lines)
 }
 
 pub fn plan(document: Document, edits: Edits) -> Patch {
@@ -64,25 +86,52 @@ pub fn plan(document: Document, edits: Edits) -> Patch {
   claim result.carries_out(edits, document)
 
   entries = document.entries()
-  new_lines = placement.place(document, missing_entries(edits, entries))
+  placed = placement.place(document, missing_entries(edits, entries))
   line_break = document.line_break()
-  var changes = List<Change>()
-  add_lines(edit changes, new_lines.after(0), line_break)
+  var changes = List<Change>(), next = 0
   for index, line in document.lines {
     invariant old_lines(changes) == document.lines[..index]
-    invariant every change in changes { is_as_asked(change, edits, document.lines) }
+    invariant every change in changes { is_as_asked(change, edits, document.lines, line_break) }
+    invariant next <= placed.insertions.size and every key: Text {
+      added_for(changes, key) == placed.insertions[..next].count(each => each.line.sets(key))
+    }
+
+    while placed.insertions.get(next) is some(insertion) and insertion.after == index {
+      invariant old_lines(changes) == document.lines[..index]
+      invariant every change in changes { is_as_asked(change, edits, document.lines, line_break) }
+      invariant next <= placed.insertions.size and every key: Text {
+        added_for(changes, key) == placed.insertions[..next].count(each => each.line.sets(key))
+      }
+
+      changes.push(:added(insertion.line, insertion.line.content + line_break))
+      next += 1
+    }
 
     changes.push(change_to(line, edits, entries))
-    add_lines(edit changes, new_lines.after(line.number), line_break)
   }
 
+  last_lines = placed.insertions[next..].map(each => each.line) + placed.new_sections
+  add_at_end(edit changes, last_lines, line_break)
   Patch { byte_order_mark: document.byte_order_mark, changes }
 }
 
-// The key and the spelled value of each edit that has no line to replace.
-fn missing_entries(edits: Edits, entries: Map<Text, ini.Entry>) -> List<(Text, Text)> {
+// The edits that have no line to replace.
+fn missing_entries(edits: Edits, entries: Map<Text, ini.Entry>) -> List<NewEntry> {
+  claim every entry in result {
+    edits.get(entry.key) is some(:set(value)) and entry.value == value.spelling()
+  }
+
+  claim every key: Text {
+    result.count(entry => entry.key == key)
+      == if edits.get(key) is some(:set(_)) and not entries.has(key) { 1 } else { 0 }
+  }
+
   edits.filter_map((key, wanted) => {
-    if wanted is :set(value) and not entries.has(key) { (copy key, value.spelling()) } else { none }
+    if wanted is :set(value) and not entries.has(key) {
+      NewEntry { key, value: value.spelling() }
+    } else {
+      none
+    }
   })
 }
 
@@ -105,17 +154,27 @@ fn change_to(line: Line, edits: Edits, entries: Map<Text, ini.Entry>) -> Change 
   }
 }
 
-fn add_lines(edit changes: List<Change>, contents: [List<u8>], line_break: [u8]) {
+fn add_at_end(edit changes: List<Change>, lines: [NewLine], line_break: [u8]) {
   claim old_lines(changes) == old_lines(old changes)
-  claim every change in changes { change is :added(_) or (old changes).has(change) }
+  claim every change in changes {
+    (old changes).has(change)
+      or (change is :added(line, bytes)
+        and lines.has(line)
+        and (bytes == line.content + line_break or bytes == line_break + line.content))
+  }
+
+  claim every key: Text {
+    added_for(changes, key) == added_for(old changes, key) + lines.count(line => line.sets(key))
+  }
 
   // After a last line with no break, each new line brings its break before it. That leaves the old
   // line as it was, and the file still ends without one.
   is_mid_line = changes.last() is some(last)
     and last.new_bytes().last() is some(byte)
     and byte is not '\n' | '\r'
-  for content in contents {
-    changes.push(:added(if is_mid_line { line_break + content } else { content + line_break }))
+  for line in lines {
+    bytes = if is_mid_line { line_break + line.content } else { line.content + line_break }
+    changes.push(:added(line, bytes))
   }
 }
 
@@ -128,12 +187,12 @@ pub fn Patch.bytes(self) -> List<u8> {
 
 fn Change.new_bytes(self) -> List<u8> {
   claim if self is :kept(line) { result == line.bytes }
-  claim if self is :replaced(_, bytes) | :added(bytes) { result == bytes }
+  claim if self is :replaced(_, bytes) | :added(_, bytes) { result == bytes }
   claim if self is :removed(_) { result.is_empty() }
 
   match self {
     :kept(line) => line.bytes
-    :replaced(_, bytes) | :added(bytes) => bytes
+    :replaced(_, bytes) | :added(_, bytes) => bytes
     :removed(_) => []
   }
 }

@@ -1,39 +1,131 @@
 // Decides where a file's new entries go, and what they look like.
-import ./ini { Document, Line }
+import ./ini { Document, Line, Role }
 
-// Lines to add, without their breaks, by the number of the line that they follow.
-pub type NewLines { by_number: Map<Size, List<List<u8>>> }
+// A setting that a file has no line for, with its spelled value.
+pub data NewEntry { key: Text, value: Text }
 
-// Line 0 is the top of the file.
-pub fn NewLines.after(self, number: Size) -> List<List<u8>> { @by_number.get(number) else [] }
+// `content` has no line break.
+pub data NewLine { role: Role, content: List<u8> }
 
-// `entries` has the key and the spelled value of each one to add.
-pub fn place(document: Document, entries: [(Text, Text)]) -> NewLines {
+// `after` is the number of the line above, or 0 at the top of the file.
+pub data Insertion { after: Size, line: NewLine }
+
+// New sections follow everything else, so that they don't capture what's added to the last old one.
+pub data Placement { insertions: List<Insertion>, new_sections: List<NewLine> }
+
+pub fn place(document: Document, entries: [NewEntry]) -> Placement {
+  claim every key: Text {
+    result.insertions.count(each => each.line.sets(key))
+        + result.new_sections.count(line => line.sets(key))
+      == entries.count(entry => entry.key == key)
+  }
+
+  claim every each in result.insertions {
+    each.line.is_spelled_for(entries) and each.fits(document.lines)
+  }
+
+  claim every line in result.new_sections { line.is_spelled_for(entries) }
+  claim every a in 0..result.insertions.size {
+    every b in 0..a { result.insertions[b].after <= result.insertions[a].after }
+  }
+
   lines = document.lines
   ends = section_ends(lines)
-  var by_number = Map<Size, List<List<u8>>>(), new_sections = Map<Text, List<List<u8>>>()
-  for (key, value) in entries {
-    (section, name) = split_key(key)
-    if ends.get(section) is some(end) {
-      by_number.get_or_insert(end, []).push(entry_below(lines[..end], name, value))
+  var insertions = List<Insertion>(), homeless = List<NewEntry>()
+  for entry in entries {
+    invariant every each in homeless { entries.has(each) }
+
+    if ends.get(section_of(entry.key)) is some(end) {
+      insertions.push(Insertion { after: end, line: entry_below(lines[..end], entry) })
     } else {
-      new_sections.get_or_insert(section, []).push(entry_below(lines, name, value))
+      homeless.push(entry)
     }
   }
 
-  // New sections come last, so that they don't capture what was added to the file's last section.
-  edit tail = by_number.get_or_insert(lines.size, [])
-  for section, contents in new_sections {
-    follows_text = not tail.is_empty() or (lines.last() is some(last) and last.role is not :blank)
-    if follows_text { tail.push([]) }
-    tail.push(concat(["[", section, "]"]))
-    tail.extend(contents)
-  }
-
-  NewLines { by_number }
+  insertions.sort_by(each => each.after)
+  Placement { insertions, new_sections: new_sections(lines, insertions, homeless) }
 }
 
-// Returns a key's section, which is empty if it has none, and its name there.
+pub spec fn NewLine.sets(self, key: Str) -> Bool { @role is :entry(own) and own == key }
+
+// A new line says what its role says. If it's an entry, that's this value.
+pub spec fn NewLine.is_spelled(self, value: [u8]) -> Bool {
+  match @role {
+    :blank => @content.is_empty()
+    :header(section) => @content == "[".bytes + section.bytes + "]".bytes
+    :entry(key) => ini.spells_entry(@content, name_of(key), value)
+    :comment | :unrecognized => false
+  }
+}
+
+pub spec fn NewLine.is_spelled_for(self, entries: [NewEntry]) -> Bool {
+  if @role is :entry(key) {
+    any entry in entries { entry.key == key and @is_spelled(entry.value) }
+  } else {
+    @is_spelled([])
+  }
+}
+
+// It's an entry, and goes in its key's section.
+pub spec fn Insertion.fits(self, lines: [Line]) -> Bool {
+  @after <= lines.size
+    and @line.role is :entry(key)
+    and section_after(lines[..@after].map(line => line.role)) == section_of(key).bytes
+}
+
+pub spec fn section_after(roles: [Role]) -> [u8] {
+  last = roles.last() else return []
+  if last is :header(section) { section.bytes } else { section_after(roles[..roles.size - 1]) }
+}
+
+fn new_sections(lines: [Line], insertions: [Insertion], entries: [NewEntry]) -> List<NewLine> {
+  claim every key: Text {
+    result.count(line => line.sets(key)) == entries.count(entry => entry.key == key)
+  }
+
+  claim every line in result { line.is_spelled_for(entries) }
+
+  follows_text = (insertions.last() is some(last) and last.after == lines.size)
+    or (lines.last() is some(last) and last.role is not :blank)
+  var new_lines = List<NewLine>(), previous: Text? = none
+  grouped = by_section(entries)
+  for index, entry in grouped {
+    invariant every key: Text {
+      new_lines.count(line => line.sets(key)) == grouped[..index].count(each => each.key == key)
+    }
+
+    invariant every line in new_lines { line.is_spelled_for(entries) }
+
+    section = section_of(entry.key)
+    if previous != section {
+      if follows_text or not new_lines.is_empty() {
+        new_lines.push(NewLine { role: :blank, content: [] })
+      }
+
+      new_lines.push(NewLine { role: :header(section), content: concat(["[", section, "]"]) })
+      previous = section
+    }
+
+    new_lines.push(entry_below(lines, entry))
+  }
+
+  new_lines
+}
+
+// Brings each section's entries together, where its first one was.
+fn by_section(entries: [NewEntry]) -> List<NewEntry> {
+  claim is_permutation(result, entries)
+
+  var order = Map<Text, Size>()
+  for index, entry in entries { _ = order.get_or_insert(section_of(entry.key), index) }
+  entries.sorted_by(entry => order.get(section_of(entry.key)) else 0)
+}
+
+// This is empty for a key that has no section.
+pub fn section_of(key: Str) -> Str { split_key(key).0 }
+
+fn name_of(key: Str) -> Str { split_key(key).1 }
+
 fn split_key(key: Str) -> (Str, Str) {
   (section, some(name)) = key.cut_last('.') else return ("", key)
   (section, name)
@@ -42,11 +134,17 @@ fn split_key(key: Str) -> (Str, Str) {
 // The number of each section's last line, apart from blank lines and comments, which may well
 // belong to the next one.
 fn section_ends(lines: [Line]) -> Map<Text, Size> {
+  claim every section, end in result {
+    end <= lines.size and section_after(lines[..end].map(line => line.role)) == section.bytes
+  }
+
   var ends = Map<Text, Size>(), section = ""
   ends[section] = preamble_end(lines)
-  for line in lines {
+  for index, line in lines {
+    invariant section_after(lines[..index].map(each => each.role)) == section.bytes
+
     if line.role is :header(name) { section = name }
-    if line.role is not :blank | :comment { ends[section] = line.number }
+    if line.role is not :blank | :comment { ends[section] = index + 1 }
   }
 
   ends
@@ -54,14 +152,20 @@ fn section_ends(lines: [Line]) -> Map<Text, Size> {
 
 // The lines before the first header, and before the comment that's directly above it.
 fn preamble_end(lines: [Line]) -> Size {
+  claim result <= lines.size and section_after(lines[..result].map(line => line.role)).is_empty()
+
   var end = lines.find_where(line => line.role is :header(_)) else return lines.size
   while end > 0 and lines[end - 1].role is :comment { end -= 1 }
   end
 }
 
-fn entry_below(above: [Line], name: Str, value: Str) -> List<u8> {
-  match above.last_where(line => line.role is :entry(_)) {
-    some(neighbor) => neighbor.similar_entry(name, value)
-    none => ini.new_entry(name, value).into_bytes()
+fn entry_below(above: [Line], entry: NewEntry) -> NewLine {
+  claim result.role == :entry(entry.key) and result.is_spelled(entry.value)
+
+  content = match above.last_where(line => line.role is :entry(_)) {
+    some(neighbor) => neighbor.similar_entry(name_of(entry.key), entry.value)
+    none => ini.new_entry(name_of(entry.key), entry.value).into_bytes()
   }
+
+  NewLine { role: :entry(entry.key), content }
 }

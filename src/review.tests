@@ -7,7 +7,7 @@ fn rows_for(source: Str, edits: [(Text, patch.Edit)]) -> Text {
     :kept(line) => "{line.number}={row.new_number}"
     :replaced(line, _) => "{line.number}>{row.new_number}"
     :removed(line) => "-{line.number}"
-    :added(_) => "+{row.new_number}"
+    :added(_, _) => "+{row.new_number}"
   })
 
   words.join(" ")

@@ -92,7 +92,7 @@ fn items_of(shown: Review, paths: Paths) -> List<Item> {
 fn row_items(row: Row) -> List<Item> {
   match row.change {
     :kept(line) => [:line(:keep, line.number, row.new_number, line.bytes)]
-    :added(bytes) => [:line(:add, none, row.new_number, bytes)]
+    :added(_, bytes) => [:line(:add, none, row.new_number, bytes)]
     :removed(line) => [:line(:remove, line.number, none, line.bytes)]
     :replaced(line, bytes) => {
       [
