@@ -1,6 +1,8 @@
 // Turns edits into changes to a file's lines. The review and the save both come from one Patch.
+part proofs/patch
+
 import ./ini { Document, Line }
-import ./placement { NewEntry, NewLine }
+import ./placement { NewEntry, NewLine, section_after, section_of }
 import ./values { Value }
 
 pub type Edit = set(Value) | reset
@@ -70,6 +72,26 @@ spec fn adds_missing_keys(changes: [Change], edits: Edits, lines: [Line]) -> Boo
   }
 }
 
+spec fn roles_of(changes: [Change]) -> [ini.Role] {
+  changes.map(change => match change {
+    :kept(line) | :replaced(line, _) | :removed(line) => line.role
+    :added(line, _) => line.role
+  })
+}
+
+// A new entry is in its key's section. Any other new line is a blank line above a new header, or
+// the header above a new entry, and comes after all of the old lines, so that it captures none.
+spec fn is_well_placed(changes: [Change], index: Int) -> Bool {
+  some(:added(line, _)) = changes.get(index) else return true
+  if line.role is :entry(key) {
+    return section_after(roles_of(changes[..index])) == section_of(key).bytes
+  }
+
+  changes.get(index + 1) is some(:added(next, _))
+    and (if line.role is :blank { next.role is :header(_) } else { next.role is :entry(_) })
+    and every later in index..changes.size { changes[later] is :added(_, _) }
+}
+
 // The patch makes these edits to the document, and does nothing else.
 pub spec fn Patch.carries_out(self, edits: Edits, document: Document) -> Bool {
   old_lines(@changes) == document.lines
@@ -77,6 +99,7 @@ pub spec fn Patch.carries_out(self, edits: Edits, document: Document) -> Bool {
       is_as_asked(change, edits, document.lines, document.line_break())
     }
     and adds_missing_keys(@changes, edits, document.lines)
+    and every index in 0..@changes.size { is_well_placed(@changes, index) }
 }
 
 pub fn plan(document: Document, edits: Edits) -> Patch {
@@ -90,28 +113,31 @@ pub fn plan(document: Document, edits: Edits) -> Patch {
   line_break = document.line_break()
   var changes = List<Change>(), next = 0
   for index, line in document.lines {
-    invariant old_lines(changes) == document.lines[..index]
-    invariant every change in changes { is_as_asked(change, edits, document.lines, line_break) }
-    invariant next <= placed.insertions.size and every key: Text {
-      added_for(changes, key) == placed.insertions[..next].count(each => each.line.sets(key))
-    }
+    invariant is_planned_up_to(changes, document, edits, placed.insertions, index, next)
 
     while placed.insertions.get(next) is some(insertion) and insertion.after == index {
-      invariant old_lines(changes) == document.lines[..index]
-      invariant every change in changes { is_as_asked(change, edits, document.lines, line_break) }
-      invariant next <= placed.insertions.size and every key: Text {
-        added_for(changes, key) == placed.insertions[..next].count(each => each.line.sets(key))
-      }
+      invariant is_planned_up_to(changes, document, edits, placed.insertions, index, next)
 
+      spec before = changes
       changes.push(:added(insertion.line, insertion.line.content + line_break))
+      prove every at in 0..before.size { changes[..at] == before[..at] }
+      prove changes[..before.size] == before
+      prove roles_of(changes) == roles_of(before) + [insertion.line.role]
       next += 1
     }
 
+    spec earlier = changes
     changes.push(change_to(line, edits, entries))
+    prove every at in 0..earlier.size { changes[..at] == earlier[..at] }
+    prove roles_of(changes) == roles_of(earlier) + [line.role]
   }
 
+  spec sections = placed.new_sections.map(line => line.role)
+  spec last_entries = placed.insertions[next..].map(each => each.line.role)
   last_lines = placed.insertions[next..].map(each => each.line) + placed.new_sections
+  spec body = changes
   add_at_end(edit changes, last_lines, line_break)
+  proof end_is_well_placed(body, changes, last_entries, sections)
   Patch { byte_order_mark: document.byte_order_mark, changes }
 }
 
@@ -156,6 +182,9 @@ fn change_to(line: Line, edits: Edits, entries: Map<Text, ini.Entry>) -> Change 
 
 fn add_at_end(edit changes: List<Change>, lines: [NewLine], line_break: [u8]) {
   claim old_lines(changes) == old_lines(old changes)
+  claim (old changes).is_prefix_of(changes)
+  claim every index in (old changes).size..changes.size { changes[index] is :added(_, _) }
+  claim roles_of(changes) == roles_of(old changes) + lines.map(line => line.role)
   claim every change in changes {
     (old changes).has(change)
       or (change is :added(line, bytes)

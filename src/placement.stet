@@ -25,6 +25,7 @@ pub fn place(document: Document, entries: [NewEntry]) -> Placement {
   }
 
   claim every line in result.new_sections { line.is_spelled_for(entries) }
+  claim are_new_sections(result.new_sections.map(line => line.role))
   claim every a in 0..result.insertions.size {
     every b in 0..a { result.insertions[b].after <= result.insertions[a].after }
   }
@@ -33,7 +34,7 @@ pub fn place(document: Document, entries: [NewEntry]) -> Placement {
   ends = section_ends(lines)
   var insertions = List<Insertion>(), homeless = List<NewEntry>()
   for entry in entries {
-    invariant every each in homeless { entries.has(each) }
+    invariant every each in homeless { entries.has(each) and not section_of(each.key).is_empty() }
 
     if ends.get(section_of(entry.key)) is some(end) {
       insertions.push(Insertion { after: end, line: entry_below(lines[..end], entry) })
@@ -78,7 +79,22 @@ pub spec fn section_after(roles: [Role]) -> [u8] {
   if last is :header(section) { section.bytes } else { section_after(roles[..roles.size - 1]) }
 }
 
+// Each blank line leads to a header, and each header to an entry. Each entry is below its header.
+pub spec fn are_new_sections(roles: [Role]) -> Bool {
+  every index, role in roles {
+    match role {
+      :blank => roles.get(index + 1) is some(:header(_))
+      :header(_) => roles.get(index + 1) is some(:entry(_))
+      :entry(key) =>
+        not section_of(key).is_empty() and section_after(roles[..index]) == section_of(key).bytes
+      :comment | :unrecognized => false
+    }
+  }
+}
+
 fn new_sections(lines: [Line], insertions: [Insertion], entries: [NewEntry]) -> List<NewLine> {
+  proved require every entry in entries { not section_of(entry.key).is_empty() }
+  claim are_new_sections(result.map(line => line.role))
   claim every key: Text {
     result.count(line => line.sets(key)) == entries.count(entry => entry.key == key)
   }
@@ -87,7 +103,7 @@ fn new_sections(lines: [Line], insertions: [Insertion], entries: [NewEntry]) -> 
 
   follows_text = (insertions.last() is some(last) and last.after == lines.size)
     or (lines.last() is some(last) and last.role is not :blank)
-  var new_lines = List<NewLine>(), previous: Text? = none
+  var new_lines = List<NewLine>(), previous = ""
   grouped = by_section(entries)
   for index, entry in grouped {
     invariant every key: Text {
@@ -95,6 +111,9 @@ fn new_sections(lines: [Line], insertions: [Insertion], entries: [NewEntry]) -> 
     }
 
     invariant every line in new_lines { line.is_spelled_for(entries) }
+
+    invariant are_new_sections(new_lines.map(line => line.role))
+    invariant section_after(new_lines.map(line => line.role)) == previous.bytes
 
     section = section_of(entry.key)
     if previous != section {
@@ -134,6 +153,7 @@ fn split_key(key: Str) -> (Str, Str) {
 // The number of each section's last line, apart from blank lines and comments, which may well
 // belong to the next one.
 fn section_ends(lines: [Line]) -> Map<Text, Size> {
+  claim result.has("")
   claim every section, end in result {
     end <= lines.size and section_after(lines[..end].map(line => line.role)) == section.bytes
   }

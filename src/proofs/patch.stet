@@ -1,0 +1,81 @@
+// What the proof of `plan` needs.
+part of patch
+
+// The changes cover the first `done` lines, and the first `inserted` insertions.
+spec fn is_planned_up_to(
+  changes: [Change],
+  document: Document,
+  edits: Edits,
+  insertions: [placement.Insertion],
+  done: Int,
+  inserted: Int,
+) -> Bool {
+  0 <= done <= document.lines.size
+    and 0 <= inserted <= insertions.size
+    and old_lines(changes) == document.lines[..done]
+    and every change in changes {
+      is_as_asked(change, edits, document.lines, document.line_break())
+    }
+    and every key: Text {
+      added_for(changes, key) == insertions[..inserted].count(each => each.line.sets(key))
+    }
+    and every at in inserted..insertions.size { insertions[at].after >= done }
+    and section_after(roles_of(changes))
+      == section_after(document.lines[..done].map(line => line.role))
+    and adds_only_entries(changes)
+}
+
+spec fn adds_only_entries(changes: [Change]) -> Bool {
+  every index, change in changes {
+    if change is :added(line, _) {
+      line.role is :entry(key)
+        and section_after(roles_of(changes[..index])) == section_of(key).bytes
+    }
+  }
+}
+
+// `changes` is `body`, then entries for its last section, and then new sections.
+proof fn end_is_well_placed(
+  body: [Change],
+  changes: [Change],
+  entries: [ini.Role],
+  sections: [ini.Role],
+) {
+  require adds_only_entries(body), body.is_prefix_of(changes)
+  require every index in body.size..changes.size { changes[index] is :added(_, _) }
+  require roles_of(changes) == roles_of(body) + entries + sections
+  require every role in entries {
+    role is :entry(key) and section_after(roles_of(body)) == section_of(key).bytes
+  }
+
+  require placement.are_new_sections(sections)
+  claim every index in 0..changes.size { is_well_placed(changes, index) }
+
+  start = body.size + entries.size
+  prove every index in 0..body.size { changes[..index] == body[..index] }
+  prove every index in 0..body.size { is_well_placed(changes, index) }
+  prove every index in body.size..start { is_well_placed(changes, index) } by {
+    prove roles_of(changes[..index]) == roles_of(body) + entries[..index - body.size]
+    prove roles_of(changes)[index] == entries[index - body.size]
+    section_of_both(roles_of(body), entries[..index - body.size])
+  }
+
+  prove every index in start..changes.size { is_well_placed(changes, index) } by {
+    prove roles_of(changes[..index]) == (roles_of(body) + entries) + sections[..index - start]
+    prove roles_of(changes)[index] == sections[index - start]
+    prove roles_of(changes).get(index + 1) == sections.get(index + 1 - start)
+    section_of_both(roles_of(body) + entries, sections[..index - start])
+  }
+}
+
+proof fn section_of_both(above: [ini.Role], below: [ini.Role]) {
+  claim if not section_after(below).is_empty() {
+    section_after(above + below) == section_after(below)
+  }
+
+  claim if every role in below { role is not :header(_) } {
+    section_after(above + below) == section_after(above)
+  }
+
+  if below.size > 0 { section_of_both(above, below[..below.size - 1]) }
+}
