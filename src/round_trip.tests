@@ -1,0 +1,102 @@
+// Edits every kind of setting in generated files, and has the reference reader judge the result.
+import ./description { Setting }
+import ./draft { Draft }
+import ./field { File, Resolved }
+import ./helpers
+import ./reference { byte_order_mark, lines_of, texts_of, value_of }
+import ./samples { Sample }
+import ./values { Kind, Value }
+
+// The dialog can't put a line break in an item.
+type Item = Text where not it.has('\n') and not it.has('\r')
+
+// A value for whichever kind of setting it's given to.
+data Seed { number: Int, items: List<Item> }
+
+type Action = set(Seed) | reset
+data Step { file: File, index: u8, action: Action }
+
+fn Seed.value(self, kind: Kind) -> Value {
+  match kind {
+    :toggle => :toggle(@number % 2 == 0)
+    :choice(options) => :choice(options[@number.floor_mod(options.size)])
+    :number(range) => :number(@number.clamp(range.low, range.high), range.places)
+    :list => :list(@items.map(item => "{item}"))
+  }
+}
+
+fn opened(user: [u8], project: [u8]) -> Draft {
+  var draft = Draft.new(description.parse(helpers.example))
+  draft.load(:user, copy user)
+  draft.load(:project, copy project)
+  draft
+}
+
+fn expect_shown_as_written(user: [u8], project: [u8]) {
+  for shown in opened(user, project).fields {
+    (mine, ours) = (value_of(user, shown.setting), value_of(project, shown.setting))
+    expect shown.user.value() == mine and shown.project.value() == ours
+    expect shown.effective() == match (mine, ours) {
+      (_, some(value)) => Resolved { value, source: :project }
+      (some(value), none) => Resolved { value, source: :user }
+      (none, none) => Resolved { value: shown.setting.default, source: :default }
+    }
+  }
+}
+
+test "the dialog reads a file as the reference does" (user: Sample, project: Sample) {
+  expect_shown_as_written(user.bytes(), project.bytes())
+}
+
+fn comments(file: [u8]) -> List<List<u8>> {
+  lines_of(file).map(line => line.comment).filter(comment => not comment.is_empty())
+}
+
+// The key and the text of each line that sets something else.
+fn other_entries(file: [u8], asked: Map<Text, Value?>) -> List<(Text, List<u8>)> {
+  lines_of(file).filter_map(line => {
+    if line.key is some(key) and not asked.has(key) { (copy key, copy line.content) } else { none }
+  })
+}
+
+// `asked` has the last value that each key was given, or none after a reset.
+fn expect_saved_as_asked(before: [u8], after: [u8], asked: Map<Text, Value?>, setting: Setting) {
+  (old_texts, new_texts) = (texts_of(before, setting.key), texts_of(after, setting.key))
+  match asked.get(setting.key) {
+    none => expect new_texts == old_texts
+    some(none) => expect new_texts.is_empty()
+    some(some(value)) => {
+      expect value_of(after, setting) == value and new_texts.size == max(old_texts.size, 1)
+      expect old_texts.starts_with(new_texts[..new_texts.size - 1])
+    }
+  }
+}
+
+fn expect_round_trip(user: [u8], project: [u8], steps: [Step]) {
+  var draft = opened(user, project), asked = File.all.map(_ => Map<Text, Value?>())
+  for step in steps {
+    edit target = draft.fields[step.index % draft.fields.size]
+    value: Value? = if step.action is :set(seed) { seed.value(target.setting.kind) } else { none }
+    if value is some(wanted) { target.set(step.file, wanted) } else { target.reset(step.file) }
+    asked[Int(step.file)][target.setting.key] = value
+  }
+
+  for file in File.all {
+    (before, after) = (if file is :user { user } else { project }, draft.patch(file).bytes())
+    edits = asked[Int(file)]
+    for each in draft.fields { expect_saved_as_asked(before, after, edits, each.setting) }
+    expect other_entries(after, edits) == other_entries(before, edits)
+    expect comments(after) == comments(before)
+    if before.starts_with(byte_order_mark) { expect after.starts_with(byte_order_mark) }
+  }
+
+  expect_shown_as_written(draft.patch(:user).bytes(), draft.patch(:project).bytes())
+}
+
+test "a saved file has each edit, and means what it did otherwise" (
+  user: Sample,
+  project: Sample,
+  steps: List<Step>,
+) {
+  expect_round_trip(user.bytes(), project.bytes(), steps)
+}
