@@ -59,7 +59,8 @@ have a `label` and `help`.
 They're INI, with one setting on each line. The key `editor.tab_width` is written as `tab_width`
 under `[editor]`, or in full above the first section. A comment starts with `#` or `;`, at the start
 of a line or after a space. Put an option or an item in double quotes if it has a comma, a quote or
-a comment mark in it. Inside quotes, `\"` and `\\` are the only escapes.
+a comment mark in it. Inside quotes, `\"` and `\\` are the only escapes. A line ends in LF, CR LF
+or CR, and a byte order mark at its start is kept, but isn't part of it.
 
 ## What's proved, and what's tested
 

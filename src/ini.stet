@@ -62,13 +62,21 @@ fn first_line_size(source: [u8]) -> Size {
 }
 
 fn role_of(line: [u8], section: Str) -> Role {
-  text = line.trim()
+  text = without_marks(line).trim()
   first = text.first() else return :blank
   if comment_marks.has(first) { return :comment }
   if first == '[' { return :header(section_name(text)) }
   (name, some(_)) = text.cut('=') else return :unrecognized
   key = name.trim().utf8_lossy()
   :entry(if section.is_empty() { key } else { "{section}.{key}" })
+}
+
+// Files that were joined have a byte order mark in the middle. It's no part of a key there either,
+// or a line would change its meaning when a reset made it the first.
+fn without_marks(line: [u8]) -> [u8] {
+  var rest = line
+  while rest.strip_prefix(utf8_mark) is some(after) { rest = after }
+  rest
 }
 
 // A damaged header keeps its bracket, which no key can have. So the lines below it are unknown

@@ -12,7 +12,9 @@ pub fn lines_of(file: [u8]) -> List<Line> {
   body = (file.strip_prefix(byte_order_mark) else file).replace("\r\n", "\n").replace("\r", "\n")
   var contents = body.split('\n').list(), lines = List<Line>(), prefix = ""
   if contents[contents.size - 1].is_empty() { _ = contents.pop() }
-  for content in contents {
+  for marked in contents {
+    var content = marked
+    while content.starts_with(byte_order_mark) { content = content[3..] }
     var line = Line { content }
     text = content.trim()
     if text.starts_with("#") or text.starts_with(";") {

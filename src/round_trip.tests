@@ -100,3 +100,10 @@ test "a saved file has each edit, and means what it did otherwise" (
 ) {
   expect_round_trip(user.bytes(), project.bytes(), steps)
 }
+
+test "a line with a byte order mark means the same when a reset makes it the first" {
+  user = concat(["editor.tab_width = 8\n", byte_order_mark, "theme = dark\n"])
+  resets = [0, each(0, 4)].map(index => Step { file: :user, index: u8(index), action: :reset })
+  expect opened(user, "").fields[4].user.value() == :choice("dark")
+  expect_round_trip(user, "", resets)
+}

@@ -46,6 +46,7 @@ type Piece =
   | empty_setting(Key, Layout)
   | latin_value(Key, Layout)
   | latin_comment(Key, spelling: u8)
+  | marked(Key, spelling: u8)  // Two files that were joined have a byte order mark in the middle.
   | blank
   | oddity(Oddity)
   | junk(Junk)
@@ -79,8 +80,11 @@ pub fn Sample.bytes(self) -> List<u8> {
 
 fn Piece.key(self) -> Key? {
   match self {
-    :setting(key, _, _) | :empty_setting(key, _) | :latin_value(key, _) | :latin_comment(key, _) =>
-      key
+    :setting(key, _, _)
+      | :empty_setting(key, _)
+      | :latin_value(key, _)
+      | :latin_comment(key, _)
+      | :marked(key, _) => key
     :blank | :oddity(_) | :junk(_) => none
   }
 }
@@ -93,6 +97,7 @@ fn Piece.bytes(self) -> List<u8> {
     :empty_setting(key, layout) => entry(key, layout, "")
     :latin_value(key, layout) => entry(key, layout, latin)
     :latin_comment(key, choice) => concat([entry(key, :commented, key.spelling(choice)), latin])
+    :marked(key, choice) => concat([byte_order_mark, entry(key, :plain, key.spelling(choice))])
     :blank => []
     :oddity(oddity) => oddity.text.bytes
     :junk(bytes) => bytes
