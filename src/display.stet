@@ -33,7 +33,7 @@ pub fn escaped(bytes: [u8]) -> Text {
   var text = "", at = 0
   while at < bytes.size {
     if bytes.decode_char(at) is some((char, size))
-        and (char == '\t' or not char.is_unsafe_to_print()) {
+        and (char == '\t' or not (char.is_unsafe_to_print() or is_invisible(char))) {
       text.push_char(char)
       at += size
     } else {
@@ -45,4 +45,8 @@ pub fn escaped(bytes: [u8]) -> Text {
   text
 }
 
+// A zero-width space, a word joiner or a byte order mark. Each comes along unseen in pasted text.
+fn is_invisible(char: Char) -> Bool { char is '\u{200b}' | '\u{2060}' | '\u{feff}' }
+
+expect escaped("a\u{200b}") == `a\xe2\x80\x8b`
 expect escaped(concat(["é\x1b[2J", [0xff]])) == `é\x1b[2J\xff`

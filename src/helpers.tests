@@ -30,9 +30,13 @@ pub fn open(user: [u8] = "", project: [u8] = "") -> Dialog {
 // Types the keys, and returns the screen with each run of spaces shortened to one.
 pub fn Dialog.press(edit self, keys: Str) -> Text {
   @session.send_keys(keys, uses_alt: false)
+  @screen().lines().map(line => line.words().list().join(" ")).join("\n")
+}
+
+pub fn Dialog.screen(edit self) -> Text {
   frame = @session.render((edit provider) => with ui.View = edit provider {
     view.show(edit @app, paths())
   })
 
-  frame.text().lines().map(line => line.words().list().join(" ")).join("\n")
+  frame.text()
 }

@@ -214,7 +214,7 @@ pub fn Patch.bytes(self) -> List<u8> {
   @byte_order_mark + @changes.flat_map(change => change.new_bytes())
 }
 
-fn Change.new_bytes(self) -> List<u8> {
+pub fn Change.new_bytes(self) -> [u8] {
   claim if self is :kept(line) { result == line.bytes }
   claim if self is :replaced(_, bytes) | :added(_, bytes) { result == bytes }
   claim if self is :removed(_) { result.is_empty() }

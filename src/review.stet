@@ -3,8 +3,8 @@ import ./draft { Contents, Draft }
 import ./field { Field, File }
 import ./patch { Change, Patch }
 
-// `new_number` is the line's number in the new file. A removed line has that of the one above it.
-pub data Row { change: Change, new_number: Size }
+// `new_number` is the line's number in the new file, if it's a line there.
+pub data Row { change: Change, new_number: Size? }
 
 pub type FileReview {
   pub readonly original: Frozen<Contents>,  // The patch may only be saved over these bytes.
@@ -62,11 +62,15 @@ pub fn Review.of_file(self, file: File) -> read FileReview {
 
 // Each change comes with the lines next to it, and with its section's header.
 fn FileReview.new(take original: Frozen<Contents>, take planned: Patch) -> FileReview {
-  var rows = List<Row>(), new_number = 0
+  var rows = List<Row>(), line_count = 0, follows_return = false
   for index, change in planned.changes {
-    if change is not :removed(_) { new_number += 1 }
+    // A blank line's LF makes one line break with a CR before it, so it's no line of its own.
+    bytes = change.new_bytes()
+    is_line = change is not :removed(_) and not (follows_return and bytes == "\n")
+    if is_line { line_count += 1 }
+    if bytes.last() is some(byte) { follows_return = byte == '\r' }
     if change is not :kept(_) or is_context(planned.changes, index) {
-      rows.push(Row { change, new_number })
+      rows.push(Row { change, new_number: if is_line { line_count } else { none } })
     }
   }
 

@@ -4,10 +4,10 @@ fn rows_for(source: Str, edits: [(Text, patch.Edit)]) -> Text {
   reviewed =
     FileReview.new(Frozen.of(copy source.bytes), patch.plan(ini.parse(source), Map.of_pairs(edits)))
   words = reviewed.rows.map(row => match row.change {
-    :kept(line) => "{line.number}={row.new_number}"
-    :replaced(line, _) => "{line.number}>{row.new_number}"
+    :kept(line) => "{line.number}={row.new_number else 0}"
+    :replaced(line, _) => "{line.number}>{row.new_number else 0}"
     :removed(line) => "-{line.number}"
-    :added(_, _) => "+{row.new_number}"
+    :added(_, _) => "+{row.new_number else 0}"
   })
 
   words.join(" ")

@@ -1,4 +1,5 @@
 import system { FakeDisk }
+import ./drawn { expect_saved_as_drawn, review_lines, rows_for }
 import ./helpers { back_tab, down, escape, left, open, right, up }
 
 with Fs, Disk, FileInfo, FileControl = FakeDisk.new()
@@ -100,6 +101,7 @@ test "whatever is pressed, on any screen, files only change to what was reviewed
   for choice in choices {
     before = (Fs.files["user.ini"], Fs.files["project.ini"])
     mode = dialog.app.mode
+    lines = if mode is :reviewing(_) { review_lines(dialog) } else { [] }
     events = dialog.session.active_events()
     dialog.session.send_event(events[choice % events.size])
     _ = dialog.press("")
@@ -107,6 +109,10 @@ test "whatever is pressed, on any screen, files only change to what was reviewed
     expect after == before
       or (mode is :reviewing(shown)
         and after == (shown.user.patch.bytes(), shown.project.patch.bytes()))
+    if after != before {
+      expect_saved_as_drawn(rows_for(:user, lines), before.0, after.0)
+      expect_saved_as_drawn(rows_for(:project, lines), before.1, after.1)
+    }
   }
 }
 
