@@ -11,13 +11,13 @@ pub data Row { verb: Text, old_number: Int?, new_number: Int?, sign: Text, text:
 pub fn review_lines(original: Dialog) -> List<Text> {
   var dialog = copy original
   dialog.session.resize((160, 100))
-  lines = dialog.screen().lines().map(line => copy line)
-  if not lines[0].starts_with("╭ Review") { return [] }
-  inside(lines).filter(line => not line.is_empty())
+  screen = dialog.screen()
+  if not screen.starts_with("╭ Review") { return [] }
+  inside(screen).filter(line => not line.is_empty())
 }
 
-pub fn inside(lines: [Text]) -> List<Text> {
-  lines.filter_map(
+pub fn inside(screen: Str) -> List<Text> {
+  screen.lines().filter_map(
     line => copy (try line.strip_prefix("│")).trim_suffix("│").trim_suffix("┃").trim_end()
   )
 }

@@ -1,5 +1,6 @@
 import io
 import system { FakeDisk }
+import ./drawn
 import ./helpers { back_tab, down, escape, right }
 
 with Fs, Disk, FileInfo, FileControl = FakeDisk.new()
@@ -30,6 +31,26 @@ test "all of a long line can be seen" {
   var dialog = helpers.open("files.exclude = {"x".repeat(3000)}\n")
   expect not dialog.press("{back_tab}\rathe-end\r\rs").contains("the-end")
   expect dialog.press(down.repeat(100)).contains("the-end")
+}
+
+test "on a small screen, scrolling shows each character of a changed line" {
+  items = List.filled_by(40, n => "item{n}").join(", ")
+  var dialog = helpers.open("files.exclude = {items} # {"abcdefg".repeat(10)}\n")
+  _ = dialog.press("{back_tab}\rd\rs")
+  dialog.session.resize((each(30, 47, 80), each(5, 9)))
+
+  // Each key scrolls one row off the top, and the rest are on the last screen.
+  var seen = "", last = drawn.inside(dialog.screen())
+  for _ in 0..200 {
+    _ = dialog.press(down)
+    rows = drawn.inside(dialog.screen())
+    if rows != last { seen.add(last[0]) }
+    last = rows
+  }
+
+  tail = "{items.trim_prefix("item0, ")}#{"abcdefg".repeat(10)}".replace(" ", "")
+  expect (seen + last.join("")).replace(" ", "")
+    == "Theuserfile,user.inireplace1-files.exclude=item0,{tail}with1+files.exclude={tail}"
 }
 
 test "an edit that's hidden behind the dialog's back is pointed out, before and after the save" {

@@ -1,6 +1,8 @@
 // Types generated edits into the dialog, on generated files, and compares the screen with the disk.
 import io
 import system { FakeDisk }
+import ./description { Setting }
+import ./display
 import ./drawn { expect_saved_as_drawn, review_lines, rows_for }
 import ./field { File }
 import ./helpers { Dialog, down, left, right }
@@ -78,4 +80,73 @@ test "lines are numbered as they're saved, with any mix of line breaks" {
 test "a byte order mark in the middle of a file is drawn" {
   var dialog = helpers.open("#\n\u{feff}editor.tab_width = 8\n")
   expect dialog.press("rs").contains(`remove 2 - \xef\xbb\xbfeditor.tab_width = 8`)
+}
+
+// Each field's row in the table, from its label to its source.
+fn Dialog.field_rows(edit self) -> List<Text> {
+  var rows = List<Text>()
+  for page in 0..@app.pages.size {
+    @app.open_page(page)
+    lines = @press("").lines().filter_map(line => copy try line.cut_text("││").1)
+    rows.extend(lines[1..=@app.fields_on(page).size])
+  }
+
+  rows
+}
+
+// What README.md says that the row begins with, for the files on the disk.
+fn expected_row(setting: Setting) -> Text {
+  (value, source) = match File.all.map(file => value_of(on_disk(file), setting))[..] {
+    [_, some(value)] => (copy value, "project")
+    [some(value), _] => (copy value, "user")
+    else => (copy setting.default, "default")
+  }
+
+  "{setting.label} {display.value_text(value)} {source} ".words().list().join(" ")
+}
+
+test "each value and source on the screen is what the files give, once they're saved" (
+  user: Sample,
+  project: Sample,
+  steps: Steps,
+) {
+  var dialog = helpers.open(user.bytes(), project.bytes())
+  dialog.session.resize((300, 24))
+  dialog.take_steps(steps)
+  unsaved = dialog.field_rows()
+  _ = dialog.press("sy")
+
+  var reopened = helpers.open(on_disk(:user), on_disk(:project))
+  reopened.session.resize((300, 24))
+  for index, row in reopened.field_rows() {
+    expected = expected_row(reopened.app.draft.fields[index].setting)
+    expect row.starts_with(expected) and unsaved[index].starts_with(expected)
+  }
+}
+
+test "what someone else wrote is only replaced after k, and other edits are saved" (
+  user: Sample,
+  steps: Steps,
+  theirs: Sample,
+  is_appended: Bool,
+  keeps_mine: Bool,
+) {
+  var dialog = helpers.open(user.bytes())
+  dialog.take_steps(steps)
+  edited = dialog.app.draft.fields
+  written = if is_appended { concat([user.bytes(), "\n", theirs.bytes()]) } else { theirs.bytes() }
+  io.save("user.ini", written)
+
+  // There are more answers than conflicts, and the spare ones do nothing.
+  _ = dialog.press("s{(if keeps_mine { "k" } else { "t" }).repeat(steps.size)}y")
+  expect dialog.app.draft.edit_count() == 0
+  for each in edited {
+    key = each.setting.key
+    is_theirs = texts_of(written, key) != texts_of(user.bytes(), key)
+    if each.user.pending is none or (is_theirs and not keeps_mine) {
+      expect texts_of(on_disk(:user), key) == texts_of(written, key)
+    } else {
+      expect value_of(on_disk(:user), each.setting) == each.user.value()
+    }
+  }
 }
