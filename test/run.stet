@@ -1,5 +1,5 @@
 // Types into the built program, PROGRAM, on a terminal of its own, and checks what it saves in a
-// file of half a million lines that it reaches through a link.
+// file of half a million lines that it reaches through a link, and that changes while it's open.
 import exec
 import file_details
 import io
@@ -46,8 +46,12 @@ fn main() {
   terminal = Exec.stream(child, :input) else panic("it has no terminal")
   var screen = tui.Pane.new(80, 24, 0)
   wait_for(terminal, edit screen, "Tab width")
+  io.save("dotfile.ini", large_file(3))
   terminal.add("\r12\rs".bytes)
-  wait_for(terminal, edit screen, "+ tab_width  =  12  ; mine")
+  wait_for(terminal, edit screen, "Theirs  3")
+  terminal.add("k".bytes)
+  wait_for(terminal, edit screen, "replace 500003     - tab_width  =  3  ; mine")
+  wait_for(terminal, edit screen, "500003 + tab_width  =  12  ; mine")
   terminal.add("y".bytes)
   wait_for(terminal, edit screen, "Saved.")
   terminal.add("q".bytes)
