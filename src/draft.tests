@@ -1,4 +1,5 @@
 // Makes generated edits to generated files, and reads back what would be saved.
+import ./reference
 import ./values { Value }
 
 // These are all lists, since a list can hold the most awkward text.
@@ -96,6 +97,7 @@ test "each layer reads back as the dialog showed it" (
     for file in File.all {
       slot = reopened.fields[index].slot(file)
       expect slot.value() == shown.slot(file).value()
+      expect reference.value_of(draft.patch(file).bytes(), shown.setting) == slot.value()
       if shown.slot(file).pending == :reset { expect slot.saved is :absent }
     }
   }

@@ -38,7 +38,19 @@ pub data Slot {
 }
 
 // Whether saving the edit would overwrite something that someone else wrote.
-pub fn Slot.has_conflict(self) -> Bool { @pending is not none and @seen.texts() != @saved.texts() }
+pub fn Slot.has_conflict(self) -> Bool {
+  // With no conflict, no line for the setting has come, gone or changed its value.
+  claim if @pending is not none and not result {
+    match @saved {
+      :absent => @seen is :absent
+      :valid(now, _) | :invalid(now) => @seen is :valid(was, _) | :invalid(was)
+        and was.text == now.text
+        and was.earlier == now.earlier
+    }
+  }
+
+  @pending is not none and @seen.texts() != @saved.texts()
+}
 
 // The value that the file will give once it's saved.
 pub fn Slot.value(self) -> Value? {

@@ -124,17 +124,24 @@ test "each value and source on the screen is what the files give, once they're s
   }
 }
 
+type Rewrite = above | below | instead
+
 test "what someone else wrote is only replaced after k, and other edits are saved" (
   user: Sample,
   steps: Steps,
   theirs: Sample,
-  is_appended: Bool,
+  rewrite: Rewrite,
   keeps_mine: Bool,
 ) {
   var dialog = helpers.open(user.bytes())
   dialog.take_steps(steps)
   edited = dialog.app.draft.fields
-  written = if is_appended { concat([user.bytes(), "\n", theirs.bytes()]) } else { theirs.bytes() }
+  written = match rewrite {
+    :above => concat([theirs.bytes(), "\n", user.bytes()])
+    :below => concat([user.bytes(), "\n", theirs.bytes()])
+    :instead => theirs.bytes()
+  }
+
   io.save("user.ini", written)
 
   // There are more answers than conflicts, and the spare ones do nothing.
