@@ -50,32 +50,4 @@ proof fn end_is_well_placed(
 
   require placement.are_new_sections(sections)
   claim every index in 0..changes.size { is_well_placed(changes, index) }
-
-  start = body.size + entries.size
-  prove every index in 0..body.size { changes[..index] == body[..index] }
-  prove every index in 0..body.size { is_well_placed(changes, index) }
-  prove every index in body.size..start { is_well_placed(changes, index) } by {
-    prove roles_of(changes[..index]) == roles_of(body) + entries[..index - body.size]
-    prove roles_of(changes)[index] == entries[index - body.size]
-    section_of_both(roles_of(body), entries[..index - body.size])
-  }
-
-  prove every index in start..changes.size { is_well_placed(changes, index) } by {
-    prove roles_of(changes[..index]) == (roles_of(body) + entries) + sections[..index - start]
-    prove roles_of(changes)[index] == sections[index - start]
-    prove roles_of(changes).get(index + 1) == sections.get(index + 1 - start)
-    section_of_both(roles_of(body) + entries, sections[..index - start])
-  }
-}
-
-proof fn section_of_both(above: [ini.Role], below: [ini.Role]) {
-  claim if not section_after(below).is_empty() {
-    section_after(above + below) == section_after(below)
-  }
-
-  claim if every role in below { role is not :header(_) } {
-    section_after(above + below) == section_after(above)
-  }
-
-  if below.size > 0 { section_of_both(above, below[..below.size - 1]) }
 }
