@@ -6,6 +6,8 @@
 - SPEC.md doesn't say what the application does with a value that its description rules out, or
   with a setting that one file gives twice. The dialog supposes that the last line counts, and that
   if its value is invalid, the application falls back to the layer below.
+- SPEC.md doesn't say who wins when someone else changes a setting that has an unsaved edit. The
+  dialog asks, and saves nothing until it has an answer.
 
 ## Rules that must always hold
 1. The value I see is the project's if it has one, or else mine, or else the default, and the

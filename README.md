@@ -65,25 +65,43 @@ or CR, and a byte order mark at its start is kept, but isn't part of it.
 ## What's proved, and what's tested
 
 Proved, for every input:
-- A field's effective value is the project's if it has one, or else the user's, or else the
-  default, and its source is that layer. Reading a value from a line is only tested.
-- A review accounts for every byte of both files, and only replaces or removes lines whose key has
-  an unsaved edit in that file. The others keep their bytes and their order. Working out a line's
-  key, and the text and place of a new line, are only tested.
-- A review's rows hold all of its changes and no others. Only a save writes files, and it writes the
-  bytes of the review that it's given, each to its own file. That this is the review on the screen
-  is only tested.
-- A field is flagged exactly when it has an edit in the user file and takes its value from the
-  project. With no flag, each new, unsaved value is the one in effect. A review lists every
-  flagged field.
-- After a reset, that layer gives the field no value, it inherits from the layers below, and the
-  other file's layer is as it was. That the override's lines leave the file is only tested.
+- **Values.** A field's effective value is the project's if it has one, or else the user's, or else
+  the default, and its source is that layer. A field is loaded from the last line for its key.
+  Working out a line's key or section, and reading a value from it, are only tested.
+- **Other lines.** A review accounts for every byte of both files, and only replaces or removes
+  lines whose key has an unsaved edit in that file. The others keep their bytes and their order.
+- **Edits.** A review has every edit, given that no two settings share a key. A new value replaces
+  its key's last line and no earlier one. If the key has no line, it gets exactly one, in its
+  section, with its name and that value. The only other new lines are a header for such a line and
+  a blank line above that header, after all of the old lines. These are only tested: refusing a
+  description that repeats a key, splitting a key into its section and name, spelling a value,
+  putting it into an old line, and that line breaks keep the lines apart.
+- **Resets.** After a reset, that layer gives the field no value, it inherits from the layers
+  below, and the other file's layer is as it was. The review removes each of the key's lines, or
+  replaces it with its comment. Telling the comment from the value is only tested.
+- **Hidden edits.** A field is flagged exactly when it has an edit in the user file and takes its
+  value from the project. With no flag, each new, unsaved value is the one in effect. A review lists
+  every flagged field, and the save's notice is a warning if there's one.
+- **Saving.** A review's rows hold all of its changes and no others. Only a save writes files, and
+  it writes the bytes of the review that it's given, each to its own file. It succeeds only once it
+  has written each file that has a change, and a save that fails gives a warning. That this is the
+  review on the screen, and its line numbers, are only tested.
+- **Other people's changes.** When a file is read again, an edit is in conflict if a line for its
+  key has come, gone or changed its value, unless the file now has what the edit asks for. Changing
+  the edit keeps the conflict, and no review is made while there's one. A save only asks to replace
+  the bytes that its review was made from. That the files are read again at s, and that it takes k
+  to overrule a conflict, are only tested.
 
 Only tested:
-- The screens and the keys, including the drawing of sources, warnings and the review.
-- That saved files read back as the dialog showed them and keep every comment, on generated files
-  and edits.
+- The screens and the keys. On generated files and edits, and with random keys, the review's lines
+  and numbers are read off the screen and applied by hand, and have to give the saved files.
+- That saved files read back as the dialog showed them, and keep every comment. The files are
+  generated, with every kind of setting, byte order marks, mixed line breaks and bytes that aren't
+  UTF-8. The judge is a second reader, src/reference.tests, which is written from this page. No real
+  application's reader has been tried.
 - Saves that meet a changed file, a second dialog, a failing disk or a power cut.
 - The built program, on a file of half a million lines.
 
-Indexes and arithmetic that aren't proved safe are checked at run time.
+Checked at run time:
+- That a file still has the bytes that its review was made from, just before it's replaced.
+- Indexes and arithmetic that aren't proved safe. The claims above are about calls that don't panic.
