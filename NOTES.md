@@ -42,7 +42,8 @@
   check and the save can't be detected, though another dialog's can.
 - An edit is in conflict if the values on its key's lines, as they're spelled, aren't those that the
   dialog had read when it was made. A moved line or a new comment is no conflict. s asks about each
-  conflict before it opens the review, and editing the setting again doesn't settle one.
+  conflict before it opens the review. Editing the setting again doesn't settle one, but undoing the
+  edit, or changing it to what the file now has, takes their value.
 - The two files are saved one after the other, the project's first, so a failure can leave just
   that one saved. The dialog keeps the edits that weren't saved.
 - A missing file counts as empty, and is made when it has an edit to save. Its folder has to exist.

@@ -88,9 +88,9 @@ Proved, for every input:
   review on the screen, and its line numbers, are only tested.
 - **Other people's changes.** When a file is read again, an edit is in conflict if a line for its
   key has come, gone or changed its value, unless the file now has what the edit asks for. Changing
-  the edit keeps the conflict, and no review is made while there's one. A save only asks to replace
-  the bytes that its review was made from. That the files are read again at s, and that it takes k
-  to overrule a conflict, are only tested.
+  it to another edit keeps the conflict, and no review is made while there's one. A save only asks
+  to replace the bytes that its review was made from. That the files are read again at s, and that
+  it takes k to overrule a conflict, are only tested.
 
 Only tested:
 - The screens and the keys. On generated files and edits, and with random keys, the review's lines
