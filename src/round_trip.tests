@@ -107,3 +107,11 @@ test "a line with a byte order mark means the same when a reset makes it the fir
   expect opened(user, "").fields[4].user.value() == :choice("dark")
   expect_round_trip(user, "", resets)
 }
+
+fn set_excluded(items: [Item]) -> Step {
+  Step { file: :user, index: 7, action: :set(Seed { number: 0, items }) }
+}
+
+test "a quoted item reads back after a form feed" {
+  expect_round_trip("files.exclude =\x0ca\n", "", [set_excluded(["x # y"])])
+}
