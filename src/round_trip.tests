@@ -115,3 +115,28 @@ fn set_excluded(items: [Item]) -> Step {
 test "a quoted item reads back after a form feed" {
   expect_round_trip("files.exclude =\x0ca\n", "", [set_excluded(["x # y"])])
 }
+
+// The one line that a file has for the list, whatever it's like, can be given any value.
+fn expect_rewritable(setting: Setting, before: [u8], value: Value) {
+  var draft = Draft.new(description.Description {
+    title: "",
+    pages: [description.Page { title: "", settings: [setting] }],
+  })
+
+  draft.load(:user, copy before)
+  expect draft.fields[0].user.value() == value_of(before, setting)
+  draft.fields[0].set(:user, value)
+  after = draft.patch(:user).bytes()
+  draft.load(:user, after)
+  expect draft.edit_count() == 0 and value_of(after, setting) == value
+  expect comments(after) == comments(before)
+}
+
+test "a new value reads back, whichever byte is around the old one" {
+  setting = Setting { key: "a", label: "", help: "", kind: :list, default: :list([]) }
+  value = Value.list(each<List<Text>>([], ["x"], ["x # y", "z ; \\"]))
+  line = each(`?a=x`, `a?=x`, `a=?x`, `a=?`, `a=x?`, `a=x? # "c"`, `a=?# c`, `a=x,?"y # z" ; c`)
+  for byte in 0..256 {
+    expect_rewritable(setting, line.bytes.replace("?", [u8(byte)]), value)
+  }
+}
