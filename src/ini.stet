@@ -203,7 +203,7 @@ fn comment_start(text: [u8]) -> Size {
     byte = text[at]
     if comment_marks.has(byte) and at > 0 and spaces.has(text[at - 1]) { return at }
     if byte == '"' and is_before_word and values.closing_quote(text, at) is some(end) { at = end }
-    if not spaces.has(byte) { is_before_word = byte == ',' }
+    if not byte.is_space() { is_before_word = byte == ',' }
     at += 1
   }
 
