@@ -1,5 +1,6 @@
 // Types into the built program, PROGRAM, on a terminal of its own, and checks what it saves in a
 // file of half a million lines that it reaches through a link, and that changes while it's open.
+// It also has the program make a file, since a fake disk gives that another mode than a real one.
 import exec
 import file_details
 import io
@@ -28,6 +29,8 @@ fn large_file(tab_width: Int) -> List<u8> {
   bytes
 }
 
+fn mode_of(path: Path) -> Int? { file_details.metadata(path, follow: true)?.mode }
+
 fn main() {
   program = settings.program("PROGRAM") else panic("PROGRAM isn't set")
   options = exec.Start {
@@ -40,6 +43,7 @@ fn main() {
 
   io.save("description.json", example)
   io.save("dotfile.ini", large_file(8))
+  file_details.chmod("dotfile.ini", 0o640)
   file_details.make_symlink("dotfile.ini", "user.ini")
   :started(child) = exec.start("{program} description.json user.ini project.ini", options)
     else panic("it didn't start")
@@ -54,10 +58,16 @@ fn main() {
   wait_for(terminal, edit screen, "500003 + tab_width  =  12  ; mine")
   terminal.add("y".bytes)
   wait_for(terminal, edit screen, "Saved.")
+  terminal.add("f\r2\rsy".bytes)
+  wait_for(terminal, edit screen, "line 2│")
   terminal.add("q".bytes)
 
   // Read to the end, since it can't end while the terminal's buffer is full.
   while tasks.limit_waits(10s, () => terminal.next()) is not none {}
   if not exec.wait_for_end(child) is :exited(0) { panic("it didn't end cleanly") }
   if io.read("dotfile.ini") != large_file(12) { panic("it saved the wrong bytes") }
+
+  // A new file has the usual permissions, and an old one keeps its own.
+  if mode_of("project.ini") != mode_of("description.json") { panic("the new file's mode is odd") }
+  if mode_of("dotfile.ini") != 0o640 { panic("the old file's mode has changed") }
 }
