@@ -65,10 +65,16 @@ spec fn is_write_of(approved: FileReview, seen: Snapshot, bytes: [u8]) -> Bool {
   seen.bytes == approved.original.value and bytes == approved.patch.bytes()
 }
 
+// Others have to be able to read a project's file. The umask still applies.
+const new_file_mode = 0o666
+
 fn save_file(edit draft: Draft, file: File, approved: FileReview, path: Path) fails SaveError {
   if approved.rows.is_empty() { return }
   bytes = approved.patch.bytes()
   snapshot = Snapshot { bytes: approved.original.value }
-  snapshot.replace_if_unchanged(path, bytes) catch e { fail SaveError.failed(e) }
+  snapshot.replace_if_unchanged(path, bytes, mode: new_file_mode) catch e {
+    fail SaveError.failed(e)
+  }
+
   draft.load(file, bytes)
 }
