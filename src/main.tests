@@ -1,7 +1,8 @@
 // These tests run the real main on a simulated machine.
+import file_details
 import extra/tui
 import server/scenarios {
-  HostProcess, becomes_true, read_file, run_command, start_command, write_file,
+  HostProcess, becomes_true, main_host, read_file, run_command, start_command, write_file,
 }
 import ./helpers { down, example, right }
 
@@ -27,6 +28,12 @@ fn start_dialog(command: Str = arguments) -> HostProcess {
   process = start_command(command, has_terminal: true)
   press(process, "", "Quill settings")
   process
+}
+
+fn link(target: Path, at: Path) {
+  main_host().edit_disk(disk => with Fs, Disk, FileInfo, FileControl = edit disk {
+    file_details.make_symlink(target, at) catch e { panic("{e}") }
+  })
 }
 
 fn complaint(command: Str) -> Text {
@@ -75,5 +82,18 @@ test "two dialogs on one file keep each other's edits" with scenarios {
     press(second, "y", "Not saved")
     press(second, "sy", "Saved.")
     expect read_file("user.ini") == "[editor]\ntab_width = 5\nword_wrap = true\n"
+  })
+}
+
+test "it won't start if one layer is a link to where the other will be made" with scenarios {
+  on_machine(() => {
+    link("project.ini", "user.ini")
+    expect complaint(arguments).contains("must differ")
+  })
+}
+
+test "it won't save settings into the description" with scenarios {
+  on_machine(() => {
+    expect complaint("description.json description.json b").contains("must differ")
   })
 }
