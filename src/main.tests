@@ -97,3 +97,37 @@ test "it won't save settings into the description" with scenarios {
     expect complaint("description.json description.json b").contains("must differ")
   })
 }
+
+// Each of these leads to the file called `name`.
+fn routes_to(name: Literal) -> List<Text> {
+  link("{name}", "{name}-link")
+  link("{name}-link", "{name}-chain")
+  link(".", "{name}-folder")
+  ["{name}", "./{name}", "{name}-link", "{name}-chain", "{name}-folder/{name}"]
+}
+
+test "it starts exactly if its three paths lead to three files" with scenarios {
+  exists = each(false, true)
+  on_machine(() => {
+    if exists {
+      for name in ["a", "b"] { write_file(name, "") }
+    }
+
+    (to_a, to_b, to_description) = (routes_to("a"), routes_to("b"), routes_to("description.json"))
+    for first in to_a {
+      for second in to_a {
+        expect complaint("description.json {first} {second}").contains("must differ")
+      }
+
+      // It gets as far as the screen.
+      for second in to_b {
+        expect complaint("description.json {first} {second}").contains("can't use the terminal")
+      }
+    }
+
+    for route in to_description {
+      expect complaint("description.json {route} b").contains("must differ")
+      expect complaint("description.json a {route}").contains("must differ")
+    }
+  })
+}
