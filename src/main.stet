@@ -2,6 +2,7 @@
 //
 // A dialog for settings that come from defaults, a user file and a project file.
 import cli
+import file_details
 import io
 import screen_io { ScreenIo }
 import terminal
@@ -36,20 +37,33 @@ fn load(description_path: Path, paths: Paths) -> App {
   }
 
   var app = App.new(described)
-  is_one_file = {
+  has_repeat = {
     _ = storage.refresh(edit app.draft, paths)
-
-    // The second test covers a file that doesn't exist yet.
-    io.is_same_file(paths.user, paths.project) or io.is_within(paths.user, paths.project)
+    is_one_file(paths.user, paths.project)
+      or io.is_same_file(description_path, paths.user)
+      or io.is_same_file(description_path, paths.project)
   } catch e {
     fail Failure { message: "can't read the settings: {e}" }
   }
 
-  if is_one_file {
-    fail Failure { message: "the user file and the project file must differ" }
+  if has_repeat {
+    fail Failure { message: "the description, the user file and the project file must differ" }
   }
 
   app
+}
+
+fn is_one_file(first: Path, second: Path) -> Bool {
+  if io.stat(first) is not none or io.stat(second) is not none {
+    return io.is_same_file(first, second)
+  }
+
+  io.is_within(destination(first), destination(second))
+}
+
+// A save makes a missing file at the far end of its link, unless it won't follow that link.
+fn destination(path: Path) -> Path {
+  file_details.resolve_link(path) catch io.Error { reason: :denied, .. } { copy path }
 }
 
 // Takes over the terminal, runs the view until it ends, and then puts the terminal back.
