@@ -1,6 +1,6 @@
 import io
 import system { FakeDisk }
-import ./helpers { Dialog, down, escape, right }
+import ./helpers { Dialog, back_tab, down, escape, right }
 
 with Fs, Disk, FileInfo, FileControl = FakeDisk.new()
 
@@ -81,4 +81,20 @@ test "their other changes are no conflict, and are kept" {
   io.save("user.ini", "[editor]\nkeymap = vim\n  tab_width=8 # theirs\n")
   expect dialog.press("sy").contains("Saved.")
   expect io.read_text("user.ini") == "[editor]\nkeymap = vim\n  tab_width=9 # theirs\n"
+}
+
+fn folders(count: Int) -> Text { List.filled_by(count, n => "vendor/dir{n}").join(", ") }
+
+// The user has reset the list, and someone else has rewritten it.
+fn list_in_conflict(was: Str, theirs: Str) -> Dialog {
+  var dialog = helpers.open("files.exclude = {was}\n")
+  _ = dialog.press("{back_tab}r")
+  io.save("user.ini", "files.exclude = {theirs}\n")
+  dialog
+}
+
+test "a long old value doesn't push theirs or the answers off the screen" {
+  var dialog = list_in_conflict(folders(90), "build")
+  screen = dialog.press("s")
+  expect screen.contains("Theirs build") and screen.contains("t take theirs k keep mine")
 }
