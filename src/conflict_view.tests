@@ -98,3 +98,19 @@ test "a long old value doesn't push theirs or the answers off the screen" {
   screen = dialog.press("s")
   expect screen.contains("Theirs build") and screen.contains("t take theirs k keep mine")
 }
+
+test "on any screen, a conflict opens at their value, and the arrows show the rest" {
+  (was, theirs) = (folders(each(1, 60)) + ", old", "new, " + folders(each(1, 60)) + ", end")
+  var dialog = list_in_conflict(was, theirs), seen = ""
+  dialog.session.resize(each((80, 24), (80, 10), (40, 12)))
+  expect dialog.press("s").contains("Theirs new,")
+  for _ in 0..130 {
+    screen = dialog.press("")
+    expect screen.contains("take theirs") and screen.contains("keep")
+    seen.add(screen)
+    _ = dialog.press(down)
+  }
+
+  expect ["It was", "Mine", " old", " end"].all(part => seen.contains(part))
+  expect theirs.split(' ').all(item => seen.contains(item))
+}
