@@ -36,10 +36,13 @@ fn go_on(edit app: App, paths: Paths) {
   review_view.open(edit app, paths)
 }
 
+// Theirs comes first, since it's the one that the user hasn't seen, and any of them may be long.
 fn versions(slot: Slot) {
-  version("It was", saved_text(slot.seen))
-  version("Theirs", saved_text(slot.saved))
-  version("Mine", slot.value().map(value => written_text(value.spelling())) else "not set")
+  ui.scroll("versions", height: :fit, () => {
+    version("Theirs", saved_text(slot.saved))
+    version("Mine", slot.value().map(value => written_text(value.spelling())) else "not set")
+    version("It was", saved_text(slot.seen))
+  })
 }
 
 fn version(title: Str, text: Str) {
