@@ -121,3 +121,9 @@ test "a small screen still shows the selected field" {
   dialog.session.resize((60, 12))
   expect dialog.press(right).contains("Tab width 2 project edit hidden")
 }
+
+test "a screen of ten rows shows the selected field" {
+  var dialog = open("editor.tab_width = 8\n")
+  dialog.session.resize((80, 10))
+  expect dialog.press("").contains("Tab width 8 user")
+}
