@@ -127,3 +127,10 @@ test "a screen of ten rows shows the selected field" {
   dialog.session.resize((80, 10))
   expect dialog.press("").contains("Tab width 8 user")
 }
+
+test "the selected field has a row on any screen with room for one" {
+  var dialog = open("editor.tab_width = 8\n", "editor.tab_width = 2\n")
+  dialog.session.resize(each((80, each(8..16)), (60, each(10..16))))
+  expect dialog.press(each("", right, "{right}sy")).contains("Tab width 2 project")
+  expect dialog.press(down.repeat(3)).contains("[ ] off default")
+}
