@@ -16,6 +16,10 @@ const field_columns = [
   ui.TableColumn { title: "", width: :fixed(11) },
 ]
 
+// A panel needs a row inside its borders, and the table needs one more for its heading.
+const min_panel_rows = 3
+const min_table_rows = min_panel_rows + 1
+
 // This runs several times for each key, so the state only changes inside handlers.
 pub fn show(edit app: App, paths: Paths) {
   ui.intercept_keys(_ => {
@@ -35,7 +39,8 @@ pub fn show(edit app: App, paths: Paths) {
       field_table(edit app)
     })
 
-    layers(app.selected(), app.target, rows / 2)
+    layer_rows = min(rows / 2, rows - min_table_rows)
+    if layer_rows >= min_panel_rows { layers(app.selected(), app.target, layer_rows) }
   })
 
   notice_line(app)
