@@ -82,6 +82,12 @@ test "a byte order mark in the middle of a file is drawn" {
   expect dialog.press("rs").contains(`remove 2 - \xef\xbb\xbfeditor.tab_width = 8`)
 }
 
+test "a pasted no-break space or soft hyphen is drawn" {
+  var dialog = helpers.open("editor.tab_width =\u{a0}8\neditor.keymap = vim\u{ad}\n")
+  expect dialog.press("").contains(`user \xc2\xa08 line 1 is invalid`)
+  expect dialog.press("{down}{down}{right}s").contains(`replace 2 - editor.keymap = vim\xc2\xad`)
+}
+
 // Each field's row in the table, from its label to its source.
 fn Dialog.field_rows(edit self) -> List<Text> {
   var rows = List<Text>()
