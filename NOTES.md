@@ -33,8 +33,10 @@
   break of the file's first line. A new section goes at the end of the file.
 - Lines below a header that's empty or has no closing bracket count as unknown settings.
 - The arrows stop at a number's limits. A number that's typed or read is never rounded or clamped.
-- The review shows control characters, zero-width spaces, and bytes that aren't UTF-8, as `\xNN`,
-  and tabs as spaces. It doesn't show line breaks, or the byte order mark that starts a file.
+- Values and the review show control characters, invisible ones, spaces other than the ordinary
+  one, and bytes that aren't UTF-8, as `\xNN`, and tabs as spaces. A joiner or an emoji's variation
+  selector is left in place after a character that isn't ASCII.
+- The review doesn't show line breaks, or the byte order mark that starts a file.
 - If a save puts a blank line's LF right after a CR, the two read as one line break. The review
   gives that blank line no number in the new file.
 - Both files are read again when the review opens. If either changes during it, nothing is saved,

@@ -1,4 +1,5 @@
 // The wording and the colors that the screens share.
+import unicode
 import extra/tui { Style }
 import ./field { Field, Layer }
 import ./values { Value }
@@ -30,23 +31,32 @@ pub fn hidden_edit_warning(field: Field) -> Text {
 
 // Spells out the bytes that a terminal can't show, or would obey.
 pub fn escaped(bytes: [u8]) -> Text {
-  var text = "", at = 0
+  var text = "", at = 0, can_join = false
   while at < bytes.size {
     if bytes.decode_char(at) is some((char, size))
-        and (char == '\t' or not (char.is_unsafe_to_print() or is_invisible(char))) {
+        and (is_visible(char) or (can_join and is_joiner(char))) {
       text.push_char(char)
       at += size
+      can_join = size > 1
     } else {
       text.add("\\x{Int(bytes[at]).hex(2)}")
       at += 1
+      can_join = false
     }
   }
 
   text
 }
 
-// A zero-width space, a word joiner or a byte order mark. Each comes along unseen in pasted text.
-fn is_invisible(char: Char) -> Bool { char is '\u{200b}' | '\u{2060}' | '\u{feff}' }
+// The others, such as a no-break space or a soft hyphen, come along unseen in pasted text.
+fn is_visible(char: Char) -> Bool {
+  if char is ' '..='~' | '\t' { return true }
+  not (char.is_unsafe_to_print() or char.is_space() or unicode.is_default_ignorable(char))
+    and unicode.category(char) is not :format
+}
+
+// Some scripts and emoji need these to be drawn properly. They do nothing for ASCII.
+fn is_joiner(char: Char) -> Bool { char is '\u{200c}' | '\u{200d}' | '\u{fe0e}' | '\u{fe0f}' }
 
 expect escaped("a\u{200b}") == `a\xe2\x80\x8b`
 expect escaped(concat(["é\x1b[2J", [0xff]])) == `é\x1b[2J\xff`

@@ -1,4 +1,5 @@
 // Reads a review off the screen, as a person would, and checks a saved file against it.
+import unicode
 import extra/term_ui as ui
 import ./field { File }
 import ./helpers { Dialog }
@@ -79,9 +80,12 @@ fn appearance(content: [u8]) -> Text {
   var text = "", rest = content
   while not rest.is_empty() {
     (char, size) = rest.decode_char(0) else ('\u{0}', 1)
-    is_hidden =
-      (char.is_unsafe_to_print() and char != '\t') or char is '\u{200b}' | '\u{2060}' | '\u{feff}'
-    if is_hidden {
+    is_blank = char.is_unsafe_to_print()
+      or unicode.category(char) is :space_separator | :format
+      or unicode.is_default_ignorable(char)
+    is_joining = char is '\u{200c}' | '\u{200d}' | '\u{fe0e}' | '\u{fe0f}'
+      and not text.bytes.last_items(1).is_ascii()
+    if is_blank and not is_joining and char is not ' ' | '\t' {
       for byte in rest[..size] { text.add(`\x` + Int(byte).hex(2)) }
     } else {
       text.push_char(char)
