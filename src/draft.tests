@@ -1,6 +1,7 @@
 // Makes generated edits to generated files, and reads back what would be saved.
 import ./reference
 import ./values { Value }
+import ./helpers
 
 // These are all lists, since a list can hold the most awkward text.
 table Key | text: Str {
@@ -132,4 +133,16 @@ test "other lines and all comments are saved, in order" (sample: Sample, steps: 
     offset = saved[at..].find_bytes(part) else panic("{part} was lost")
     at += offset + part.size
   }
+}
+
+// The bytes that the dialog holds for a file's keys.
+fn key_bytes(file: [u8]) -> Int {
+  var draft = Draft.new(description.parse(helpers.example))
+  draft.load(:project, copy file)
+  draft.document(:project).lines.sum(line => if line.role is :entry(key) { key.size } else { 0 })
+}
+
+test "a long header isn't copied into every line below it" {
+  file = "[{"s".repeat(4000)}]\n" + "a=\n".repeat(1000)
+  expect key_bytes(file) <= 10 * file.size
 }
