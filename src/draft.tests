@@ -146,3 +146,10 @@ test "a long header isn't copied into every line below it" {
   file = "[{"s".repeat(4000)}]\n" + "a=\n".repeat(1000)
   expect key_bytes(file) <= 10 * file.size
 }
+
+test "under any header, the keys' size is in proportion to the file's" {
+  name = each("s", "é", "s.", " s").repeat(each(1, 10, 100, 1000))
+  header = each("[{name}]", "[{name}", "[]{name}", "[s]{name}")
+  file = "{header}\n" + "a=\n".repeat(500)
+  expect key_bytes(file) <= 10 * file.size
+}
