@@ -9,6 +9,7 @@ pub type Contents = List<u8>?
 
 pub type Draft {
   pub fields: List<Field>,  // These are in the description's order.
+  longest_key: Int,
   // The dialog copies its state at every key, so the files are shared.
   user: Frozen<Contents>,
   project: Frozen<Contents>,
@@ -17,7 +18,8 @@ pub type Draft {
 // Neither file exists until it's loaded.
 pub fn Draft.new(described: Description) -> Draft {
   fields = described.pages.flat_map(page => page.settings.map(setting => Field.new(setting)))
-  Draft { fields, user: Frozen.of(none), project: Frozen.of(none) }
+  longest_key = fields.map(each => each.setting.key.size).max() else 0
+  Draft { fields, longest_key, user: Frozen.of(none), project: Frozen.of(none) }
 }
 
 // Takes in what a file holds now, and keeps the edits that it doesn't have yet.
@@ -34,7 +36,7 @@ pub fn Draft.load(edit self, file: File, take contents: Contents) {
     other == file or @contents(other).value == (old self).contents(other).value
   }
 
-  entries = ini.parse(contents else []).entries()
+  entries = ini.parse(contents else [], @longest_key).entries()
   for edit each in @fields { each.load(file, entries.get(each.setting.key)) }
   match file {
     :user => @user = Frozen.of(contents)
@@ -93,7 +95,9 @@ pub fn Draft.patch(self, file: File) -> Patch {
   patch.plan(@document(file), @edits(file))
 }
 
-pub fn Draft.document(self, file: File) -> ini.Document { ini.parse(@contents(file).value else []) }
+pub fn Draft.document(self, file: File) -> ini.Document {
+  ini.parse(@contents(file).value else [], @longest_key)
+}
 
 // A description can't have a key twice.
 spec fn Draft.has_unique_keys(self) -> Bool {

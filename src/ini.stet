@@ -32,20 +32,24 @@ const breaks = ascii_set("\r\n")
 const comment_marks = ascii_set("#;")
 const utf8_mark: [u8] = [0xef, 0xbb, 0xbf]
 
-pub fn parse(source: [u8]) -> Document {
+// Sections whose names are longer than `longest_key` can't hold a known key, and aren't told apart.
+pub fn parse(source: [u8], longest_key: Int = Int.max_value()) -> Document {
   claim result.byte_order_mark + bytes_of(result.lines) == source
 
   start = if source.starts_with(utf8_mark) { utf8_mark.size } else { 0 }
-  Document { byte_order_mark: copy source[..start], lines: split_lines(source[start..]) }
+  Document {
+    byte_order_mark: copy source[..start],
+    lines: split_lines(source[start..], longest_key),
+  }
 }
 
-fn split_lines(source: [u8]) -> List<Line> {
+fn split_lines(source: [u8], longest_key: Int) -> List<Line> {
   claim bytes_of(result) == source and is_numbered(result)
 
   var lines = List<Line>(), section = "", start = 0
   while start < source.size {
     end = start + first_line_size(source[start..])
-    role = role_of(source[start..end], section)
+    role = role_of(source[start..end], section, longest_key)
     if role is :header(name) { section = name }
     lines.push(Line { number: lines.size + 1, bytes: copy source[start..end], role })
     start = end
@@ -61,11 +65,16 @@ fn first_line_size(source: [u8]) -> Size {
   if source[at..].starts_with("\r\n") { at + 2 } else { at + 1 }
 }
 
-fn role_of(line: [u8], section: Str) -> Role {
+fn role_of(line: [u8], section: Str, longest_key: Int) -> Role {
   text = without_marks(line).trim()
   first = text.first() else return :blank
   if comment_marks.has(first) { return :comment }
-  if first == '[' { return :header(section_name(text)) }
+  if first == '[' {
+    // Each key below holds a copy of the name, so a long one is replaced by one that no key has.
+    title = section_name(text)
+    return :header(if title.size > longest_key { "[" } else { title })
+  }
+
   (name, some(_)) = text.cut('=') else return :unrecognized
   key = name.trim().utf8_lossy()
   :entry(if section.is_empty() { key } else { "{section}.{key}" })
