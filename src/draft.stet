@@ -31,6 +31,13 @@ pub fn Draft.load(edit self, file: File, take contents: Contents) {
       and (each.slot(file).pending is none or each.slot(file).seen == before.slot(file).seen)
   }
 
+  // No edit is lost, in this file or the other.
+  claim every index, each in @fields {
+    before = (old @fields)[index]
+    field.carries_edit_over(before.slot(file), each.slot(file))
+      and field.differs_only_in(file, before, each)
+  }
+
   claim @contents(file).value == old contents
   claim every other: File {
     other == file or @contents(other).value == (old self).contents(other).value

@@ -149,7 +149,7 @@ pub fn Field.has_hidden_edit(self) -> Bool {
 
 pub fn Field.edit_count(self) -> Size { File.all.count(file => @slot(file).pending is not none) }
 
-spec fn differs_only_in(file: File, before: Field, after: Field) -> Bool {
+pub spec fn differs_only_in(file: File, before: Field, after: Field) -> Bool {
   before.setting == after.setting
     and every other: File { other == file or before.slot(other) == after.slot(other) }
 }
@@ -190,21 +190,24 @@ pub fn Field.keep_edit(edit self, file: File) {
   @edit_slot(file, (edit slot) => slot.seen = slot.saved)
 }
 
-// Takes in what the file says now. An edit stays, unless the file has caught up with it.
+// An edit stays, unless the file has caught up with it. If it stays, it has a conflict exactly if
+// the file no longer has what it was to replace.
+pub spec fn carries_edit_over(before: Slot, after: Slot) -> Bool {
+  wanted = before.pending else return after.pending is none
+  if after.pending is none {
+    return match wanted {
+      :set(value) => after.saved is :valid(_, held) and held == value
+      :reset => after.saved is :absent
+    }
+  }
+
+  after.pending == wanted and after.has_conflict() == (after.saved.texts() != before.seen.texts())
+}
+
+// Takes in what the file says now.
 pub fn Field.load(edit self, file: File, entry: ini.Entry?) {
   claim @slot(file).saved.is_from(entry)
-  claim if (old self).slot(file).pending is none { @slot(file).pending is none }
-  claim if (old self).slot(file).pending is not none {
-    @slot(file).value() == (old self).slot(file).value()
-  }
-
-  // An edit that's left has a conflict exactly if the file no longer has what it was to replace.
-  claim if @slot(file).pending is not none {
-    @slot(file).pending == (old self).slot(file).pending
-      and @slot(file).has_conflict()
-        == (@slot(file).saved.texts() != (old self).slot(file).seen.texts())
-  }
-
+  claim carries_edit_over((old self).slot(file), @slot(file))
   claim differs_only_in(file, old self, self)
 
   saved = judge(entry, @setting.kind)
