@@ -27,6 +27,22 @@ pub spec fn is_last_for(lines: [Line], key: Str, number: Int) -> Bool {
 
 pub spec fn bytes_of(lines: [Line]) -> [u8] { lines.flat_map(line => line.bytes) }
 
+// So replacing or removing a Line can't take some of its neighbor with it.
+spec fn are_whole_lines(lines: [Line]) -> Bool {
+  every index, line in lines {
+    is_one_line(line.bytes) and (index == lines.size - 1 or ends_in_break(line.bytes))
+  }
+}
+
+// It has a line break only at its end.
+spec fn is_one_line(bytes: [u8]) -> Bool {
+  every at in 0..bytes.size - 1 {
+    bytes[at] != '\n' and (bytes[at] != '\r' or (at == bytes.size - 2 and bytes[at + 1] == '\n'))
+  }
+}
+
+spec fn ends_in_break(bytes: [u8]) -> Bool { bytes.last() is some('\n' | '\r') }
+
 const spaces = ascii_set(" \t")
 const breaks = ascii_set("\r\n")
 const comment_marks = ascii_set("#;")
@@ -35,6 +51,8 @@ const utf8_mark: [u8] = [0xef, 0xbb, 0xbf]
 // Sections whose names are longer than `longest_key` can't hold a known key, and aren't told apart.
 pub fn parse(source: [u8], longest_key: Int = Int.max_value()) -> Document {
   claim result.byte_order_mark + bytes_of(result.lines) == source
+  claim result.byte_order_mark.is_empty() or result.byte_order_mark == utf8_mark
+  claim are_whole_lines(result.lines)
 
   start = if source.starts_with(utf8_mark) { utf8_mark.size } else { 0 }
   Document {
@@ -45,9 +63,13 @@ pub fn parse(source: [u8], longest_key: Int = Int.max_value()) -> Document {
 
 fn split_lines(source: [u8], longest_key: Int) -> List<Line> {
   claim bytes_of(result) == source and is_numbered(result)
+  claim are_whole_lines(result)
 
   var lines = List<Line>(), section = "", start = 0
   while start < source.size {
+    invariant are_whole_lines(lines)
+    invariant start == source.size or every line in lines { ends_in_break(line.bytes) }
+
     end = start + first_line_size(source[start..])
     role = role_of(source[start..end], section, longest_key)
     if role is :header(name) { section = name }
@@ -60,6 +82,8 @@ fn split_lines(source: [u8], longest_key: Int) -> List<Line> {
 
 fn first_line_size(source: [u8]) -> Size {
   claim result <= source.size
+  claim is_one_line(source[..result])
+  claim result == source.size or ends_in_break(source[..result])
 
   at = source.find_in(breaks) else return source.size
   if source[at..].starts_with("\r\n") { at + 2 } else { at + 1 }
