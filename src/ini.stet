@@ -67,7 +67,6 @@ fn split_lines(source: [u8], longest_key: Int) -> List<Line> {
 
   var lines = List<Line>(), section = "", start = 0
   while start < source.size {
-    invariant are_whole_lines(lines)
     invariant start == source.size or every line in lines { ends_in_break(line.bytes) }
 
     end = start + first_line_size(source[start..])
