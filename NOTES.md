@@ -3,11 +3,20 @@
 ## Open questions
 - SPEC.md names no file format. The settings files are INI, with one setting on each line, and the
   description is JSON. An application that uses TOML, YAML or JSON files would need another reader.
+- Which INI does the application read? The dialog knows no `key: value` and no value that goes on
+  over indented lines, as Python's configparser does. If such a value ends a section and its last
+  line has an `=`, a new line copies that indent, and configparser takes it for more of the value.
+- Can a settings file be UTF-16? The dialog finds no settings in one, and a save adds UTF-8 lines
+  to it. It could refuse such a file, or convert it.
 - SPEC.md doesn't say what the application does with a value that its description rules out, or
   with a setting that one file gives twice. The dialog supposes that the last line counts, and that
   if its value is invalid, the application falls back to the layer below.
 - SPEC.md doesn't say who wins when someone else changes a setting that has an unsaved edit. The
   dialog asks, and saves nothing until it has an answer.
+- Does the application write these files too? Its write in the instant between the dialog's last
+  check and the save is lost. Only a lock that both of them take would prevent that.
+- Should a save be all or nothing across both files, and make a missing folder? It does neither,
+  since it may write only the two files. Either needs access to their folders.
 
 ## Rules that must always hold
 1. The value I see is the project's if it has one, or else mine, or else the default, and the
@@ -32,11 +41,13 @@
 - A new line goes at the end of its section, indented like the setting above it, with the line
   break of the file's first line. A new section goes at the end of the file.
 - Lines below a header that's empty or has no closing bracket count as unknown settings.
+- A number may have a sign or an exponent, as in `1e1`. Any value may end in a comma.
 - The arrows stop at a number's limits. A number that's typed or read is never rounded or clamped.
 - Values and the review show control characters, invisible ones, spaces other than the ordinary
   one, and bytes that aren't UTF-8, as `\xNN`, and tabs as spaces. A joiner or an emoji's variation
   selector is left in place after a character that isn't ASCII.
-- The review doesn't show line breaks, or the byte order mark that starts a file.
+- The review doesn't show line breaks, the byte order mark that starts a file, or how many spaces
+  there are where a line ends or wraps.
 - If a save puts a blank line's LF right after a CR, the two read as one line break. The review
   gives that blank line no number in the new file.
 - Both files are read again when the review opens. If either changes during it, nothing is saved,
@@ -49,5 +60,10 @@
 - The two files are saved one after the other, the project's first, so a failure can leave just
   that one saved. The dialog keeps the edits that weren't saved.
 - A missing file counts as empty, and is made when it has an edit to save. Its folder has to exist.
+  It gets the permissions that the umask allows.
+- A save replaces the file, and keeps its permissions. A symbolic link to it still works, but
+  another hard link keeps the old contents.
+- On a short screen the layers give way to the selected field's row, which needs 8 rows at 80
+  columns.
 - Ctrl-C drops unsaved edits without asking, and exits with 130. The exit code is 1 if the dialog
-  can't start, as when both layers name one file, and 2 for a wrong command line.
+  can't start, as when two of its three paths lead to one file, and 2 for a wrong command line.

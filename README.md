@@ -39,7 +39,7 @@ saves changes without disturbing the comments or layout of hand-edited files.
 | q | Quit, after asking about any unsaved edits |
 
 If someone else has changed a setting that you've edited, s first shows their value beside yours.
-Then t takes theirs, k keeps yours, and Esc leaves the choice for later.
+Then t takes theirs, k keeps yours, and Esc leaves the choice for later. ↑ ↓ scroll long values.
 
 ## The description
 
@@ -70,6 +70,8 @@ Proved, for every input:
   Working out a line's key or section, and reading a value from it, are only tested.
 - **Other lines.** A review accounts for every byte of both files, and only replaces or removes
   lines whose key has an unsaved edit in that file. The others keep their bytes and their order.
+  A file is split into lines at its line breaks, and nowhere else. That CR LF is one break, and not
+  two, is only tested.
 - **Edits.** A review has every edit, given that no two settings share a key. A new value replaces
   its key's last line and no earlier one. If the key has no line, it gets exactly one, in its
   section, with its name and that value. The only other new lines are a header for such a line and
@@ -86,11 +88,11 @@ Proved, for every input:
   it writes the bytes of the review that it's given, each to its own file. It succeeds only once it
   has written each file that has a change, and a save that fails gives a warning. That this is the
   review on the screen, and its line numbers, are only tested.
-- **Other people's changes.** When a file is read again, an edit is in conflict if a line for its
-  key has come, gone or changed its value, unless the file now has what the edit asks for. Changing
-  it to another edit keeps the conflict, and no review is made while there's one. A save only asks
-  to replace the bytes that its review was made from. That the files are read again at s, and that
-  it takes k to overrule a conflict, are only tested.
+- **Other people's changes.** When a file is read again, each edit is kept, unless the file now has
+  what it asks for. It's in conflict if a line for its key has come, gone or changed its value.
+  Changing it to another edit keeps the conflict, and no review is made while there's one. A save
+  only asks to replace the bytes that its review was made from. That the files are read again at s,
+  and that it takes k to overrule a conflict, are only tested.
 
 Only tested:
 - The screens and the keys. On generated files and edits, and with random keys, the review's lines
@@ -100,7 +102,8 @@ Only tested:
   UTF-8. The judge is a second reader, src/reference.tests, which is written from this page. No real
   application's reader has been tried.
 - Saves that meet a changed file, a second dialog, a failing disk or a power cut.
-- The built program, on a file of half a million lines.
+- That the three paths lead to three files, and that a long header doesn't multiply the memory used.
+- The built program, on a file of half a million lines, and the permissions of the files it saves.
 
 Checked at run time:
 - That a file still has the bytes that its review was made from, just before it's replaced.
