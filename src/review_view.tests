@@ -84,3 +84,13 @@ test "there's no review without an edit, or without a readable file" {
   Fs.denied = ["project.ini"]
   expect dialog.press("{right}s").contains("Can't read project.ini")
 }
+
+test "a setting with a colon is read, and an edit replaces its line" {
+  var dialog = helpers.open("[editor]\ntab_width: 8\n[files]\nexclude = a:b\n")
+  expect dialog.press(back_tab).contains("Excluded files a:b user")
+  expect dialog.press("\t").contains("Tab width 8 user")
+  screen = dialog.press("{right}s")
+  expect screen.contains("replace 2 - tab_width: 8") and screen.contains("with 2 + tab_width: 9")
+  _ = dialog.press("y")
+  expect io.read_text("user.ini") == "[editor]\ntab_width: 9\n[files]\nexclude = a:b\n"
+}
