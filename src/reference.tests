@@ -26,7 +26,8 @@ pub fn lines_of(file: [u8]) -> List<Line> {
       } else {
         "{name.trim().utf8_lossy()}."
       }
-    } else if text.cut('=') is (name, some(rest)) {
+    } else if text.find_where(byte => byte is '=' | ':') is some(mark) {
+      (name, rest) = (text[..mark], text[mark + 1..])
       end = value_size(rest)
       line.key = prefix + name.trim().utf8_lossy()
       (line.value, line.comment) = (copy rest[..end].trim(), copy rest[end..])

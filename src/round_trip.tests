@@ -136,6 +136,7 @@ test "a new value reads back, whichever byte is around the old one" {
   setting = Setting { key: "a", label: "", help: "", kind: :list, default: :list([]) }
   value = Value.list(each<List<Text>>([], ["x"], ["x # y", "z ; \\"]))
   line = each(`?a=x`, `a?=x`, `a=?x`, `a=?`, `a=x?`, `a=x? # "c"`, `a=?# c`, `a=x,?"y # z" ; c`)
+    .replace("=", each("=", ":"))
   for byte in 0..256 {
     expect_rewritable(setting, line.bytes.replace("?", [u8(byte)]), value)
   }

@@ -13,12 +13,14 @@ table Key     | section: Str | word: Str     | spellings: Str {
   autosave_ms | "files"      | "autosave_ms" | `0|9223372036854775807|9223372036854775808`
 }
 
-table Layout | indent: Str | equals: Str | trailer: Str {
-  plain      | ""          | " = "       | ""
-  tight      | ""          | "="         | ""
-  padded     | "  "        | "   =  "    | "  "
-  commented  | ""          | " = "       | " # why"
-  tabbed     | "\t"        | "\t=\t"     | "\t; \"quoted\", = [x]"
+table Layout | indent: Str | mark: Str | trailer: Str {
+  plain      | ""          | " = "     | ""
+  tight      | ""          | "="       | ""
+  padded     | "  "        | "   =  "  | "  "
+  commented  | ""          | " = "     | " # why"
+  colon      | ""          | ": "      | " # a = b"
+  bare_colon | ""          | ":"       | ""
+  tabbed     | "\t"        | "\t=\t"   | "\t; \"quoted\", = [x]"
 }
 
 table Break | text: Str {
@@ -110,5 +112,5 @@ fn Key.spelling(self, choice: u8) -> Str {
 }
 
 fn entry(key: Key, layout: Layout, value: [u8]) -> List<u8> {
-  concat([layout.indent, key.word, layout.equals, value, layout.trailer])
+  concat([layout.indent, key.word, layout.mark, value, layout.trailer])
 }
