@@ -3,7 +3,7 @@
 ## Open questions
 - SPEC.md names no file format. The settings files are INI, with one setting on each line, and the
   description is JSON. An application that uses TOML, YAML or JSON files would need another reader.
-- Which INI does the application read? The dialog knows no `key: value` and no value that goes on
+- Which INI does the application read? The dialog knows no value that goes on
   over indented lines, as Python's configparser does. If such a value ends a section and its last
   line has an `=`, a new line copies that indent, and configparser takes it for more of the value.
 - Can a settings file be UTF-16? The dialog finds no settings in one, and a save adds UTF-8 lines

@@ -62,6 +62,8 @@ of a line or after a space. Put an option or an item in double quotes if it has 
 a comment mark in it. Inside quotes, `\"` and `\\` are the only escapes. A line ends in LF, CR LF
 or CR, and a byte order mark at its start is kept, but isn't part of it.
 
+A name ends at its line's first `=` or `:`. An edit keeps that mark, and new lines use `=`.
+
 ## What's proved, and what's tested
 
 Proved, for every input:

@@ -46,6 +46,7 @@ spec fn ends_in_break(bytes: [u8]) -> Bool { bytes.last() is some('\n' | '\r') }
 const spaces = ascii_set(" \t")
 const breaks = ascii_set("\r\n")
 const comment_marks = ascii_set("#;")
+const name_ends = ascii_set("=:")
 const utf8_mark: [u8] = [0xef, 0xbb, 0xbf]
 
 // Sections whose names are longer than `longest_key` can't hold a known key, and aren't told apart.
@@ -98,8 +99,8 @@ fn role_of(line: [u8], section: Str, longest_key: Int) -> Role {
     return :header(if title.size > longest_key { "[" } else { title })
   }
 
-  (name, some(_)) = text.cut('=') else return :unrecognized
-  key = name.trim().utf8_lossy()
+  name_size = text.find_in(name_ends) else return :unrecognized
+  key = text[..name_size].trim().utf8_lossy()
   :entry(if section.is_empty() { key } else { "{section}.{key}" })
 }
 
@@ -178,7 +179,7 @@ fn Line.value(self) -> List<u8> { copy @parts().value }
 pub fn Line.with_value(self, value: Str) -> List<u8> {
   parts = @parts()
   gap = if value.is_empty() { "".bytes } else { parts.gap }
-  concat([parts.name, "=", gap, value, parts.trailer, @line_break()])
+  concat([parts.lead, gap, value, parts.trailer, @line_break()])
 }
 
 // Returns an entry's bytes with only its comment left, or none if it has no comment.
@@ -214,18 +215,22 @@ pub fn new_entry(name: Str, value: Str) -> Text {
 
 fn Line.indent(self) -> [u8] { @bytes[..@bytes.skip(0, spaces)] }
 
-// An entry is its name, "=", a gap, its value, and a trailer of spaces and perhaps a comment.
-data Parts { name: [u8], gap: [u8], value: [u8], trailer: [u8] }
+// An entry is a lead, which is its name and an equals sign or a colon, then a gap, its value, and a
+// trailer of spaces and perhaps a comment.
+data Parts { lead: [u8], gap: [u8], value: [u8], trailer: [u8] }
 
 fn Line.parts(self) -> Parts {
-  (name, some(rest)) = @content().cut('=') else panic("an entry has an equals sign")
+  content = @content()
+  name_size = content.find_in(name_ends) else panic("an entry has an equals sign or a colon")
+  (lead, rest) = (content[..=name_size], content[name_size + 1..])
   padded = rest[..comment_start(rest)].trim_end()
   value = padded.trim_start()
 
-  // A missing value has no gap to go by, so that mirrors the other side of the equals sign.
-  is_mirrored = value.is_empty() and name.ends_with(" ")
-  gap = if is_mirrored { " ".bytes } else { padded[..padded.size - value.size] }
-  Parts { name, gap, value, trailer: rest[padded.size..] }
+  // A missing value has no gap to go by. It gets one after a colon, or to mirror the other side of
+  // an equals sign.
+  needs_gap = value.is_empty() and (lead.ends_with(":") or lead.ends_with(" ="))
+  gap = if needs_gap { " ".bytes } else { padded[..padded.size - value.size] }
+  Parts { lead, gap, value, trailer: rest[padded.size..] }
 }
 
 // A comment starts at a # or ; that follows a space and isn't inside a quoted word.

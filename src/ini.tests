@@ -11,6 +11,10 @@ test "a key begins with its section" {
   expect entries_of("a = 1\nb.c=2\n\n[ d.e ] # why\n\tf = 3") == "1:a=<1> 2:b.c=<2> 5:d.e.f=<3>"
 }
 
+test "a name ends at the first equals sign or colon" {
+  expect entries_of("a: 1\nb = c:d\ne:f=g\n[h:i]\nj :") == "1:a=<1> 2:b=<c:d> 3:e=<f=g> 5:h:i.j=<>"
+}
+
 test "the last line for a key counts" {
   expect entries_of("a.b = 1\n[a]\nb = 2\n[c]\n[a]\nb = 3\n") == "6:a.b=<3>"
 }
@@ -46,6 +50,8 @@ test "a comment follows a space, outside quotes" {
 test "a new value leaves the rest of its line alone" {
   expect line_of("\ta   =  1  # one \r\n").with_value("22") == "\ta   =  22  # one \r\n"
   expect line_of("a=1").with_value("2") == "a=2"
+  expect line_of("a:b=c").with_value("2") == "a:2"
+  expect line_of("a:").with_value("2") == "a: 2"
   expect line_of("a = # none yet\n").with_value("x") == "a = x # none yet\n"
   expect line_of("a = x # some\n").with_value("") == "a = # some\n"
 }
@@ -58,6 +64,7 @@ test "a comment can outlive its entry" {
 test "a new entry is laid out like its neighbor" {
   expect line_of("\ta = 1 # one\n").similar_entry("b", "2") == "\tb = 2"
   expect line_of("a=1\n").similar_entry("b", "2") == "b=2"
+  expect line_of("a: 1\n").similar_entry("b", "2") == "b = 2"
 }
 
 test "any bytes can be read" (source: List<u8>) {
