@@ -15,6 +15,14 @@ pub const left = "\x1b[D"
 pub const back_tab = "\x1b[Z"
 pub const escape = "\x1b"
 
+// ASCII text as UTF-16, with its byte order mark.
+pub fn utf16(text: Str, is_big_endian: Bool) -> List<u8> {
+  units: List<u16> = [0xfeff]
+  (units + text.bytes.map(byte => u16(byte))).flat_map(unit => {
+    copy (if is_big_endian { unit.be_bytes() } else { unit.le_bytes() })[..]
+  })
+}
+
 pub data Dialog { app: App, session: ui.Session }
 
 pub fn paths() -> Paths { Paths { user: "user.ini", project: "project.ini" } }

@@ -2,9 +2,10 @@
 import file_details
 import extra/tui
 import server/scenarios {
-  HostProcess, becomes_true, main_host, read_file, run_command, start_command, write_file,
+  HostProcess, becomes_true, main_host, read_file, read_file_bytes, run_command, start_command,
+  write_file,
 }
-import ./helpers { down, example, right }
+import ./helpers { down, example, right, utf16 }
 
 const arguments = "description.json user.ini project.ini"
 
@@ -36,6 +37,12 @@ fn link(target: Path, at: Path) {
   })
 }
 
+fn make_pipe(at: Path) {
+  main_host().edit_disk(disk => with Fs, Disk, FileInfo, FileControl = edit disk {
+    file_details.make_pipe(at, 0o644) catch e { panic("{e}") }
+  })
+}
+
 fn complaint(command: Str) -> Text {
   outcome = run_command(command)
   expect outcome.exit_code == 1
@@ -59,6 +66,26 @@ test "it says why it can't start" with scenarios {
     expect complaint("description.json folder b").contains("can't read the settings")
     expect complaint("description.json a ./a").contains("must differ")
     expect complaint(arguments).contains("can't use the terminal")
+  })
+}
+
+test "it won't start on a UTF-16 file, and asks for UTF-8" with scenarios {
+  name = each<Literal>("user.ini", "project.ini")
+  bytes = utf16("[editor]\ntab_width = 8\n", each(false, true))
+  on_machine(() => {
+    write_file("{name}", bytes)
+    message = complaint(arguments)
+    expect [name, "UTF-16", "UTF-8"].all(part => message.contains(part))
+    expect read_file_bytes("{name}") == bytes
+  })
+}
+
+test "it won't start on a named pipe" with scenarios {
+  name = each<Literal>("user.ini", "project.ini")
+  on_machine(() => {
+    make_pipe("{name}")
+    message = complaint(arguments)
+    expect message.contains(name) and message.contains("named pipe")
   })
 }
 
