@@ -1,7 +1,9 @@
+import file_details
 import io
 import system { FakeDisk }
 import ./drawn
-import ./helpers { back_tab, down, escape, right }
+import ./field { File }
+import ./helpers { back_tab, down, escape, right, utf16 }
 
 with Fs, Disk, FileInfo, FileControl = FakeDisk.new()
 
@@ -93,4 +95,42 @@ test "a setting with a colon is read, and an edit replaces its line" {
   expect screen.contains("replace 2 - tab_width: 8") and screen.contains("with 2 + tab_width: 9")
   _ = dialog.press("y")
   expect io.read_text("user.ini") == "[editor]\ntab_width: 9\n[files]\nexclude = a:b\n"
+}
+
+table Unreadable | reason: Str {
+  little_endian  | "UTF-16"
+  big_endian     | "UTF-16"
+  pipe           | "named pipe"
+}
+
+test "whenever either file becomes unreadable, nothing is saved and the edits wait" {
+  (path, kind) = (helpers.paths().of_file(each(File.all)), each(Unreadable.all))
+  (keys_before, keys_after) = each(("", "s"), ("s", "y"), ("q", "s"))
+  var dialog = helpers.open(user, user)
+  _ = dialog.press("{right}f{down}{right}{keys_before}")
+  io.remove(path)
+  if kind is :pipe {
+    file_details.make_pipe(path, 0o644)
+  } else {
+    io.save(path, utf16(user, kind is :big_endian))
+  }
+
+  before = copy Fs.files
+  screen = dialog.press(keys_after)
+  expect screen.contains("Can't read {path.display()}") and screen.contains(kind.reason)
+  expect dialog.press("sy").contains("2 unsaved edits") and Fs.files == before
+
+  io.remove(path)
+  io.save(path, user)
+  expect dialog.press("sy").contains("Saved")
+  expect io.read_text("user.ini") == user.replace("8", "9")
+  expect io.read_text("project.ini") == "{user}word_wrap = true\n"
+}
+
+test "a save doesn't bring a UTF-16 mark to the top of a file" {
+  file = concat(["editor.tab_width = 8\n", utf16("# joined\n", each(false, true))])
+  var dialog = helpers.open(file)
+  screen = dialog.press("f{right}frsy")
+  expect screen.contains("Not saved: the user file") and screen.contains("2 unsaved edits")
+  expect io.read("user.ini") == file and io.read("project.ini").is_empty()
 }

@@ -1,6 +1,7 @@
 // Types into the built program, PROGRAM, on a terminal of its own, and checks what it saves in a
 // file of half a million lines that it reaches through a link, and that changes while it's open.
 // It also has the program make a file, since a fake disk gives that another mode than a real one.
+// And it gives the program a real named pipe, which would block a read.
 import exec
 import file_details
 import io
@@ -70,4 +71,11 @@ fn main() {
   // A new file has the usual permissions, and an old one keeps its own.
   if mode_of("project.ini") != mode_of("description.json") { panic("the new file's mode is odd") }
   if mode_of("dotfile.ini") != 0o640 { panic("the old file's mode has changed") }
+
+  file_details.make_pipe("pipe.ini", 0o644)
+  :started(refusing) = exec.start("{program} description.json pipe.ini project.ini", options)
+    else panic("it didn't start")
+  output = Exec.stream(refusing, :input) else panic("it has no terminal")
+  wait_for(output, edit screen, "named pipe")
+  if not exec.wait_for_end(refusing) is :exited(1) { panic("it didn't refuse the pipe") }
 }
