@@ -6,8 +6,6 @@
 - Which INI does the application read? The dialog knows no value that goes on
   over indented lines, as Python's configparser does. If such a value ends a section and its last
   line has an `=`, a new line copies that indent, and configparser takes it for more of the value.
-- Can a settings file be UTF-16? The dialog finds no settings in one, and a save adds UTF-8 lines
-  to it. It could refuse such a file, or convert it.
 - SPEC.md doesn't say what the application does with a value that its description rules out, or
   with a setting that one file gives twice. The dialog supposes that the last line counts, and that
   if its value is invalid, the application falls back to the layer below.
@@ -59,6 +57,8 @@
   edit, or changing it to what the file now has, takes their value.
 - The two files are saved one after the other, the project's first, so a failure can leave just
   that one saved. The dialog keeps the edits that weren't saved.
+- Nothing is saved if a reset would bring a stray UTF-16 byte order mark to the top of a file, since
+  the dialog couldn't open that file again.
 - A missing file counts as empty, and is made when it has an edit to save. Its folder has to exist.
   It gets the permissions that the umask allows.
 - A save replaces the file, and keeps its permissions. A symbolic link to it still works, but

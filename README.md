@@ -64,6 +64,10 @@ or CR, and a byte order mark at its start is kept, but isn't part of it.
 
 A name ends at its line's first `=` or `:`. An edit keeps that mark, and new lines use `=`.
 
+A settings file is refused if it's a named pipe, or begins with a UTF-16 byte order mark. At the
+start, the dialog exits with 1 and says why. If a file becomes one of those later, it warns, saves
+nothing and keeps your edits. UTF-16 without a mark isn't detected, and a save would spoil it.
+
 ## What's proved, and what's tested
 
 Proved, for every input:
@@ -103,6 +107,7 @@ Only tested:
   generated, with every kind of setting, byte order marks, mixed line breaks and bytes that aren't
   UTF-8. The judge is a second reader, src/reference.tests, which is written from this page. No real
   application's reader has been tried.
+- Refusing UTF-16 and named pipes.
 - Saves that meet a changed file, a second dialog, a failing disk or a power cut.
 - That the three paths lead to three files, and that a long header doesn't multiply the memory used.
 - The built program, on a file of half a million lines, and the permissions of the files it saves.

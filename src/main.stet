@@ -43,7 +43,12 @@ fn load(description_path: Path, paths: Paths) -> App {
       or io.is_same_file(description_path, paths.user)
       or io.is_same_file(description_path, paths.project)
   } catch e {
-    fail Failure { message: "can't read the settings: {e}" }
+    reason: LogLine = match e {
+      storage.Refusal(refusal) => "{refusal.path}: {refusal.flaw.message}"
+      io.Error(cause) => "{cause}"
+    }
+
+    fail Failure { message: "can't read the settings: {reason}" }
   }
 
   if has_repeat {

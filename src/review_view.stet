@@ -6,7 +6,7 @@ import ./app { App, Notice }
 import ./display { muted, strong, warning }
 import ./field { File }
 import ./review { Review, Row }
-import ./storage { Paths }
+import ./storage { Paths, Refusal }
 
 table Action | verb: Str | sign: Str | style: Style {
   keep       | ""        | " "       | muted
@@ -23,7 +23,11 @@ type Item =
 // The files are read again first, so that the review is of what's there now.
 pub fn open(edit app: App, paths: Paths) {
   _ = storage.refresh(edit app.draft, paths) catch e {
-    app.notice = :warning("Can't read {e.unquoted()}.")
+    app.notice = :warning(match e {
+      Refusal(refusal) => refusal_text(refusal)
+      io.Error(cause) => "Can't read {cause.unquoted()}."
+    })
+
     return
   }
 
@@ -61,6 +65,9 @@ fn save(edit app: App, approved: Review, paths: Paths) -> Notice {
     return :warning(match e {
       :changed_on_disk(file) =>
         "Not saved: the {file.name} file has changed. Press s to review again."
+      :refused(refusal) => "Not saved. {refusal_text(refusal)}"
+      :would_be_refused(file) =>
+        "Not saved: the {file.name} file would begin with a UTF-16 byte order mark."
       :failed(io.Error { reason: :missing, path, .. }) =>
         "Make the folder for {path}, and save again."
       :failed(cause) => "The save stopped at {cause.unquoted()}. Unsaved edits are still here."
@@ -71,6 +78,8 @@ fn save(edit app: App, approved: Review, paths: Paths) -> Notice {
   keys = approved.hidden.map(each => each.setting.key).join(", ")
   :warning("Saved, but {hidden_count(approved)}: {keys}.")
 }
+
+fn refusal_text(refusal: Refusal) -> Text { "Can't read {refusal.path}: {refusal.flaw.message}." }
 
 fn hidden_count(shown: Review) -> Text {
   "{shown.hidden.size.with_noun("edit is", "edits are")} hidden by the project file"

@@ -1,7 +1,7 @@
 // Reads and writes the two settings files.
 import file_changes { Snapshot }
 import io
-import ./draft { Draft }
+import ./draft { Contents, Draft }
 import ./field { File }
 import ./review { FileReview, Review }
 
@@ -14,11 +14,28 @@ pub fn Paths.of_file(self, file: File) -> Path {
   }
 }
 
+// A file that would hang a read, or that a save would spoil.
+pub data Refusal { path: Text, flaw: Flaw }
+
+pub table Flaw | message: LogLine {
+  pipe         | "it's a named pipe"
+  utf16        | "it's UTF-16, and has to be saved as UTF-8"
+}
+
+fn contents_of(path: Path) -> Contents {
+  if io.stat(path)?.kind == :pipe { fail Refusal { path: path.display(), flaw: :pipe } }
+  contents = file_changes.snapshot(path).bytes
+  if has_utf16_mark(contents else []) { fail Refusal { path: path.display(), flaw: :utf16 } }
+  contents
+}
+
+fn has_utf16_mark(bytes: [u8]) -> Bool { bytes is [0xff, 0xfe, ..] | [0xfe, 0xff, ..] }
+
 // Brings the draft up to date with the disk, and returns the files that had changed there.
 pub fn refresh(edit draft: Draft, paths: Paths) -> List<File> {
   var changed = List<File>()
   for file in File.all {
-    contents = file_changes.snapshot(paths.of_file(file)).bytes
+    contents = contents_of(paths.of_file(file))
     if contents == draft.contents(file).value { continue }
     draft.load(file, contents)
     changed.push(file)
@@ -27,7 +44,11 @@ pub fn refresh(edit draft: Draft, paths: Paths) -> List<File> {
   changed
 }
 
-pub type SaveError = changed_on_disk(File) | failed(io.Error)
+pub type SaveError =
+  | changed_on_disk(File)
+  | refused(Refusal)
+  | would_be_refused(File)
+  | failed(io.Error)
 
 // Saves the review of this draft. After a failure, the draft still has each edit that isn't saved.
 pub fn save(edit draft: Draft, approved: Review, paths: Paths) fails SaveError {
@@ -52,8 +73,21 @@ pub fn save(edit draft: Draft, approved: Review, paths: Paths) fails SaveError {
   }
 
   // A file with no edits is checked too, since a change to it may hide an edit to the other.
-  changed = refresh(edit draft, paths) catch e { fail SaveError.failed(e) }
+  changed = refresh(edit draft, paths) catch e {
+    match e {
+      Refusal(refusal) => fail SaveError.refused(refusal)
+      io.Error(cause) => fail SaveError.failed(cause)
+    }
+  }
+
   if changed.first() is some(file) { fail SaveError.changed_on_disk(file) }
+
+  // Removing a file's first line can bring a stray mark to the top.
+  for file in File.all {
+    if has_utf16_mark(approved.of_file(file).patch.bytes()) {
+      fail SaveError.would_be_refused(file)
+    }
+  }
 
   // The project goes first. Otherwise a failure between the two could leave a saved user edit
   // hidden behind an override that was about to be removed.

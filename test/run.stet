@@ -37,6 +37,7 @@ fn main() {
   options = exec.Start {
     input: :terminal,
     output: :terminal,
+    error: :terminal,
     rows: 24,
     columns: 80,
     input_permit: exec.any_input(),
@@ -76,6 +77,7 @@ fn main() {
   :started(refusing) = exec.start("{program} description.json pipe.ini project.ini", options)
     else panic("it didn't start")
   output = Exec.stream(refusing, :input) else panic("it has no terminal")
+  screen = tui.Pane.new(80, 24, 0)
   wait_for(output, edit screen, "named pipe")
   if not exec.wait_for_end(refusing) is :exited(1) { panic("it didn't refuse the pipe") }
 }
