@@ -1,0 +1,72 @@
+// Values that go on over indented lines, from the keys to the saved file.
+import io
+import system { FakeDisk }
+import ./helpers { back_tab, down, open, right }
+
+with Fs, Disk, FileInfo, FileControl = FakeDisk.new()
+
+const excludes = "[files]\nexclude =\n    build  # big\n\n    # old\n    dist\n"
+
+// The user file, once these keys have been pressed and the edits saved.
+fn saved(user: Str, keys: Str) -> Text {
+  var dialog = open(user)
+  expect dialog.press("{keys}sy").contains("Saved.")
+  io.read_text("user.ini")
+}
+
+test "a list has the items on its continuing lines" {
+  var dialog = open(excludes)
+  screen = dialog.press(back_tab)
+  expect screen.contains("Excluded files build, dist user")
+  expect screen.contains("user build, dist line 2")
+
+  dialog = open("[files]\nexclude = .git,\n  a, b  # ours\n  c\n")
+  expect dialog.press(back_tab).contains("Excluded files .git, a, b, c user")
+}
+
+test "a reset removes all of a setting's lines, but no comment or blank line" {
+  var dialog = open(excludes)
+  expect dialog.press("{back_tab}rsy").contains("Excluded files .git default")
+  expect io.read_text("user.ini") == "[files]\n    # big\n\n    # old\n"
+}
+
+test "an unknown setting's value sets nothing, and takes in no new setting" {
+  user = "[editor]\nenv =\n    A=1\n    keymap=vim\n"
+  var dialog = open(user)
+  screen = dialog.press("{down}{down}r")
+  expect screen.contains("Keymap standard default") and not screen.contains("unsaved")
+  expect saved(user, right) == "{user}tab_width = 5\n"
+}
+
+test "a number on a continuing line is read, and an edit puts it on the first" {
+  user = "[editor]\ntab_width =\n    8\n"
+  var dialog = open(user)
+  expect dialog.press("").contains("Tab width 8 user")
+  expect saved(user, right) == "[editor]\ntab_width = 9\n"
+}
+
+test "a line is a setting only if it's indented no further than the one above" {
+  var dialog = open("[editor]\ntab_width = 8\n  keymap = vim\n")
+  screen = dialog.press("")
+  expect screen.contains("Tab width 4 default invalid")
+  expect screen.contains("user 8, keymap = vim line 2 is invalid")
+  expect screen.contains("Keymap standard default")
+
+  dialog = open("[editor]\n  tab_width = 8\n  keymap = vim\n")
+  expect ["Tab width 8 user", "Keymap vim user"].all(row => dialog.press("").contains(row))
+}
+
+test "a new setting doesn't take in an indented header below it" {
+  expect saved("[editor]\n  [font]\n  size = 9\n", right)
+    == "[editor]\n  tab_width = 5\n  [font]\n  size = 9\n"
+}
+
+test "someone else's change to a continuing line is a conflict" {
+  var dialog = open(excludes)
+  _ = dialog.press("{back_tab}\raout\r\r")
+  theirs = excludes.replace("dist", "dist2")
+  io.save("user.ini", theirs)
+  screen = dialog.press("sy")
+  expect screen.contains("Theirs build, dist2") and screen.contains("Mine build, dist, out")
+  expect io.read_text("user.ini") == theirs
+}
