@@ -113,13 +113,19 @@ test "no edit is left once the files have them" (user: Sample, project: Sample, 
 // A model that knows the pieces, and not the parser: returns each line that no step names, with its
 // break, and the comment of each of the others.
 fn untouched_parts(sample: Sample, steps: [Step]) -> List<Text> {
-  var parts = List<Text>(), prefix = ""
+  var parts = List<Text>(), prefix = "", key = "", takes_indented = false
   for (piece, end) in sample.real_lines() {
-    if piece is :section { prefix = "s." }
-    if piece is :nested_section { prefix = "t.u." }
-    if piece is :damaged_header { prefix = "?" }
-    key = prefix + piece.text.cut('=').0.trim()
-    is_named = steps.any(step => step.file is :user and step.key.text == key)
+    is_skipped = piece is :blank | :commented_out
+    is_indented = piece is :nested_section | :tight
+    if not is_skipped and not (is_indented and takes_indented) {
+      if piece is :section { prefix = "s." }
+      if piece is :nested_section { prefix = "t.u." }
+      if piece is :damaged_header { prefix = "?" }
+      key = prefix + piece.text.cut('=').0.trim()
+      takes_indented = piece.text.has('=') and not is_indented
+    }
+
+    is_named = not is_skipped and steps.any(step => step.file is :user and step.key.text == key)
     parts.push(if is_named { copy piece.comment } else { piece.text + end })
   }
 

@@ -5,8 +5,21 @@ import ./values { Kind, Value }
 
 pub const byte_order_mark: [u8] = [0xef, 0xbb, 0xbf]
 
-// `key` is none unless the line sets something.
-pub data Line { content: List<u8>, key: Text? = none, value: List<u8> = [], comment: List<u8> = [] }
+// `key` is none unless the line sets something, or continues a line that does.
+pub data Line {
+  content: List<u8>,
+  key: Text? = none,
+  is_continuing: Bool = false,
+  is_header: Bool = false,
+  value: List<u8> = [],
+  comment: List<u8> = [],
+}
+
+pub fn Line.depth(self) -> Size {
+  @content.find_where(byte => byte is not ' ' | '\t') else @content.size
+}
+
+fn Line.is_skipped(self) -> Bool { @content.trim().first() is none | some('#' | ';') }
 
 pub fn lines_of(file: [u8]) -> List<Line> {
   body = (file.strip_prefix(byte_order_mark) else file).replace("\r\n", "\n").replace("\r", "\n")
@@ -19,7 +32,16 @@ pub fn lines_of(file: [u8]) -> List<Line> {
     text = content.trim()
     if text.starts_with("#") or text.starts_with(";") {
       line.comment = text
+    } else if not text.is_empty()
+        and lines.last_where(above => not above.is_skipped() and not above.is_continuing)
+          is some(first)
+        and first.key is not none
+        and line.depth() > first.depth() {
+      end = value_size(text)
+      (line.key, line.is_continuing) = (first.key, true)
+      (line.value, line.comment) = (copy text[..end].trim(), copy text[end..])
     } else if text.strip_prefix("[") is some(header) {
+      line.is_header = true
       (name, rest) = header.cut(']')
       prefix = if rest is none or name.trim().is_empty() {
         "?"
@@ -39,14 +61,21 @@ pub fn lines_of(file: [u8]) -> List<Line> {
   lines
 }
 
-// The values on the key's lines, as they're spelled.
-pub fn texts_of(file: [u8], key: Str) -> List<List<u8>> {
-  lines_of(file).filter(line => line.key == key).map(line => line.value)
+// Each value that the key is given, as what its lines spell. An empty first line adds nothing.
+pub fn texts_of(file: [u8], key: Str) -> List<List<List<u8>>> {
+  var texts = List<List<List<u8>>>()
+  for line in lines_of(file).filter(each => each.key == key) {
+    if not line.is_continuing { texts.push([]) }
+    if not line.value.is_empty() { texts[texts.size - 1].push(line.value) }
+  }
+
+  texts
 }
 
 pub fn value_of(file: [u8], setting: Setting) -> Value? {
   texts = texts_of(file, setting.key)
-  words = try words_of(try (try texts.last()).utf8())
+  var words = List<Text>()
+  for text in try texts.last() { words.append(try words_of(try text.utf8())) }
   if setting.kind is :list { return :list(words) }
   [word] = words[..] else return none
   single_value(word, setting.kind)
@@ -109,9 +138,10 @@ fn words_of(text: Str) -> List<Text>? {
 }
 
 test "the reference reads README.md's examples" {
-  lines = lines_of(`a = build, "a, b" # why` + "\r\n[s]\n b=\"\\\"\\\\ #\"\r; c = 1")
-  expect lines.map(line => line.key else "") == ["a", "", "s.b", ""]
-  expect lines.map(line => line.comment) == ["# why", "", "", "; c = 1"]
+  lines =
+    lines_of(`a = build, "a, b" # why` + "\r\n[s]\n b=\"\\\"\\\\ #\"\r; c = 1\n  [d] ; e\n\tf: 2")
+  expect lines.map(line => line.key else "") == ["a", "", "s.b", "", "s.b", "s.f"]
+  expect lines.map(line => line.comment) == ["# why", "", "", "; c = 1", "; e", ""]
   expect words_of(lines[0].value.utf8_lossy()) == ["build", "a, b"]
   expect words_of(lines[2].value.utf8_lossy()) == [`"\ #`]
 }

@@ -52,12 +52,12 @@ fn comments(file: [u8]) -> List<List<u8>> {
   lines_of(file).map(line => line.comment).filter(comment => not comment.is_empty())
 }
 
-// The key and the text of each line that sets something else.
-fn other_entries(file: [u8], asked: Map<Text, Value?>) -> List<(Text, List<u8>)> {
-  lines_of(file).filter_map(line => {
-    if line.key is some(key) and not asked.has(key) { (copy key, copy line.content) } else { none }
-  })
+// Each line of another setting, with how it's read.
+fn other_entries(file: [u8], asked: Map<Text, Value?>) -> List<reference.Line> {
+  lines_of(file).filter(line => line.key is some(key) and not asked.has(key))
 }
+
+fn headers(file: [u8]) -> List<reference.Line> { lines_of(file).filter(line => line.is_header) }
 
 // `asked` has the last value that each key was given, or none after a reset.
 fn expect_saved_as_asked(before: [u8], after: [u8], asked: Map<Text, Value?>, setting: Setting) {
@@ -86,6 +86,7 @@ fn expect_round_trip(user: [u8], project: [u8], steps: [Step]) {
     edits = asked[Int(file)]
     for each in draft.fields { expect_saved_as_asked(before, after, edits, each.setting) }
     expect other_entries(after, edits) == other_entries(before, edits)
+    expect headers(after).starts_with(headers(before))
     expect comments(after) == comments(before)
     if before.starts_with(byte_order_mark) { expect after.starts_with(byte_order_mark) }
   }
@@ -106,6 +107,23 @@ test "a line with a byte order mark means the same when a reset makes it the fir
   resets = [0, each(0, 4)].map(index => Step { file: :user, index: u8(index), action: :reset })
   expect opened(user, "").fields[4].user.value() == :choice("dark")
   expect_round_trip(user, "", resets)
+}
+
+test "however its lines are indented, a save changes how no other line is read" {
+  var user = ""
+  for _ in 0..3 {
+    user.add(each("", " ", "\t ") + each("[editor]", "keymap = vim", "stray") + "\n")
+  }
+
+  // These set the tab width, the keymap and the theme, or reset the keymap and set the tab width.
+  set = Action.set(Seed { number: 2, items: [] })
+  for actions in [[(0, set), (2, set), (4, set)], [(2, :reset), (0, set), (0, set)]] {
+    expect_round_trip(user, "", actions[..].map(((index, action)) => Step {
+      file: :user,
+      index: u8(index),
+      action,
+    }))
+  }
 }
 
 fn set_excluded(items: [Item]) -> Step {

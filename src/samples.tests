@@ -38,14 +38,33 @@ table Oddity     | text: Str {
   unknown_header | "[plugin]"
   damaged_header | "[editor"
   empty_header   | "[]"
+  deep_header    | "   [editor]"
+  deep_stray     | "  what is this"
+  unknown        | " env ="
   control        | "\x1b[2J\x00 = \x7f"
 }
 
+// What may follow the first line of a value. Each is indented further than that line.
+table Sequel   | text: Str {
+  item         | " a"
+  items        | `    b ,"c # d",  ; why`
+  number       | "\t8 # why"
+  setting      | "  keymap=vim"
+  header       | "  [font]"
+  open_quote   | ` "e`
+  closed_quote | ` f"`
+  comma        | " ,"
+  blank        | ""
+  comment      | "# between"
+}
+
+type Sequels = List<Sequel> where 1 <= it.size <= 4
 type Junk = List<u8> where it.size <= 8
 
 type Piece =
   | setting(Key, Layout, spelling: u8)
   | empty_setting(Key, Layout)
+  | continued(Key, Layout, spelling: u8?, Sequels)
   | latin_value(Key, Layout)
   | latin_comment(Key, spelling: u8)
   | marked(Key, spelling: u8)  // Two files that were joined have a byte order mark in the middle.
@@ -74,6 +93,10 @@ pub fn Sample.bytes(self) -> List<u8> {
     }
 
     bytes.append(line)
+    if piece is :continued(_, layout, _, sequels) {
+      for sequel in sequels { bytes.extend(end + layout.indent + sequel.text) }
+    }
+
     if index < @pieces.size - 1 or @ends_in_break { bytes.extend(end) }
   }
 
@@ -84,6 +107,7 @@ fn Piece.key(self) -> Key? {
   match self {
     :setting(key, _, _)
       | :empty_setting(key, _)
+      | :continued(key, _, _, _)
       | :latin_value(key, _)
       | :latin_comment(key, _)
       | :marked(key, _) => key
@@ -97,6 +121,8 @@ fn Piece.bytes(self) -> List<u8> {
   match self {
     :setting(key, layout, choice) => entry(key, layout, key.spelling(choice))
     :empty_setting(key, layout) => entry(key, layout, "")
+    :continued(key, layout, choice, _) =>
+      entry(key, layout, if choice is some(n) { key.spelling(n) } else { "" })
     :latin_value(key, layout) => entry(key, layout, latin)
     :latin_comment(key, choice) => concat([entry(key, :commented, key.spelling(choice)), latin])
     :marked(key, choice) => concat([byte_order_mark, entry(key, :plain, key.spelling(choice))])
