@@ -3,9 +3,6 @@
 ## Open questions
 - SPEC.md names no file format. The settings files are INI, with one setting on each line, and the
   description is JSON. An application that uses TOML, YAML or JSON files would need another reader.
-- Which INI does the application read? The dialog knows no value that goes on
-  over indented lines, as Python's configparser does. If such a value ends a section and its last
-  line has an `=`, a new line copies that indent, and configparser takes it for more of the value.
 - SPEC.md doesn't say what the application does with a value that its description rules out, or
   with a setting that one file gives twice. The dialog supposes that the last line counts, and that
   if its value is invalid, the application falls back to the layer below.
@@ -27,6 +24,8 @@
 7. A save doesn't overwrite what someone else wrote while the dialog was open, and never leaves a
    file half written. If they changed a setting that I've edited, I'm shown their value, and only
    my own choice replaces it.
+8. Saving one setting never changes how any other setting or header in the file is read, known or
+   not.
 
 ## Other rules
 - A list in a higher layer replaces the one below. Lists aren't merged.
@@ -34,10 +33,16 @@
 - An edit starts from what the chosen file has or inherits, and not from a layer above it.
 - Setting a field to the value that it inherits still writes an override, so a project can pin a
   default. Setting it to what the file already has is no edit.
-- An edit changes only the value on the last line for its key. A reset removes every line for the
-  key, but a comment at the end of one stays, on a line of its own.
-- A new line goes at the end of its section, indented like the setting above it, with the line
-  break of the file's first line. A new section goes at the end of the file.
+- An edit changes only the last value for its key. It puts the value on its first line, and removes
+  the continuing lines. A reset removes every line for the key. A comment at the end of a removed
+  line stays, on a line of its own, and so do blank lines.
+- A new setting goes at the end of its section, after the whole value above it, and is indented like
+  that setting's first line. If the next header is indented further, it's indented like that header,
+  which would otherwise continue it. A new section goes at the end of the file. New lines have the
+  line break of the file's first line.
+- Only spaces and tabs indent a line.
+- The layers panel gives the number of a value's first line. A value's line breaks are shown as
+  commas, there and in a conflict.
 - Lines below a header that's empty or has no closing bracket count as unknown settings.
 - A number may have a sign or an exponent, as in `1e1`. Any value may end in a comma.
 - The arrows stop at a number's limits. A number that's typed or read is never rounded or clamped.

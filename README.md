@@ -56,13 +56,26 @@ have a `label` and `help`.
 
 ## The settings files
 
-They're INI, with one setting on each line. The key `editor.tab_width` is written as `tab_width`
-under `[editor]`, or in full above the first section. A comment starts with `#` or `;`, at the start
-of a line or after a space. Put an option or an item in double quotes if it has a comma, a quote or
-a comment mark in it. Inside quotes, `\"` and `\\` are the only escapes. A line ends in LF, CR LF
-or CR, and a byte order mark at its start is kept, but isn't part of it.
+They're INI. The key `editor.tab_width` is written as `tab_width` under `[editor]`, or in full above
+the first section. A comment starts with `#` or `;`, at the start of a line or after a space. Put an
+option or an item in double quotes if it has a comma, a quote or a comment mark in it. Inside
+quotes, `\"` and `\\` are the only escapes. A line ends in LF, CR LF or CR, and a byte order mark at
+its start is kept, but isn't part of it.
 
 A name ends at its line's first `=` or `:`. An edit keeps that mark, and new lines use `=`.
+
+A value can go on over several lines:
+
+    exclude = .git,
+        build  # big
+
+        dist, out
+
+A line that's indented further than the first line of the setting above it continues that setting,
+known or not, and is never a setting or a header itself. A tab counts as one space. Blank lines and
+comment lines are skipped over, and any other line ends the value. A line break separates items as a
+comma does. Each line may end in a comma or a comment, an empty first line adds nothing, and quotes
+don't span lines. A toggle, a choice or a number needs exactly one item in all.
 
 A settings file is refused if it's a named pipe, or begins with a UTF-16 byte order mark. At the
 start, the dialog exits with 1 and says why. If a file becomes one of those later, it warns, saves

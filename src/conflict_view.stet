@@ -1,7 +1,7 @@
 // Asks what to do with an edit whose setting someone else has changed in the same file.
 import extra/term_ui as ui
 import ./app { App }
-import ./display { escaped, muted, warning }
+import ./display { muted, one_line, warning }
 import ./draft { Conflict }
 import ./field { Saved, Slot }
 import ./review_view
@@ -52,12 +52,12 @@ fn version(title: Str, text: Str) {
   })
 }
 
-// A row for each of the setting's lines.
+// A row for each time that the file gives the setting.
 fn saved_text(saved: Saved) -> Text {
   if saved is :absent { return "not set" }
   saved.texts().map(text => written_text(text)).join("\n")
 }
 
 fn written_text(text: [u8]) -> Text {
-  if text.is_empty() { "(empty)" } else { escaped(text) }
+  if text.is_empty() { "(empty)" } else { one_line(text) }
 }

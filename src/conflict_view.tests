@@ -78,9 +78,9 @@ test "each conflict is asked about in turn" {
 test "their other changes are no conflict, and are kept" {
   var dialog = helpers.open(user_with(8))
   _ = dialog.press(right)
-  io.save("user.ini", "[editor]\nkeymap = vim\n  tab_width=8 # theirs\n")
+  io.save("user.ini", "[editor]\n  keymap = vim\n  tab_width=8 # theirs\n")
   expect dialog.press("sy").contains("Saved.")
-  expect io.read_text("user.ini") == "[editor]\nkeymap = vim\n  tab_width=9 # theirs\n"
+  expect io.read_text("user.ini") == "[editor]\n  keymap = vim\n  tab_width=9 # theirs\n"
 }
 
 fn folders(count: Int) -> Text { List.filled_by(count, n => "vendor/dir{n}").join(", ") }

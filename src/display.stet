@@ -24,6 +24,9 @@ pub fn value_text(value: Value) -> Text {
   }
 }
 
+// A value as a file spells it, with a comma in place of each line break.
+pub fn one_line(text: [u8]) -> Text { escaped(text.replace(",\n", "\n").replace("\n", ", ")) }
+
 pub fn hidden_edit_warning(field: Field) -> Text {
   winner = value_text(field.effective().value)
   "Your edit to {field.setting.key} is hidden: the project file sets {winner}."
@@ -58,5 +61,6 @@ fn is_visible(char: Char) -> Bool {
 // Some scripts and emoji need these to be drawn properly. They do nothing for ASCII.
 fn is_joiner(char: Char) -> Bool { char is '\u{200c}' | '\u{200d}' | '\u{fe0e}' | '\u{fe0f}' }
 
+expect one_line("a,\nb\nc") == "a, b, c"
 expect escaped("a\u{200b}") == `a\xe2\x80\x8b`
 expect escaped(concat(["é\x1b[2J", [0xff]])) == `é\x1b[2J\xff`

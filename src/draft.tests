@@ -145,11 +145,16 @@ test "other lines and all comments are saved, in order" (sample: Sample, steps: 
 fn key_bytes(file: [u8]) -> Int {
   var draft = Draft.new(description.parse(helpers.example))
   draft.load(:project, copy file)
-  draft.document(:project).lines.sum(line => if line.role is :entry(key) { key.size } else { 0 })
+  draft.document(:project).lines.sum(line => line.key()?.size else 0)
 }
 
 test "a long header isn't copied into every line below it" {
   file = "[{"s".repeat(4000)}]\n" + "a=\n".repeat(1000)
+  expect key_bytes(file) <= 10 * file.size
+}
+
+test "a long name isn't copied into every line that continues it" {
+  file = "{"s".repeat(4000)} =\n" + " a\n".repeat(1000)
   expect key_bytes(file) <= 10 * file.size
 }
 

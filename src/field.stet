@@ -22,8 +22,8 @@ pub spec fn Saved.is_from(self, found: ini.Entry?) -> Bool {
   }
 }
 
-// The value on each of the setting's lines, as it's written. That's all that a save can overwrite,
-// since it keeps their comments.
+// Each value that the file gives the setting, as it's written. That's all that a save can
+// overwrite, since it keeps their comments.
 pub fn Saved.texts(self) -> List<List<u8>> {
   match self {
     :absent => []
@@ -220,7 +220,7 @@ pub fn Field.load(edit self, file: File, entry: ini.Entry?) {
 fn judge(found: ini.Entry?, kind: values.Kind) -> Saved {
   entry = found else return :absent
   text = entry.text.utf8() else return :invalid(entry)
-  value = kind.parse(text) else return :invalid(entry)
+  value = kind.parse_lines(text.split('\n').list()) else return :invalid(entry)
   :valid(entry, value)
 }
 

@@ -7,7 +7,14 @@ pub data Line {
   role: Role,
 }
 
-pub type Role = blank | comment | header(section: Text) | entry(key: Text) | unrecognized
+// An entry is a setting's first line, and a continuation is a later line of its value.
+pub type Role =
+  | blank
+  | comment
+  | header(section: Text)
+  | entry(key: Text)
+  | continuation(key: Text)
+  | unrecognized
 
 pub type Document { pub readonly byte_order_mark: List<u8>, pub readonly lines: List<Line> }
   claim is_numbered(@lines)
@@ -18,7 +25,7 @@ spec fn is_numbered(lines: [Line]) -> Bool {
 
 pub spec fn Line.sets(self, key: Str) -> Bool { @role is :entry(own) and own == key }
 
-// Whether this is the number of the key's last line.
+// Whether this is the number of the key's last entry.
 pub spec fn is_last_for(lines: [Line], key: Str, number: Int) -> Bool {
   1 <= number <= lines.size
     and lines[number - 1].sets(key)
@@ -49,7 +56,7 @@ const comment_marks = ascii_set("#;")
 const name_ends = ascii_set("=:")
 const utf8_mark: [u8] = [0xef, 0xbb, 0xbf]
 
-// Sections whose names are longer than `longest_key` can't hold a known key, and aren't told apart.
+// Sections and keys that are longer than `longest_key` are unknown, and aren't told apart.
 pub fn parse(source: [u8], longest_key: Int = Int.max_value()) -> Document {
   claim result.byte_order_mark + bytes_of(result.lines) == source
   claim result.byte_order_mark.is_empty() or result.byte_order_mark == utf8_mark
@@ -62,18 +69,28 @@ pub fn parse(source: [u8], longest_key: Int = Int.max_value()) -> Document {
   }
 }
 
+// The entry that the next line may continue.
+data OpenEntry { key: Text, depth: Size }
+
 fn split_lines(source: [u8], longest_key: Int) -> List<Line> {
   claim bytes_of(result) == source and is_numbered(result)
   claim are_whole_lines(result)
 
-  var lines = List<Line>(), section = "", start = 0
+  var lines = List<Line>(), section = "", open: OpenEntry? = none, start = 0
   while start < source.size {
     invariant start == source.size or every line in lines { ends_in_break(line.bytes) }
 
     end = start + first_line_size(source[start..])
-    role = role_of(source[start..end], section, longest_key)
-    if role is :header(name) { section = name }
-    lines.push(Line { number: lines.size + 1, bytes: copy source[start..end], role })
+    bytes = source[start..end]
+    role = role_of(bytes, section, open, longest_key)
+    match role {
+      :header(name) => (section, open) = (name, none)
+      :entry(key) => open = OpenEntry { key, depth: indent_of(bytes).size }
+      :unrecognized => open = none
+      :blank | :comment | :continuation(_) => {}
+    }
+
+    lines.push(Line { number: lines.size + 1, bytes: copy bytes, role })
     start = end
   }
 
@@ -89,19 +106,26 @@ fn first_line_size(source: [u8]) -> Size {
   if source[at..].starts_with("\r\n") { at + 2 } else { at + 1 }
 }
 
-fn role_of(line: [u8], section: Str, longest_key: Int) -> Role {
+fn role_of(line: [u8], section: Str, open: OpenEntry?, longest_key: Int) -> Role {
   text = without_marks(line).trim()
   first = text.first() else return :blank
   if comment_marks.has(first) { return :comment }
-  if first == '[' {
-    // Each key below holds a copy of the name, so a long one is replaced by one that no key has.
-    title = section_name(text)
-    return :header(if title.size > longest_key { "[" } else { title })
-  }
+  if open is some(above) and indent_of(line).size > above.depth { return :continuation(above.key) }
+  if first == '[' { return :header(shortened(section_name(text), longest_key)) }
 
   name_size = text.find_in(name_ends) else return :unrecognized
-  key = text[..name_size].trim().utf8_lossy()
-  :entry(if section.is_empty() { key } else { "{section}.{key}" })
+  name = text[..name_size].trim().utf8_lossy()
+  :entry(shortened(if section.is_empty() { name } else { "{section}.{name}" }, longest_key))
+}
+
+// Each line below holds a copy of the name, so a long one is replaced by one that no key has.
+fn shortened(take name: Text, longest_key: Int) -> Text {
+  if name.size > longest_key { "[" } else { name }
+}
+
+fn indent_of(line: [u8]) -> [u8] {
+  text = without_marks(line)
+  text[..text.skip(0, spaces)]
 }
 
 // Files that were joined have a byte order mark in the middle. It's no part of a key there either,
@@ -120,11 +144,12 @@ fn section_name(header: [u8]) -> Text {
   if rest is none or name.is_empty() { header.utf8_lossy() } else { name.utf8_lossy() }
 }
 
-// A value as it's written, without the spaces or the comment around it. `earlier` has the values on
-// its key's earlier lines.
+// A value as it's written, without the spaces or the comments around it, and with an LF between its
+// lines. `line_number` is its first line's, and `earlier` has its key's earlier values.
 pub data Entry { line_number: Size, text: List<u8>, earlier: List<List<u8>> = [] }
 
-// Each key that a line sets has an entry, which is from its last line, and no other key has one.
+// Each key that a line sets has an entry, which is from the last such line, and no other key has
+// one.
 pub spec fn are_entries_of(entries: Map<Text, Entry>, lines: [Line]) -> Bool {
   every line in lines {
     if line.role is :entry(key) { entries.has(key) }
@@ -135,7 +160,7 @@ spec fn texts_for(lines: [Line], key: Str) -> [List<u8>] {
   lines.filter(line => line.sets(key)).map(line => line.value())
 }
 
-// If a key is on several lines, the last one counts.
+// If a key is given several times, the last one counts.
 pub fn Document.entries(self) -> Map<Text, Entry> {
   claim are_entries_of(result, @lines)
   claim every key, entry in result { entry.earlier + [entry.text] == texts_for(@lines, key) }
@@ -145,6 +170,12 @@ pub fn Document.entries(self) -> Map<Text, Entry> {
     invariant are_entries_of(entries, @lines[..index])
     invariant every key, entry in entries {
       entry.earlier + [entry.text] == texts_for(@lines[..index], key)
+    }
+
+    if line.role is :continuation(continued) {
+      edit entry = entries.get(continued) else panic("a continuation follows its entry")
+      if not entry.text.is_empty() { entry.text.push('\n') }
+      entry.text.append(line.value())
     }
 
     :entry(key) = line.role else continue
@@ -175,14 +206,14 @@ pub fn Line.has_break(self) -> Bool { not @line_break().is_empty() }
 
 fn Line.value(self) -> List<u8> { copy @parts().value }
 
-// Returns an entry's bytes with another value, and everything around the value as it was.
+// Returns a setting's line with another value, and everything around the value as it was.
 pub fn Line.with_value(self, value: Str) -> List<u8> {
   parts = @parts()
   gap = if value.is_empty() { "".bytes } else { parts.gap }
   concat([parts.lead, gap, value, parts.trailer, @line_break()])
 }
 
-// Returns an entry's bytes with only its comment left, or none if it has no comment.
+// Returns a setting's line with only its comment left, or none if it has no comment.
 pub fn Line.comment_alone(self) -> List<u8>? {
   comment = @parts().trailer.trim_start()
   if comment.is_empty() { return none }
@@ -201,28 +232,46 @@ spec fn is_indented(content: [u8], text: [u8]) -> Bool {
   width >= 0 and content[width..] == text and every at in 0..width { content[at] is ' ' | '\t' }
 }
 
-// Writes a new entry that's indented and spaced like this one. It has no line break.
-pub fn Line.similar_entry(self, name: Str, value: Str) -> List<u8> {
+// Writes a new entry that's laid out like the entry `above`. It has no line break.
+pub fn new_entry(name: Str, value: Str, above: read Line?, below: read Line?) -> List<u8> {
   claim spells_entry(result, name, value)
 
-  is_spaced = not @parts().gap.is_empty()
-  concat([@indent(), if is_spaced { new_entry(name, value) } else { "{name}={value}" }])
+  // The line below would continue it, if that were indented further.
+  (usual, least) = (above?.indent() else [], below?.indent() else [])
+  indent = if usual.size < least.size { least } else { usual }
+  if above is some(line) and line.parts().gap.is_empty() {
+    return concat([indent, name, "=", value])
+  }
+
+  concat([indent, name, if value.is_empty() { " =" } else { " = " }, value])
 }
 
-pub fn new_entry(name: Str, value: Str) -> Text {
-  if value.is_empty() { "{name} =" } else { "{name} = {value}" }
+pub fn Line.indent(self) -> [u8] { indent_of(@bytes) }
+
+// Blank lines and comments neither continue a value nor end one.
+pub fn Line.is_skipped(self) -> Bool { @role is :blank | :comment }
+
+// The key of the setting that the line starts or continues.
+pub fn Line.key(self) -> Str? {
+  match @role {
+    :entry(key) | :continuation(key) => key
+    :blank | :comment | :header(_) | :unrecognized => none
+  }
 }
 
-fn Line.indent(self) -> [u8] { @bytes[..@bytes.skip(0, spaces)] }
-
-// An entry is a lead, which is its name and an equals sign or a colon, then a gap, its value, and a
-// trailer of spaces and perhaps a comment.
+// A setting's line is a lead, a gap, its value, and a trailer of spaces and perhaps a comment. An
+// entry's lead ends at its equals sign or colon, and a continuation's is its indent.
 data Parts { lead: [u8], gap: [u8], value: [u8], trailer: [u8] }
 
 fn Line.parts(self) -> Parts {
   content = @content()
-  name_size = content.find_in(name_ends) else panic("an entry has an equals sign or a colon")
-  (lead, rest) = (content[..=name_size], content[name_size + 1..])
+  lead_size = if @role is :continuation(_) {
+    content.size - without_marks(content).trim_start().size
+  } else {
+    (content.find_in(name_ends) else panic("an entry has an equals sign or a colon")) + 1
+  }
+
+  (lead, rest) = (content[..lead_size], content[lead_size..])
   padded = rest[..comment_start(rest)].trim_end()
   value = padded.trim_start()
 

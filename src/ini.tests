@@ -23,6 +23,15 @@ test "an entry remembers the values that it overrides" {
   expect parse("a = 1\nb = 2\na = 3 # why\na = 4").entries()["a"].earlier == ["1", "3"]
 }
 
+test "a line that's indented further continues a setting, and a tab counts as one space" {
+  expect entries_of("a =\n b = 1\n\n# c\n\t[d] ; why\ne = 2") == "1:a=<b = 1\n[d]> 6:e=<2>"
+  expect entries_of("\ta = 1\n  b\n c = 2\n\td = 3") == "1:a=<1\nb> 3:c=<2> 4:d=<3>"
+}
+
+test "a header or a stray line ends a value" {
+  expect entries_of("a = 1\n[s]\n b = 2\nstray\n  c = 3") == "1:a=<1> 3:s.b=<2> 5:s.c=<3>"
+}
+
 test "comments and stray lines set nothing" {
   expect entries_of("# a = 1\n  ; b = 2\nwhat is this\n") == ""
 }
@@ -62,9 +71,9 @@ test "a comment can outlive its entry" {
 }
 
 test "a new entry is laid out like its neighbor" {
-  expect line_of("\ta = 1 # one\n").similar_entry("b", "2") == "\tb = 2"
-  expect line_of("a=1\n").similar_entry("b", "2") == "b=2"
-  expect line_of("a: 1\n").similar_entry("b", "2") == "b = 2"
+  expect new_entry("b", "2", line_of("\ta = 1 # one\n"), none) == "\tb = 2"
+  expect new_entry("b", "2", line_of("a=1\n"), none) == "b=2"
+  expect new_entry("b", "2", line_of("a: 1\n"), none) == "b = 2"
 }
 
 test "any bytes can be read" (source: List<u8>) {

@@ -164,20 +164,20 @@ fn missing_entries(edits: Edits, entries: Map<Text, ini.Entry>) -> List<NewEntry
 fn change_to(line: Line, edits: Edits, entries: Map<Text, ini.Entry>) -> Change {
   claim old_lines([result]) == [line] and is_allowed(result, edits)
 
-  :entry(key) = line.role else return :kept(line)
+  key = line.key() else return :kept(line)
   wanted = edits.get(key) else return :kept(line)
   match wanted {
-    :set(value) if entries[key].line_number == line.number => {
-      :replaced(line, line.with_value(value.spelling()))
-    }
-    :set(_) => :kept(line)
+    :set(_) if line.number < entries[key].line_number => :kept(line)
+    :set(value) if line.role is :entry(_) => :replaced(line, line.with_value(value.spelling()))
+    :set(_) => cleared(line)
     // Every line for the key has to go, or an earlier one would become the override.
-    :reset => if line.comment_alone() is some(rest) {
-      :replaced(line, rest)
-    } else {
-      :removed(line)
-    }
+    :reset => cleared(line)
   }
+}
+
+// Removes the line, apart from its comment.
+fn cleared(line: Line) -> Change {
+  if line.comment_alone() is some(rest) { :replaced(line, rest) } else { :removed(line) }
 }
 
 fn add_at_end(edit changes: List<Change>, lines: [NewLine], line_break: [u8]) {

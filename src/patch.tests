@@ -16,8 +16,18 @@ test "only the value of the line that counts is replaced" {
 }
 
 test "a reset removes every line for its key, but not their comments" {
-  expect patched("s.a = 0\n[s]\n# above\na = 1\n  a = 2 # why\n", [reset("s.a")])
+  expect patched("s.a = 0\n[s]\n# above\n  a = 1\n  a = 2 # why\n", [reset("s.a")])
     == "[s]\n# above\n  # why\n"
+}
+
+test "a new value takes the place of all of the last value's lines, but not their comments" {
+  expect patched("a = 1\n 2\na: # one\n\n 3 # two\n 4\nb = 5\n 6", [set("a", 9)])
+    == "a = 1\n 2\na: 9 # one\n\n # two\nb = 5\n 6"
+}
+
+test "a new entry follows the whole value above it, indented like its first line" {
+  expect patched(" x =\n   y=1\n\n   z\n# end\n", [set("a", 1)])
+    == " x =\n   y=1\n\n   z\n a = 1\n# end\n"
 }
 
 test "a byte order mark and bytes that aren't UTF-8 are kept" {

@@ -37,7 +37,7 @@ pub fn place(document: Document, entries: [NewEntry]) -> Placement {
     invariant every each in homeless { entries.has(each) and not section_of(each.key).is_empty() }
 
     if ends.get(section_of(entry.key)) is some(end) {
-      insertions.push(Insertion { after: end, line: entry_below(lines[..end], entry) })
+      insertions.push(Insertion { after: end, line: entry_after(end, lines, entry) })
     } else {
       homeless.push(entry)
     }
@@ -55,7 +55,7 @@ pub spec fn NewLine.is_spelled(self, value: [u8]) -> Bool {
     :blank => @content.is_empty()
     :header(section) => @content == "[".bytes + section.bytes + "]".bytes
     :entry(key) => ini.spells_entry(@content, name_of(key), value)
-    :comment | :unrecognized => false
+    :comment | :continuation(_) | :unrecognized => false
   }
 }
 
@@ -87,7 +87,7 @@ pub spec fn are_new_sections(roles: [Role]) -> Bool {
       :header(_) => roles.get(index + 1) is some(:entry(_))
       :entry(key) =>
         not section_of(key).is_empty() and section_after(roles[..index]) == section_of(key).bytes
-      :comment | :unrecognized => false
+      :comment | :continuation(_) | :unrecognized => false
     }
   }
 }
@@ -125,7 +125,7 @@ fn new_sections(lines: [Line], insertions: [Insertion], entries: [NewEntry]) -> 
       previous = section
     }
 
-    new_lines.push(entry_below(lines, entry))
+    new_lines.push(entry_after(lines.size, lines, entry))
   }
 
   new_lines
@@ -164,7 +164,7 @@ fn section_ends(lines: [Line]) -> Map<Text, Size> {
     invariant section_after(lines[..index].map(each => each.role)) == section.bytes
 
     if line.role is :header(name) { section = name }
-    if line.role is not :blank | :comment { ends[section] = index + 1 }
+    if not line.is_skipped() { ends[section] = index + 1 }
   }
 
   ends
@@ -179,13 +179,11 @@ fn preamble_end(lines: [Line]) -> Size {
   end
 }
 
-fn entry_below(above: [Line], entry: NewEntry) -> NewLine {
+fn entry_after(end: Size, lines: [Line], entry: NewEntry) -> NewLine {
   claim result.role == :entry(entry.key) and result.is_spelled(entry.value)
 
-  content = match above.last_where(line => line.role is :entry(_)) {
-    some(neighbor) => neighbor.similar_entry(name_of(entry.key), entry.value)
-    none => ini.new_entry(name_of(entry.key), entry.value).into_bytes()
-  }
-
+  above = lines[..end].last_where(line => line.role is :entry(_))
+  below = lines[end..].first_where(line => not line.is_skipped())
+  content = ini.new_entry(name_of(entry.key), entry.value, above, below)
   NewLine { role: :entry(entry.key), content }
 }

@@ -26,7 +26,15 @@ table truth_of(word: Str) -> Bool? {
 pub fn Kind.parse(self, text: Str) -> Value? {
   claim if result is some(value) { @allows(value) }
 
-  words = try split_words(text)
+  @parse_lines([text])
+}
+
+// A line break separates words as a comma does, and quotes don't span lines.
+pub fn Kind.parse_lines(self, lines: [Str]) -> Value? {
+  claim if result is some(value) { @allows(value) }
+
+  var words = List<Text>()
+  for line in lines { words.append(try split_words(line)) }
   match (self, words[..]) {
     (:list, _) => :list(words)
     (:toggle, [word]) => :toggle(try truth_of(word.lower_ascii()))

@@ -26,6 +26,13 @@ test "a list is split at the commas that aren't in quotes" {
   expect Kind.list.parse(each("a,,b", ",", `["a"]`, `"a" "b"`)) is none
 }
 
+test "a line break separates items, and ends any quotes" {
+  expect Kind.list.parse_lines(["a,", "b, c", "d"]) == :list(["a", "b", "c", "d"])
+  expect Kind.list.parse_lines(each<List<Str>>([`"a`, `b"`], ["a", ", b"])) is none
+  expect font_size.parse_lines(["", "8,"]) == :number(8, 0)
+  expect font_size.parse_lines(["8", "9"]) is none
+}
+
 test "a word is only put in quotes if it needs them" {
   expect Value.list(["a b", "#c", "", `"\`]).spelling() == `a b, "#c", "", "\"\\"`
 }

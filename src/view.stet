@@ -204,7 +204,7 @@ fn layer_row(field: Field, layer: Layer, value: Str, note: Str) {
 fn slot_text(slot: Slot) -> Text {
   if slot.value() is some(value) { return value_text(value) }
   if slot is Slot { saved: :invalid(entry), pending: none, .. } {
-    return display.escaped(entry.text)
+    return display.one_line(entry.text)
   }
 
   "not set"
