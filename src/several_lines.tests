@@ -1,6 +1,7 @@
 // Values that go on over indented lines, from the keys to the saved file.
 import io
 import system { FakeDisk }
+import ./drawn { review_lines, rows_for }
 import ./helpers { back_tab, down, open, right }
 
 with Fs, Disk, FileInfo, FileControl = FakeDisk.new()
@@ -69,4 +70,25 @@ test "someone else's change to a continuing line is a conflict" {
   screen = dialog.press("sy")
   expect screen.contains("Theirs build, dist2") and screen.contains("Mine build, dist, out")
   expect io.read_text("user.ini") == theirs
+}
+
+// The user file, once these keys have been pressed in the list's editor.
+fn saved_list(user: Str, keys: Str) -> Text { saved(user, "{back_tab}\r{keys}\r") }
+
+test "an item that's added at the end gets a line of its own" {
+  var dialog = open(excludes)
+  _ = dialog.press("{back_tab}\raout\r\rs")
+  changes = rows_for(:user, review_lines(dialog)).filter(row => not row.verb.is_empty())
+  expect changes.map(row => "{row.verb}:{row.text}") == ["add:    out"]
+  _ = dialog.press("y")
+  expect io.read_text("user.ini") == "{excludes}    out\n"
+}
+
+test "a line that loses all its items goes, but not its comment" {
+  expect saved_list(excludes, "d") == "[files]\nexclude =\n    # big\n\n    # old\n    dist\n"
+}
+
+test "a changed item stays on its line" {
+  expect saved_list("[files]\nexclude = .git,\n  a, b  # ours\n  c\n", "{down}{down}e\x7fx\r")
+    == "[files]\nexclude = .git,\n  a, x  # ours\n  c\n"
 }
