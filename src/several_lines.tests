@@ -2,7 +2,7 @@
 import io
 import system { FakeDisk }
 import ./drawn { review_lines, rows_for }
-import ./helpers { back_tab, down, open, right }
+import ./helpers { back_tab, down, open, right, up }
 
 with Fs, Disk, FileInfo, FileControl = FakeDisk.new()
 
@@ -91,4 +91,34 @@ test "a line that loses all its items goes, but not its comment" {
 test "a changed item stays on its line" {
   expect saved_list("[files]\nexclude = .git,\n  a, b  # ours\n  c\n", "{down}{down}e\x7fx\r")
     == "[files]\nexclude = .git,\n  a, x  # ours\n  c\n"
+}
+
+test "it's the line of the item that was edited that changes, even if others are alike" {
+  user = "files.exclude =\n a # 1\n a # 2\n b # 3\n"
+  expect saved_list(user, "d") == "files.exclude =\n # 1\n a # 2\n b # 3\n"
+  expect saved_list(user, "{down}d") == "files.exclude =\n a # 1\n # 2\n b # 3\n"
+  expect saved_list(user, "{down}d\r\r{down}ex\r") == "files.exclude =\n a # 1\n # 2\n bx # 3\n"
+  expect saved_list(user, "{down}{down}dac\r") == "files.exclude =\n a # 1\n a # 2\n # 3\n c\n"
+}
+
+test "keeping my list over theirs leaves the lines that we share" {
+  var dialog = open(excludes)
+  _ = dialog.press("{back_tab}\raout\r\r")
+  (theirs, expected) = each(
+    ("=\n \"build\"\n dist2 # x\n", "=\n \"build\"\n dist # x\n out\n"),
+    ("=\n \"dist\" # x\n", "=\n build\n \"dist\" # x\n out\n"),
+    ("= \"build\"\n \"out\" # x\n", "= \"build\"\n dist\n \"out\" # x\n"),
+    ("= new\n \"build\", dist\n", "=\n \"build\", dist\n out\n"),
+    ("= \"build\"\n a,,b\n \"out\"\n", "= \"build\"\n dist\n \"out\"\n"),
+  )
+  io.save("user.ini", "files.exclude {theirs}")
+  expect dialog.press("sky").contains("Saved.")
+  expect io.read_text("user.ini") == "files.exclude {expected}"
+}
+
+test "a new item comes before a new setting, and the file ends as it did" {
+  (line_break, end) = (each("\n", "\r\n", "\r"), each("", "\n"))
+  user = "[files]\n exclude: a\n\t\tb{end}".replace("\n", line_break)
+  expect saved(user, "{back_tab}{down}{right}{up}\ra#c\r\r")
+    == "[files]\n exclude: a\n\t\tb\n\t\t\"#c\"\n autosave_ms = 1250{end}".replace("\n", line_break)
 }
