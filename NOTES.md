@@ -16,7 +16,8 @@
 ## Rules that must always hold
 1. The value I see is the project's if it has one, or else mine, or else the default, and the
    dialog says which.
-2. Lines that I didn't change are saved byte for byte, including comments and unknown settings.
+2. Lines that I didn't change are saved byte for byte, including comments, unknown settings and
+   lines inside a list that I edited.
 3. What's saved is exactly what the review showed me.
 4. If a higher layer hides my edit, I'm always told.
 5. Resetting a field removes its override, and shows the value that it inherits.
@@ -33,9 +34,15 @@
 - An edit starts from what the chosen file has or inherits, and not from a layer above it.
 - Setting a field to the value that it inherits still writes an override, so a project can pin a
   default. Setting it to what the file already has is no edit.
-- An edit changes only the last value for its key. It puts the value on its first line, and removes
-  the continuing lines. A reset removes every line for the key. A comment at the end of a removed
-  line stays, on a line of its own, and so do blank lines.
+- An edit changes only the last value for its key. For a toggle, a choice or a number, it puts the
+  value on its first line, and removes the continuing lines. A reset removes every line for the key.
+  A comment at the end of a removed line stays, on a line of its own, and so do blank lines.
+- A list over several lines stays so. A line whose items are untouched is saved byte for byte. A
+  changed item stays on its line, which is spelled anew but keeps a comma at its end. An item that's
+  added at the end gets a new line, indented like the first continuing line. A continuing line that
+  loses all its items goes. A moved item trades places with its neighbor, and comments don't move.
+- If such a list's edit didn't begin with what the file now has, as after k or a reset, items are
+  matched by their text. Each other item takes the place of one that went, or else a new line.
 - A new setting goes at the end of its section, after the whole value above it, and is indented like
   that setting's first line. If the next header is indented further, it's indented like that header,
   which would otherwise continue it. A new section goes at the end of the file. New lines have the

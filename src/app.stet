@@ -3,6 +3,7 @@ import ./description { Description }
 import ./draft { Conflict, Draft }
 import ./field { Field, File }
 import ./list_editor { ListEditor }
+import ./list_layout { History }
 import ./review { Review }
 import ./values { Direction, Value }
 
@@ -67,7 +68,10 @@ pub fn App.switch_file(edit self) {
 // into the user file by accident.
 pub fn App.target_value(self) -> Value { @selected().seen_from(@target).value }
 
-pub fn App.set(edit self, value: Value) { @selected().set(@target, value) }
+pub fn App.set(edit self, value: Value) {
+  history = if @mode is :editing(:list(editor)) { copy editor.history } else { History {} }
+  @selected().set(@target, value, history)
+}
 
 pub fn App.step(edit self, direction: Direction) {
   next = @selected().setting.kind.step(@target_value(), direction)
@@ -82,7 +86,14 @@ pub fn App.activate(edit self) {
       @mode = :editing(:choice(options, index))
     }
     (:number(_), current) => @mode = :editing(:number(NumberEditor { current }))
-    (:list, :list(items)) => @mode = :editing(:list(ListEditor { items }))
+    (:list, :list(items)) => {
+      history = match @selected().slot(@target).pending {
+        some(:set(_, so_far)) => copy so_far
+        some(:reset) | none => History.new(items)
+      }
+
+      @mode = :editing(:list(ListEditor { items, history }))
+    }
     else => panic("a value is of its setting's kind")
   }
 }

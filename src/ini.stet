@@ -146,7 +146,12 @@ fn section_name(header: [u8]) -> Text {
 
 // A value as it's written, without the spaces or the comments around it, and with an LF between its
 // lines. `line_number` is its first line's, and `earlier` has its key's earlier values.
-pub data Entry { line_number: Size, text: List<u8>, earlier: List<List<u8>> = [] }
+pub data Entry {
+  line_number: Size,
+  text: List<u8>,
+  earlier: List<List<u8>> = [],
+  is_continued: Bool = false,
+}
 
 // Each key that a line sets has an entry, which is from the last such line, and no other key has
 // one.
@@ -176,13 +181,14 @@ pub fn Document.entries(self) -> Map<Text, Entry> {
       edit entry = entries.get(continued) else panic("a continuation follows its entry")
       if not entry.text.is_empty() { entry.text.push('\n') }
       entry.text.append(line.value())
+      entry.is_continued = true
     }
 
     :entry(key) = line.role else continue
     text = line.value()
     if edit entries.get(key) is some(entry) {
       entry.earlier.push(replace(edit entry.text, text))
-      entry.line_number = line.number
+      (entry.line_number, entry.is_continued) = (line.number, false)
     } else {
       entries[key] = Entry { line_number: line.number, text }
     }
@@ -204,7 +210,7 @@ pub fn Line.line_break(self) -> [u8] { @bytes[@content().size..] }
 
 pub fn Line.has_break(self) -> Bool { not @line_break().is_empty() }
 
-fn Line.value(self) -> List<u8> { copy @parts().value }
+pub fn Line.value(self) -> List<u8> { copy @parts().value }
 
 // Returns a setting's line with another value, and everything around the value as it was.
 pub fn Line.with_value(self, value: Str) -> List<u8> {

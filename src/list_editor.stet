@@ -1,9 +1,15 @@
 // A list while it's being edited.
+import ./list_layout { History }
 
 // An item that's being typed. `replaces` is none for a new one.
 pub data Typing { text: Text, replaces: Size? }
 
-pub data ListEditor { items: List<Text>, selected: Size = 0, typing: Typing? = none }
+pub data ListEditor {
+  items: List<Text>,
+  history: History,
+  selected: Size = 0,
+  typing: Typing? = none,
+}
 
 pub fn ListEditor.start_adding(edit self) { @typing = Typing { text: "", replaces: none } }
 
@@ -28,9 +34,11 @@ pub fn ListEditor.finish_typing(edit self) {
 pub fn ListEditor.delete(edit self) {
   if @items.is_empty() { return }
   _ = @items.remove(@selected)
+  if @selected < @history.places.size { _ = @history.places.remove(@selected) }
   if @selected == @items.size and @selected > 0 { @selected -= 1 }
 }
 
+// The two items trade places, so a list in a file keeps its shape.
 pub fn ListEditor.move_item(edit self, offset: Int) {
   to = @selected + offset
   if to < 0 or to >= @items.size { return }

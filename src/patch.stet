@@ -2,10 +2,12 @@
 part proofs/patch
 
 import ./ini { Document, Line }
+import ./list_layout { History, Row }
 import ./placement { NewEntry, NewLine, section_after, section_of }
 import ./values { Value }
 
-pub type Edit = set(Value) | reset
+// Only a list has a history.
+pub type Edit = set(Value, History) | reset
 
 // The edits to one file, by key.
 pub type Edits = Map<Text, Edit>
@@ -39,7 +41,7 @@ spec fn is_as_asked(change: Change, edits: Edits, lines: [Line], line_break: [u8
       :entry(key) = line.role else return change is :kept(_)
       match edits.get(key) {
         none => change is :kept(_)
-        some(:set(value)) => if ini.is_last_for(lines, key, line.number) {
+        some(:set(value, _)) => if ini.is_last_for(lines, key, line.number) {
           change is :replaced(_, bytes) and bytes == line.with_value(value.spelling())
         } else {
           change is :kept(_)
@@ -57,7 +59,7 @@ spec fn is_as_asked(change: Change, edits: Edits, lines: [Line], line_break: [u8
 
 spec fn is_spelled_as_asked(line: NewLine, edits: Edits) -> Bool {
   :entry(key) = line.role else return line.is_spelled([])
-  edits.get(key) is some(:set(value)) and line.is_spelled(value.spelling())
+  edits.get(key) is some(:set(value, _)) and line.is_spelled(value.spelling())
 }
 
 spec fn added_for(changes: [Change], key: Str) -> Int {
@@ -67,7 +69,7 @@ spec fn added_for(changes: [Change], key: Str) -> Int {
 // A key gets one new line if it has a new value and no line yet, and otherwise none.
 spec fn adds_missing_keys(changes: [Change], edits: Edits, lines: [Line]) -> Bool {
   every key: Text {
-    is_missing = edits.get(key) is some(:set(_)) and every line in lines { not line.sets(key) }
+    is_missing = edits.get(key) is some(:set(_, _)) and every line in lines { not line.sets(key) }
     added_for(changes, key) == if is_missing { 1 } else { 0 }
   }
 }
@@ -110,6 +112,7 @@ pub fn plan(document: Document, edits: Edits) -> Patch {
 
   entries = document.entries()
   placed = placement.place(document, missing_entries(edits, entries))
+  rows = list_rows(document.lines, edits, entries)
   line_break = document.line_break()
   var changes = List<Change>(), next = 0
   for index, line in document.lines {
@@ -127,9 +130,10 @@ pub fn plan(document: Document, edits: Edits) -> Patch {
     }
 
     spec earlier = changes
-    changes.push(change_to(line, edits, entries))
+    changes.push(change_to(line, edits, entries, rows))
     prove every at in 0..earlier.size { changes[..at] == earlier[..at] }
     prove roles_of(changes) == roles_of(earlier) + [line.role]
+    if rows.get(line.number) is some(row) { add_at_end(edit changes, row.below, line_break) }
   }
 
   spec sections = placed.new_sections.map(line => line.role)
@@ -144,16 +148,16 @@ pub fn plan(document: Document, edits: Edits) -> Patch {
 // The edits that have no line to replace.
 fn missing_entries(edits: Edits, entries: Map<Text, ini.Entry>) -> List<NewEntry> {
   claim every entry in result {
-    edits.get(entry.key) is some(:set(value)) and entry.value == value.spelling()
+    edits.get(entry.key) is some(:set(value, _)) and entry.value == value.spelling()
   }
 
   claim every key: Text {
     result.count(entry => entry.key == key)
-      == if edits.get(key) is some(:set(_)) and not entries.has(key) { 1 } else { 0 }
+      == if edits.get(key) is some(:set(_, _)) and not entries.has(key) { 1 } else { 0 }
   }
 
   edits.filter_map((key, wanted) => {
-    if wanted is :set(value) and not entries.has(key) {
+    if wanted is :set(value, _) and not entries.has(key) {
       NewEntry { key, value: value.spelling() }
     } else {
       none
@@ -161,15 +165,39 @@ fn missing_entries(edits: Edits, entries: Map<Text, ini.Entry>) -> List<NewEntry
   })
 }
 
-fn change_to(line: Line, edits: Edits, entries: Map<Text, ini.Entry>) -> Change {
+// Lays out each edited list that goes over several lines. The rows are by line number.
+fn list_rows(lines: [Line], edits: Edits, entries: Map<Text, ini.Entry>) -> Map<Size, Row> {
+  var rows = Map<Size, Row>()
+  for key, wanted in edits {
+    :set(:list(items), history) = wanted else continue
+    entry = entries.get(key) else continue
+    if not entry.is_continued { continue }
+    own = lines[entry.line_number - 1..].filter(line => line.key() == key)
+    for index, row in list_layout.lay_out(own, items, history) { rows[own[index].number] = row }
+  }
+
+  rows
+}
+
+fn change_to(
+  line: Line,
+  edits: Edits,
+  entries: Map<Text, ini.Entry>,
+  rows: Map<Size, Row>,
+) -> Change {
   claim old_lines([result]) == [line] and is_allowed(result, edits)
 
   key = line.key() else return :kept(line)
   wanted = edits.get(key) else return :kept(line)
   match wanted {
-    :set(_) if line.number < entries[key].line_number => :kept(line)
-    :set(value) if line.role is :entry(_) => :replaced(line, line.with_value(value.spelling()))
-    :set(_) => cleared(line)
+    :set(_, _) if line.number < entries[key].line_number => :kept(line)
+    :set(:list(_), _) if entries[key].is_continued => match rows[line.number].value {
+      none => :kept(line)
+      some("") if line.role is :continuation(_) => cleared(line)
+      some(text) => :replaced(line, line.with_value(text))
+    }
+    :set(value, _) if line.role is :entry(_) => :replaced(line, line.with_value(value.spelling()))
+    :set(_, _) => cleared(line)
     // Every line for the key has to go, or an earlier one would become the override.
     :reset => cleared(line)
   }

@@ -1,4 +1,5 @@
 import ./ini
+import ./list_layout { History }
 
 fn rows_for(source: Str, edits: [(Text, patch.Edit)]) -> Text {
   reviewed =
@@ -14,7 +15,7 @@ fn rows_for(source: Str, edits: [(Text, patch.Edit)]) -> Text {
 }
 
 const sample = "[r]\na = 1\n[s]\na = 1\nb = 2\nc = 3\nd = 4\ne = 5\nf = 6\n"
-const turn_on = patch.Edit.set(:toggle(true))
+const turn_on = patch.Edit.set(:toggle(true), History {})
 
 test "a file with no edits has no rows" { expect rows_for(sample, []) == "" }
 

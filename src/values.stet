@@ -131,7 +131,7 @@ fn spell_word(word: Str) -> Text {
 }
 
 // Splits a text at its commas, into words that are either bare or in quotes.
-fn split_words(text: Str) -> List<Text>? {
+pub fn split_words(text: Str) -> List<Text>? {
   var words = List<Text>(), rest = text.trim()
   while not rest.is_empty() {
     (word, after) = try first_word(rest)
