@@ -88,7 +88,7 @@ pub spec fn Draft.is_respected_by(self, planned: Patch, file: File) -> Bool {
       == (@contents(file).value else [])
     and every change in planned.changes {
       if change is :replaced(line, _) | :removed(line) {
-        line.role is :entry(key) and any each in @fields {
+        line.key() is some(key) and any each in @fields {
           each.setting.key == key and each.slot(file).pending is not none
         }
       }

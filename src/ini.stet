@@ -25,11 +25,25 @@ spec fn is_numbered(lines: [Line]) -> Bool {
 
 pub spec fn Line.sets(self, key: Str) -> Bool { @role is :entry(own) and own == key }
 
+pub spec fn Line.continues(self, key: Str) -> Bool { @role is :continuation(own) and own == key }
+
 // Whether this is the number of the key's last entry.
 pub spec fn is_last_for(lines: [Line], key: Str, number: Int) -> Bool {
   1 <= number <= lines.size
     and lines[number - 1].sets(key)
     and every index in number..lines.size { not lines[index].sets(key) }
+}
+
+// Whether the key has an entry below the line with this number.
+pub spec fn is_set_below(lines: [Line], key: Str, number: Int) -> Bool {
+  any index, line in lines { index >= number and line.sets(key) }
+}
+
+// Whether the key's last value goes over several lines.
+pub spec fn is_continued(lines: [Line], key: Str) -> Bool {
+  any index, line in lines {
+    line.continues(key) and not is_set_below(lines, key, index + 1)
+  }
 }
 
 pub spec fn bytes_of(lines: [Line]) -> [u8] { lines.flat_map(line => line.bytes) }
@@ -157,35 +171,67 @@ pub data Entry {
 // one.
 pub spec fn are_entries_of(entries: Map<Text, Entry>, lines: [Line]) -> Bool {
   every line in lines {
-    if line.role is :entry(key) { entries.has(key) }
+    if line.role is :entry(key) | :continuation(key) { entries.has(key) }
   } and every key, entry in entries { is_last_for(lines, key, entry.line_number) }
 }
 
+// Each value that the lines give the key, with the text of all of its lines.
 spec fn texts_for(lines: [Line], key: Str) -> [List<u8>] {
-  lines.filter(line => line.sets(key)).map(line => line.value())
+  line = lines.last() else return []
+  texts = texts_for(lines[..lines.size - 1], key)
+  if line.sets(key) { return texts + [line.value()] }
+  if not line.continues(key) { return texts }
+  last = texts.last() else return texts
+  texts[..texts.size - 1] + [with_line(last, line.value())]
+}
+
+// An empty first line adds nothing.
+fn with_line(take text: List<u8>, line: [u8]) -> List<u8> {
+  claim result == if (old text).is_empty() { line } else { old text + "\n".bytes + line }
+
+  if not text.is_empty() { text.push('\n') }
+  text.extend(line)
+  text
 }
 
 // If a key is given several times, the last one counts.
 pub fn Document.entries(self) -> Map<Text, Entry> {
   claim are_entries_of(result, @lines)
   claim every key, entry in result { entry.earlier + [entry.text] == texts_for(@lines, key) }
+  claim every key, entry in result { entry.is_continued == is_continued(@lines, key) }
 
   var entries = Map<Text, Entry>()
   for index, line in @lines {
     invariant are_entries_of(entries, @lines[..index])
+    invariant every key: Text {
+      entries.has(key) or texts_for(@lines[..index], key).is_empty()
+    }
+
+    invariant every key, entry in entries {
+      entry.is_continued == any at in entry.line_number..index { @lines[at].continues(key) }
+    }
+
     invariant every key, entry in entries {
       entry.earlier + [entry.text] == texts_for(@lines[..index], key)
     }
 
+    prove @lines[..index + 1][..index] == @lines[..index]
+    prove every key: Text {
+      if not line.sets(key) and not line.continues(key) {
+        texts_for(@lines[..index + 1], key) == texts_for(@lines[..index], key)
+      }
+    }
+
     if line.role is :continuation(continued) {
       edit entry = entries.get(continued) else panic("a continuation follows its entry")
-      if not entry.text.is_empty() { entry.text.push('\n') }
-      entry.text.append(line.value())
+      entry.text = with_line(replace(edit entry.text, []), line.value())
       entry.is_continued = true
+      prove entry.earlier + [entry.text] == texts_for(@lines[..index + 1], continued)
     }
 
     :entry(key) = line.role else continue
     text = line.value()
+    prove texts_for(@lines[..index + 1], key) == texts_for(@lines[..index], key) + [text]
     if edit entries.get(key) is some(entry) {
       entry.earlier.push(replace(edit entry.text, text))
       (entry.line_number, entry.is_continued) = (line.number, false)

@@ -17,7 +17,12 @@ pub fn History.new(items: [Text]) -> History {
 pub data Row { value: Text?, below: List<NewLine> }
 
 // Returns a Row for each of the list's lines, which are its entry and then its continuations.
-pub fn lay_out(lines: [Line], items: [Text], history: History) -> List<Row> {
+pub fn lay_out(key: Str, lines: [Line], items: [Text], history: History) -> List<Row> {
+  claim result.size == lines.size
+  claim every row in result {
+    every line in row.below { line.role is :continuation(own) and own == key }
+  }
+
   before = lines.map(line => items_on(line))
   var line_of_place = List<Size>()
   for index, held in before { line_of_place.grow_by(held.size, index) }
@@ -29,7 +34,7 @@ pub fn lay_out(lines: [Line], items: [Text], history: History) -> List<Row> {
     is_untouched = before[index] == known(share.own)
     rows.push(Row {
       value: if is_untouched { none } else { spelled_like(lines[index], share.own) },
-      below: share.below.map(item => line_like(lines[1], item)),
+      below: share.below.map(item => continuation(key, lines[1].indent(), item)),
     })
   }
 
@@ -72,9 +77,16 @@ data Share { own: List<Text>, below: List<Text> }
 // `homes` has the line that each item was on. A new item only joins an old line if it has to, to
 // come before one of that line's items. Those at the end go below the last line.
 fn share_out(items: [Text], homes: [Size?], line_count: Size) -> List<Share> {
+  claim result.size == line_count
+  claim if line_count > 0 { result.flat_map(share => share.own + share.below) == items }
+
   var shares = List<Share>(), start = 0
   housed = housed_count(homes)
   for line in 0..line_count {
+    invariant start <= items.size
+      and shares.flat_map(share => share.own + share.below) == items[..start]
+    invariant if 0 < line == line_count { start == items.size }
+
     ahead = homes[start..housed]
     size = ahead.find_where(home => home is some(other) and other > line) else ahead.size
     split = start + housed_count(ahead[..size])
@@ -97,7 +109,7 @@ fn spelled_like(line: Line, items: [Text]) -> Text {
   Value.list(copy items).spelling() + if has_comma { "," } else { "" }
 }
 
-fn line_like(continuation: Line, item: Str) -> NewLine {
-  content = concat([continuation.indent(), Value.list([item]).spelling()])
-  NewLine { role: continuation.role, content }
+fn continuation(key: Str, indent: [u8], item: Str) -> NewLine {
+  content = concat([indent, Value.list([item]).spelling()])
+  NewLine { role: :continuation(copy key), content }
 }

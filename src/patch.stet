@@ -25,31 +25,28 @@ pub spec fn old_lines(changes: [Change]) -> [Line] {
   })
 }
 
-// A line may only be replaced or removed if it sets a key that was edited.
+// A line may only be replaced or removed if it's part of a setting that was edited.
 spec fn is_allowed(change: Change, edits: Edits) -> Bool {
   match change {
-    :replaced(line, _) | :removed(line) => line.role is :entry(key) and edits.has(key)
+    :replaced(line, _) | :removed(line) => line.key() is some(key) and edits.has(key)
     :kept(_) | :added(_, _) => true
   }
 }
 
-// A new value replaces its key's last line and no other, and a reset leaves none of its key's lines
-// but their comments.
+// A new value replaces its key's last value and no other, and a reset leaves none of its key's
+// lines but their comments.
 spec fn is_as_asked(change: Change, edits: Edits, lines: [Line], line_break: [u8]) -> Bool {
   match change {
     :kept(line) | :replaced(line, _) | :removed(line) => {
-      :entry(key) = line.role else return change is :kept(_)
+      key = line.key() else return change is :kept(_)
       match edits.get(key) {
         none => change is :kept(_)
-        some(:set(value, _)) => if ini.is_last_for(lines, key, line.number) {
-          change is :replaced(_, bytes) and bytes == line.with_value(value.spelling())
-        } else {
-          change is :kept(_)
-        }
-        some(:reset) => match line.comment_alone() {
-          some(comment) => change is :replaced(_, bytes) and bytes == comment
-          none => change is :removed(_)
-        }
+        some(:set(_, _)) if ini.is_set_below(lines, key, line.number) => change is :kept(_)
+        some(:set(:list(_), _)) if ini.is_continued(lines, key) => change is :kept(_)
+          or (line.continues(key) and is_cleared(line, change))
+          or any text: Text { is_rewritten(line, text, change) }
+        some(:set(value, _)) if line.sets(key) => is_rewritten(line, value.spelling(), change)
+        some(:set(_, _) | :reset) => is_cleared(line, change)
       }
     }
     :added(line, bytes) => is_spelled_as_asked(line, edits)
@@ -57,7 +54,19 @@ spec fn is_as_asked(change: Change, edits: Edits, lines: [Line], line_break: [u8
   }
 }
 
+spec fn is_rewritten(line: Line, value: Str, change: Change) -> Bool {
+  change is :replaced(_, bytes) and bytes == line.with_value(value)
+}
+
+spec fn is_cleared(line: Line, change: Change) -> Bool {
+  match line.comment_alone() {
+    some(comment) => change is :replaced(_, bytes) and bytes == comment
+    none => change is :removed(_)
+  }
+}
+
 spec fn is_spelled_as_asked(line: NewLine, edits: Edits) -> Bool {
+  if line.role is :continuation(key) { return edits.get(key) is some(:set(:list(_), _)) }
   :entry(key) = line.role else return line.is_spelled([])
   edits.get(key) is some(:set(value, _)) and line.is_spelled(value.spelling())
 }
@@ -81,17 +90,26 @@ spec fn roles_of(changes: [Change]) -> [ini.Role] {
   })
 }
 
-// A new entry is in its key's section. Any other new line is a blank line above a new header, or
-// the header above a new entry, and comes after all of the old lines, so that it captures none.
+// A new entry is in its key's section, and a new continuation is right below a line of its list.
+// Any other new line is a blank line above a new header, or the header above a new entry, and comes
+// after all of the old lines, so that it captures none.
 spec fn is_well_placed(changes: [Change], index: Int) -> Bool {
   some(:added(line, _)) = changes.get(index) else return true
-  if line.role is :entry(key) {
-    return section_after(roles_of(changes[..index])) == section_of(key).bytes
+  if line.role is :entry(_) | :continuation(_) {
+    return can_follow(roles_of(changes[..index]), line.role)
   }
 
   changes.get(index + 1) is some(:added(next, _))
     and (if line.role is :blank { next.role is :header(_) } else { next.role is :entry(_) })
     and every later in index..changes.size { changes[later] is :added(_, _) }
+}
+
+spec fn can_follow(above: [ini.Role], role: ini.Role) -> Bool {
+  match role {
+    :entry(key) => section_after(above) == section_of(key).bytes
+    :continuation(key) => above.last() is some(:entry(own) | :continuation(own)) and own == key
+    :blank | :comment | :header(_) | :unrecognized => false
+  }
 }
 
 // The patch makes these edits to the document, and does nothing else.
@@ -133,7 +151,12 @@ pub fn plan(document: Document, edits: Edits) -> Patch {
     changes.push(change_to(line, edits, entries, rows))
     prove every at in 0..earlier.size { changes[..at] == earlier[..at] }
     prove roles_of(changes) == roles_of(earlier) + [line.role]
-    if rows.get(line.number) is some(row) { add_at_end(edit changes, row.below, line_break) }
+    prove is_planned_up_to(changes, document, edits, placed.insertions, index + 1, next)
+    if rows.get(line.number) is some(row) {
+      spec above = changes
+      add_at_end(edit changes, row.below, line_break)
+      proof continuations_are_well_placed(above, changes, line.role, row.below.map(new => new.role))
+    }
   }
 
   spec sections = placed.new_sections.map(line => line.role)
@@ -167,13 +190,24 @@ fn missing_entries(edits: Edits, entries: Map<Text, ini.Entry>) -> List<NewEntry
 
 // Lays out each edited list that goes over several lines. The rows are by line number.
 fn list_rows(lines: [Line], edits: Edits, entries: Map<Text, ini.Entry>) -> Map<Size, Row> {
+  proved require every index, line in lines { line.number == index + 1 }
+  claim every number, row in result {
+    1 <= number <= lines.size and every new in row.below {
+      new.role is :continuation(key)
+        and lines[number - 1].key() == key
+        and edits.get(key) is some(:set(:list(_), _))
+    }
+  }
+
   var rows = Map<Size, Row>()
   for key, wanted in edits {
     :set(:list(items), history) = wanted else continue
     entry = entries.get(key) else continue
     if not entry.is_continued { continue }
     own = lines[entry.line_number - 1..].filter(line => line.key() == key)
-    for index, row in list_layout.lay_out(own, items, history) { rows[own[index].number] = row }
+    for index, row in list_layout.lay_out(key, own, items, history) {
+      rows[own[index].number] = row
+    }
   }
 
   rows

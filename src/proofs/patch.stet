@@ -22,15 +22,12 @@ spec fn is_planned_up_to(
     and every at in inserted..insertions.size { insertions[at].after >= done }
     and section_after(roles_of(changes))
       == section_after(document.lines[..done].map(line => line.role))
-    and adds_only_entries(changes)
+    and adds_only_to_settings(changes)
 }
 
-spec fn adds_only_entries(changes: [Change]) -> Bool {
+spec fn adds_only_to_settings(changes: [Change]) -> Bool {
   every index, change in changes {
-    if change is :added(line, _) {
-      line.role is :entry(key)
-        and section_after(roles_of(changes[..index])) == section_of(key).bytes
-    }
+    if change is :added(line, _) { can_follow(roles_of(changes[..index]), line.role) }
   }
 }
 
@@ -41,7 +38,7 @@ proof fn end_is_well_placed(
   entries: [ini.Role],
   sections: [ini.Role],
 ) {
-  require adds_only_entries(body), body.is_prefix_of(changes)
+  require adds_only_to_settings(body), body.is_prefix_of(changes)
   require every index in body.size..changes.size { changes[index] is :added(_, _) }
   require roles_of(changes) == roles_of(body) + entries + sections
   require every role in entries {
@@ -50,4 +47,24 @@ proof fn end_is_well_placed(
 
   require placement.are_new_sections(sections)
   claim every index in 0..changes.size { is_well_placed(changes, index) }
+}
+
+// `changes` is `body`, which ends in a line of a list, and then more lines of that list.
+proof fn continuations_are_well_placed(
+  body: [Change],
+  changes: [Change],
+  last: ini.Role,
+  added: [ini.Role],
+) {
+  require adds_only_to_settings(body), body.is_prefix_of(changes)
+  require roles_of(body).last() == last, roles_of(changes) == roles_of(body) + added
+  require every role in added { role is :continuation(_) and can_follow([last], role) }
+  claim adds_only_to_settings(changes)
+  claim section_after(roles_of(changes)) == section_after(roles_of(body))
+
+  if not added.is_empty() {
+    spec shorter = changes[..changes.size - 1]
+    continuations_are_well_placed(body, shorter, last, added[..added.size - 1])
+    prove every at in 0..=shorter.size { changes[..at] == shorter[..at] }
+  }
 }
