@@ -64,6 +64,29 @@ spec fn is_one_line(bytes: [u8]) -> Bool {
 
 spec fn ends_in_break(bytes: [u8]) -> Bool { bytes.last() is some('\n' | '\r') }
 
+// A line continues a setting exactly if it's indented further than that setting's first line.
+spec fn follow_their_indents(lines: [Line]) -> Bool {
+  every index, line in lines {
+    if not line.is_skipped()
+        and open_entry(lines[..index]) is some(first)
+        and line.indent().size > first.indent().size {
+      line.role is :continuation(key) and first.sets(key)
+    } else {
+      line.role is not :continuation(_)
+    }
+  }
+}
+
+// The first line of the last setting, unless a header or a stray line has ended its value.
+spec fn open_entry(lines: [Line]) -> Line? {
+  last = lines.last() else return none
+  match last.role {
+    :entry(_) => last
+    :header(_) | :unrecognized => none
+    :blank | :comment | :continuation(_) => open_entry(lines[..lines.size - 1])
+  }
+}
+
 const spaces = ascii_set(" \t")
 const breaks = ascii_set("\r\n")
 const comment_marks = ascii_set("#;")
@@ -74,7 +97,7 @@ const utf8_mark: [u8] = [0xef, 0xbb, 0xbf]
 pub fn parse(source: [u8], longest_key: Int = Int.max_value()) -> Document {
   claim result.byte_order_mark + bytes_of(result.lines) == source
   claim result.byte_order_mark.is_empty() or result.byte_order_mark == utf8_mark
-  claim are_whole_lines(result.lines)
+  claim are_whole_lines(result.lines) and follow_their_indents(result.lines)
 
   start = if source.starts_with(utf8_mark) { utf8_mark.size } else { 0 }
   Document {
@@ -88,11 +111,17 @@ data OpenEntry { key: Text, depth: Size }
 
 fn split_lines(source: [u8], longest_key: Int) -> List<Line> {
   claim bytes_of(result) == source and is_numbered(result)
-  claim are_whole_lines(result)
+  claim are_whole_lines(result) and follow_their_indents(result)
 
   var lines = List<Line>(), section = "", open: OpenEntry? = none, start = 0
   while start < source.size {
     invariant start == source.size or every line in lines { ends_in_break(line.bytes) }
+    invariant follow_their_indents(lines)
+    invariant match open_entry(lines) {
+      some(first) =>
+        open is some(above) and first.sets(above.key) and above.depth == first.indent().size
+      none => open is none
+    }
 
     end = start + first_line_size(source[start..])
     bytes = source[start..end]
@@ -104,7 +133,9 @@ fn split_lines(source: [u8], longest_key: Int) -> List<Line> {
       :blank | :comment | :continuation(_) => {}
     }
 
+    spec before = lines
     lines.push(Line { number: lines.size + 1, bytes: copy bytes, role })
+    prove every at in 0..=before.size { lines[..at] == before[..at] }
     start = end
   }
 
@@ -284,9 +315,15 @@ spec fn is_indented(content: [u8], text: [u8]) -> Bool {
   width >= 0 and content[width..] == text and every at in 0..width { content[at] is ' ' | '\t' }
 }
 
+// The line is indented at least this far.
+pub spec fn has_indent(content: [u8], depth: Int) -> Bool {
+  depth <= content.size and every at in 0..depth { content[at] is ' ' | '\t' }
+}
+
 // Writes a new entry that's laid out like the entry `above`. It has no line break.
 pub fn new_entry(name: Str, value: Str, above: read Line?, below: read Line?) -> List<u8> {
   claim spells_entry(result, name, value)
+  claim if below is some(line) { has_indent(result, line.indent().size) }
 
   // The line below would continue it, if that were indented further.
   (usual, least) = (above?.indent() else [], below?.indent() else [])

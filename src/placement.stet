@@ -24,6 +24,7 @@ pub fn place(document: Document, entries: [NewEntry]) -> Placement {
     each.line.is_spelled_for(entries) and each.fits(document.lines)
   }
 
+  claim every each in result.insertions { each.line.captures_nothing(document.lines[each.after..]) }
   claim every line in result.new_sections { line.is_spelled_for(entries) }
   claim are_new_sections(result.new_sections.map(line => line.role))
   claim every a in 0..result.insertions.size {
@@ -72,6 +73,19 @@ pub spec fn Insertion.fits(self, lines: [Line]) -> Bool {
   @after <= lines.size
     and @line.role is :entry(key)
     and section_after(lines[..@after].map(line => line.role)) == section_of(key).bytes
+}
+
+// The line splits no value, and nothing below is indented far enough to continue it.
+spec fn NewLine.captures_nothing(self, below: [Line]) -> Bool {
+  next = below.first_where(line => not line.is_skipped()) else return true
+  next.role is :header(_) and ini.has_indent(@content, next.indent().size)
+}
+
+// Only blank lines and comments come between this line and the next header.
+spec fn ends_section(lines: [Line], number: Int) -> Bool {
+  every index in number..lines.size {
+    lines[index].is_skipped() or any at in number..=index { lines[at].role is :header(_) }
+  }
 }
 
 pub spec fn section_after(roles: [Role]) -> [u8] {
@@ -154,6 +168,7 @@ fn split_key(key: Str) -> (Str, Str) {
 // belong to the next one.
 fn section_ends(lines: [Line]) -> Map<Text, Size> {
   claim result.has("")
+  claim every _, end in result { ends_section(lines, end) }
   claim every section, end in result {
     end <= lines.size and section_after(lines[..end].map(line => line.role)) == section.bytes
   }
@@ -162,6 +177,18 @@ fn section_ends(lines: [Line]) -> Map<Text, Size> {
   ends[section] = preamble_end(lines)
   for index, line in lines {
     invariant section_after(lines[..index].map(each => each.role)) == section.bytes
+
+    invariant ends.has(section)
+    invariant every _, end in ends {
+      every at in index..end { lines[at].role is not :header(_) }
+    }
+
+    invariant every name, end in ends {
+      ends_section(lines[..index], end)
+        and if name != section {
+          any at in end..index { lines[at].role is :header(_) }
+        }
+    }
 
     if line.role is :header(name) { section = name }
     if not line.is_skipped() { ends[section] = index + 1 }
@@ -173,6 +200,7 @@ fn section_ends(lines: [Line]) -> Map<Text, Size> {
 // The lines before the first header, and before the comment that's directly above it.
 fn preamble_end(lines: [Line]) -> Size {
   claim result <= lines.size and section_after(lines[..result].map(line => line.role)).is_empty()
+  claim every at in 0..result { lines[at].role is not :header(_) }
 
   var end = lines.find_where(line => line.role is :header(_)) else return lines.size
   while end > 0 and lines[end - 1].role is :comment { end -= 1 }
@@ -181,6 +209,7 @@ fn preamble_end(lines: [Line]) -> Size {
 
 fn entry_after(end: Size, lines: [Line], entry: NewEntry) -> NewLine {
   claim result.role == :entry(entry.key) and result.is_spelled(entry.value)
+  claim if ends_section(lines, end) { result.captures_nothing(lines[end..]) }
 
   above = lines[..end].last_where(line => line.role is :entry(_))
   below = lines[end..].first_where(line => not line.is_skipped())
