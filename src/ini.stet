@@ -133,9 +133,7 @@ fn split_lines(source: [u8], longest_key: Int) -> List<Line> {
       :blank | :comment | :continuation(_) => {}
     }
 
-    spec before = lines
     lines.push(Line { number: lines.size + 1, bytes: copy bytes, role })
-    prove every at in 0..=before.size { lines[..at] == before[..at] }
     start = end
   }
 

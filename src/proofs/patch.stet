@@ -65,6 +65,5 @@ proof fn continuations_are_well_placed(
   if not added.is_empty() {
     spec shorter = changes[..changes.size - 1]
     continuations_are_well_placed(body, shorter, last, added[..added.size - 1])
-    prove every at in 0..=shorter.size { changes[..at] == shorter[..at] }
   }
 }
