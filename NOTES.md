@@ -1,17 +1,7 @@
 # Notes
 
 ## Open questions
-- SPEC.md names no file format. The settings files are INI, with one setting on each line, and the
-  description is JSON. An application that uses TOML, YAML or JSON files would need another reader.
-- SPEC.md doesn't say what the application does with a value that its description rules out, or
-  with a setting that one file gives twice. The dialog supposes that the last line counts, and that
-  if its value is invalid, the application falls back to the layer below.
-- SPEC.md doesn't say who wins when someone else changes a setting that has an unsaved edit. The
-  dialog asks, and saves nothing until it has an answer.
-- Does the application write these files too? Its write in the instant between the dialog's last
-  check and the save is lost. Only a lock that both of them take would prevent that.
-- Should a save be all or nothing across both files, and make a missing folder? It does neither,
-  since it may write only the two files. Either needs access to their folders.
+None.
 
 ## Rules that must always hold
 1. The value I see is the project's if it has one, or else mine, or else the default, and the
@@ -30,6 +20,7 @@
 
 ## Other rules
 - A list in a higher layer replaces the one below. Lists aren't merged.
+- If a file gives a key twice, the last one counts. If that's invalid, the layer below counts.
 - Keys and options are case-sensitive. A toggle is read in any case, and written as true or false.
 - An edit starts from what the chosen file has or inherits, and not from a layer above it.
 - Setting a field to the value that it inherits still writes an override, so a project can pin a
@@ -62,7 +53,7 @@
   gives that blank line no number in the new file.
 - Both files are read again when the review opens. If either changes during it, nothing is saved,
   and the edits wait for another review. Another program's write in the instant between the last
-  check and the save can't be detected, though another dialog's can.
+  check and the save is lost, since the application takes no lock. Another dialog's is detected.
 - An edit is in conflict if the values on its key's lines, as they're spelled, aren't those that the
   dialog had read when it was made. A moved line or a new comment is no conflict. s asks about each
   conflict before it opens the review. Editing the setting again doesn't settle one, but undoing the

@@ -85,18 +85,29 @@ nothing and keeps your edits. UTF-16 without a mark isn't detected, and a save w
 
 Proved, for every input:
 - **Values.** A field's effective value is the project's if it has one, or else the user's, or else
-  the default, and its source is that layer. A field is loaded from the last line for its key.
-  Working out a line's key or section, and reading a value from it, are only tested.
+  the default, and its source is that layer. A field is loaded from its key's last occurrence, with
+  the text of all of its lines. A line continues a setting exactly if it's indented further than
+  that setting's first line. Measuring an indent, telling a blank line or a comment, working out a
+  line's key or section, and reading a value, are only tested.
 - **Other lines.** A review accounts for every byte of both files, and only replaces or removes
   lines whose key has an unsaved edit in that file. The others keep their bytes and their order.
   A file is split into lines at its line breaks, and nowhere else. That CR LF is one break, and not
   two, is only tested.
-- **Edits.** A review has every edit, given that no two settings share a key. A new value replaces
-  its key's last line and no earlier one. If the key has no line, it gets exactly one, in its
-  section, with its name and that value. The only other new lines are a header for such a line and
-  a blank line above that header, after all of the old lines. These are only tested: refusing a
-  description that repeats a key, splitting a key into its section and name, spelling a value,
-  putting it into an old line, and that line breaks keep the lines apart.
+- **Edits.** A review has every edit, given that no two settings share a key. A new value changes
+  only the lines of its key's last occurrence. Unless that's a list over several lines, the value
+  goes on the first line, and only comments are left of the others. If the key has no line, it gets
+  exactly one, in its section, with its name and that value. The only other new lines are a header
+  for such a line and a blank line above that header, after all of the old lines, and more lines of
+  an edited list, right below one of its own. These are only tested: refusing a description that
+  repeats a key, splitting a key into its section and name, spelling a value, putting it into an old
+  line, and that line breaks keep the lines apart.
+- **Placing.** The place that's chosen for a new setting in an old section is above the next header,
+  with only blank lines and comments between, or at the end of the file. The setting is indented at
+  least as far as that header. That no save changes how another setting or header is read is only
+  tested.
+- **Lists over several lines.** An edit never removes the first line, and sharing the items out
+  among the lines loses none and keeps their order. Which line gets which item, that the review has
+  them all, and that untouched lines keep their bytes, are only tested.
 - **Resets.** After a reset, that layer gives the field no value, it inherits from the layers
   below, and the other file's layer is as it was. The review removes each of the key's lines, or
   replaces it with its comment. Telling the comment from the value is only tested.
@@ -117,13 +128,15 @@ Only tested:
 - The screens and the keys. On generated files and edits, and with random keys, the review's lines
   and numbers are read off the screen and applied by hand, and have to give the saved files.
 - That saved files read back as the dialog showed them, and keep every comment. The files are
-  generated, with every kind of setting, byte order marks, mixed line breaks and bytes that aren't
-  UTF-8. The judge is a second reader, src/reference.tests, which is written from this page. No real
-  application's reader has been tried.
+  generated, with every kind of setting, colons, values over several lines, byte order marks, mixed
+  line breaks and bytes that aren't UTF-8. The judge is a second reader, src/reference.tests, which
+  is written from this page. No test uses a real application's reader.
 - Refusing UTF-16 and named pipes.
 - Saves that meet a changed file, a second dialog, a failing disk or a power cut.
-- That the three paths lead to three files, and that a long header doesn't multiply the memory used.
-- The built program, on a file of half a million lines, and the permissions of the files it saves.
+- That the three paths lead to three files, and that a long header or name doesn't multiply the
+  memory used.
+- The built program, on a file of half a million lines and a list of 100,000, and the permissions of
+  the files it saves.
 
 Checked at run time:
 - That a file still has the bytes that its review was made from, just before it's replaced.

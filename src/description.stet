@@ -106,7 +106,7 @@ fn read_default(node: json.Node, kind: Kind) -> Value {
   }
 }
 
-// A setting has one line of a file, so there's no way to save a line break.
+// Quotes don't span lines, so there's no way to save a line break.
 fn read_word(node: json.Node) -> Text {
   word = node.text()
   if word.has('\n') or word.has('\r') { fail node.error("can't have a line break") }

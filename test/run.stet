@@ -1,7 +1,7 @@
 // Types into the built program, PROGRAM, on a terminal of its own, and checks what it saves in a
 // file of half a million lines that it reaches through a link, and that changes while it's open.
 // It also has the program make a file, since a fake disk gives that another mode than a real one.
-// And it gives the program a real named pipe, which would block a read.
+// Then it edits a list of 100,000 lines, and tries a real named pipe, which would block a read.
 import exec
 import file_details
 import io
@@ -32,7 +32,8 @@ fn large_file(tab_width: Int) -> List<u8> {
 
 fn mode_of(path: Path) -> Int? { file_details.metadata(path, follow: true)?.mode }
 
-fn main() {
+// Starts the program on a terminal of its own.
+fn start() -> exec.Child {
   program = settings.program("PROGRAM") else panic("PROGRAM isn't set")
   options = exec.Start {
     input: :terminal,
@@ -43,12 +44,23 @@ fn main() {
     input_permit: exec.any_input(),
   }
 
+  :started(child) = exec.start("{program} description.json user.ini project.ini", options)
+    else panic("it didn't start")
+  child
+}
+
+fn main() {
   io.save("description.json", example)
+  edit_large_file()
+  edit_long_list()
+  refuse_pipe()
+}
+
+fn edit_large_file() {
   io.save("dotfile.ini", large_file(8))
   file_details.chmod("dotfile.ini", 0o640)
   file_details.make_symlink("dotfile.ini", "user.ini")
-  :started(child) = exec.start("{program} description.json user.ini project.ini", options)
-    else panic("it didn't start")
+  child = start()
   terminal = Exec.stream(child, :input) else panic("it has no terminal")
   var screen = tui.Pane.new(80, 24, 0)
   wait_for(terminal, edit screen, "Tab width")
@@ -72,12 +84,28 @@ fn main() {
   // A new file has the usual permissions, and an old one keeps its own.
   if mode_of("project.ini") != mode_of("description.json") { panic("the new file's mode is odd") }
   if mode_of("dotfile.ini") != 0o640 { panic("the old file's mode has changed") }
+}
 
-  file_details.make_pipe("pipe.ini", 0o644)
-  :started(refusing) = exec.start("{program} description.json pipe.ini project.ini", options)
-    else panic("it didn't start")
-  output = Exec.stream(refusing, :input) else panic("it has no terminal")
-  screen = tui.Pane.new(80, 24, 0)
-  wait_for(output, edit screen, "named pipe")
-  if not exec.wait_for_end(refusing) is :exited(1) { panic("it didn't refuse the pipe") }
+fn edit_long_list() {
+  folders = List.filled_by(100_000, n => "    dir{n}  # why\n").join("")
+  io.save("user.ini", "[files]\nexclude =\n    first\n{folders}")
+  child = start()
+  terminal = Exec.stream(child, :input) else panic("it has no terminal")
+  var screen = tui.Pane.new(80, 24, 0)
+  wait_for(terminal, edit screen, "Tab width")
+  terminal.add("\x1b[Z\rdaout\r\rsy".bytes)
+  wait_for(terminal, edit screen, "Saved.")
+  if io.read_text("user.ini") != "[files]\nexclude =\n{folders}    out\n" {
+    panic("it saved the wrong list")
+  }
+}
+
+fn refuse_pipe() {
+  io.remove("user.ini")
+  file_details.make_pipe("user.ini", 0o644)
+  child = start()
+  terminal = Exec.stream(child, :input) else panic("it has no terminal")
+  var screen = tui.Pane.new(80, 24, 0)
+  wait_for(terminal, edit screen, "named pipe")
+  if not exec.wait_for_end(child) is :exited(1) { panic("it didn't refuse the pipe") }
 }
