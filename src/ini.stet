@@ -340,6 +340,8 @@ pub fn Line.is_skipped(self) -> Bool { @role is :blank | :comment }
 
 // The key of the setting that the line starts or continues.
 pub fn Line.key(self) -> Str? {
+  claim every key: Text { (result == key) == (@sets(key) or @continues(key)) }
+
   match @role {
     :entry(key) | :continuation(key) => key
     :blank | :comment | :header(_) | :unrecognized => none
