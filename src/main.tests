@@ -89,6 +89,13 @@ test "it won't start on a named pipe" with scenarios {
   })
 }
 
+test "a settings file's pipe isn't read as the description either" with scenarios {
+  on_machine(() => {
+    make_pipe("pipe")
+    expect complaint("pipe {each("pipe b", "a pipe")}").contains("named pipe")
+  })
+}
+
 test "a missing file is made for an edit, once its folder exists" with scenarios {
   on_machine(() => {
     dialog = start_dialog("description.json config/quill/user.ini project.ini")
