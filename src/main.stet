@@ -32,25 +32,18 @@ const ui_options = ui.Options { uses_alt: false }
 type Failure { message: LogLine }
 
 fn load(description_path: Path, paths: Paths) -> App {
+  // This comes first, in case the description is the same pipe.
+  storage.refuse_pipe(paths.user)
+  storage.refuse_pipe(paths.project)
   described = description.parse(io.read(description_path)) catch e {
     fail Failure { message: "can't read the description: {e}" }
   }
 
   var app = App.new(described)
-  has_repeat = {
-    _ = storage.refresh(edit app.draft, paths)
-    is_one_file(paths.user, paths.project)
-      or io.is_same_file(description_path, paths.user)
-      or io.is_same_file(description_path, paths.project)
-  } catch e {
-    reason: LogLine = match e {
-      storage.Refusal(refusal) => "{refusal.path}: {refusal.flaw.message}"
-      io.Error(cause) => "{cause}"
-    }
-
-    fail Failure { message: "can't read the settings: {reason}" }
-  }
-
+  _ = storage.refresh(edit app.draft, paths)
+  has_repeat = is_one_file(paths.user, paths.project)
+    or io.is_same_file(description_path, paths.user)
+    or io.is_same_file(description_path, paths.project)
   if has_repeat {
     fail Failure { message: "the description, the user file and the project file must differ" }
   }
@@ -89,8 +82,14 @@ fn run_on_screen(take app: App, paths: Paths) -> ui.Ending {
 fn main() -> u8 {
   options = cli.read<Options>("settings") catch e { return cli.report(e) }
   paths = Paths { user: options.user.path(), project: options.project.path() }
-  ending = run_on_screen(load(options.description.path(), paths), paths) catch failure {
-    return io.report(1, "settings: {failure.message}")
+  ending = run_on_screen(load(options.description.path(), paths), paths) catch e {
+    message: LogLine = match e {
+      Failure(failure) => failure.message
+      storage.Refusal(refusal) => "can't read the settings: {refusal.path}: {refusal.flaw.message}"
+      io.Error(cause) => "can't read the settings: {cause}"
+    }
+
+    return io.report(1, "settings: {message}")
   }
 
   match ending {

@@ -22,8 +22,12 @@ pub table Flaw | message: LogLine {
   utf16        | "it's UTF-16, and has to be saved as UTF-8"
 }
 
-fn contents_of(path: Path) -> Contents {
+pub fn refuse_pipe(path: Path) {
   if io.stat(path)?.kind == :pipe { fail Refusal { path: path.display(), flaw: :pipe } }
+}
+
+fn contents_of(path: Path) -> Contents {
+  refuse_pipe(path)
   contents = file_changes.snapshot(path).bytes
   if has_utf16_mark(contents else []) { fail Refusal { path: path.display(), flaw: :utf16 } }
   contents

@@ -49,6 +49,14 @@ fn start() -> exec.Child {
   child
 }
 
+fn quit(child: exec.Child, terminal: net.Conn) {
+  terminal.add("q".bytes)
+
+  // Read to the end, since it can't end while the terminal's buffer is full.
+  while tasks.limit_waits(10s, () => terminal.next()) is not none {}
+  if not exec.wait_for_end(child) is :exited(0) { panic("it didn't end cleanly") }
+}
+
 fn main() {
   io.save("description.json", example)
   edit_large_file()
@@ -74,11 +82,7 @@ fn edit_large_file() {
   wait_for(terminal, edit screen, "Saved.")
   terminal.add("f\r2\rsy".bytes)
   wait_for(terminal, edit screen, "line 2│")
-  terminal.add("q".bytes)
-
-  // Read to the end, since it can't end while the terminal's buffer is full.
-  while tasks.limit_waits(10s, () => terminal.next()) is not none {}
-  if not exec.wait_for_end(child) is :exited(0) { panic("it didn't end cleanly") }
+  quit(child, terminal)
   if io.read("dotfile.ini") != large_file(12) { panic("it saved the wrong bytes") }
 
   // A new file has the usual permissions, and an old one keeps its own.
@@ -98,6 +102,8 @@ fn edit_long_list() {
   if io.read_text("user.ini") != "[files]\nexclude =\n{folders}    out\n" {
     panic("it saved the wrong list")
   }
+
+  quit(child, terminal)
 }
 
 fn refuse_pipe() {
