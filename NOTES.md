@@ -17,6 +17,10 @@ None.
    my own choice replaces it.
 8. Saving one setting never changes how any other setting or header in the file is read, known or
    not.
+9. When the results are worked out, they're exactly the settings that match, each once. An edit
+   alone never adds or removes a row, and a key only ever changes the selected setting.
+10. Searching and changing views never make, lose or hide an edit. The counts, the hidden-edit
+    warnings, the review and the question on quitting cover every edit, listed or not.
 
 ## Other rules
 - A list in a higher layer replaces the one below. Lists aren't merged.
@@ -67,6 +71,17 @@ None.
 - A save replaces the file, and keeps its permissions. A symbolic link to it still works, but
   another hard link keeps the old contents.
 - On a short screen the layers give way to the selected field's row, which needs 8 rows at 80
-  columns.
+  columns. A panel with no room for all three layers shows just the one in effect.
+- The value in effect wraps in the layers panel, and takes the help's room but not a warning's. A
+  list that still doesn't fit ends with a count of the items that aren't shown whole.
+- The review ends with each edited setting's effective value and source, before and after the save.
+  Before is what the files give now, with no unsaved edit.
+- The screen only says that the arrows choose a setting while no editor or question is open.
+- An empty search in All shows the pages, even while the search line is open. Coming back to them
+  by v, or by deleting the search, selects what Esc would. A search of only spaces matches anything.
+- Each s reads the files again, so it works the results out again even if there's nothing to save.
+- An unknown key's section is all that comes before its last dot, however the file divides it
+  between a header and a name. A very long header is cut short in the keys below it, and a search
+  doesn't see the part that's cut. Keys that only differ there still get a row each.
 - Ctrl-C drops unsaved edits without asking, and exits with 130. The exit code is 1 if the dialog
   can't start, as when two of its three paths lead to one file, and 2 for a wrong command line.
