@@ -116,8 +116,13 @@ fn notice_line(app: App) {
   match app.notice {
     some(:news(text)) => ui.text(text, style: strong)
     some(:warning(text)) => ui.text(text, style: warning)
-    none => ui.label("↑ ↓ choose a setting, and ← → change it.", style: muted)
+    none => ui.label(hint(app), style: muted)
   }
+}
+
+// An editor or a question takes the arrows.
+fn hint(app: App) -> Str {
+  if app.mode is :browsing { "↑ ↓ choose a setting, and ← → change it." } else { "" }
 }
 
 fn page_list(edit app: App) {

@@ -1,3 +1,4 @@
+import io
 import system { FakeDisk }
 import ./drawn { expect_saved_as_drawn, review_lines, rows_for }
 import ./helpers { back_tab, down, escape, left, open, right, up }
@@ -88,6 +89,15 @@ test "q asks before it drops an edit" {
   expect dialog.press("{escape}dqs").contains("Review") and not dialog.session.has_quit()
   _ = dialog.press("{escape}qd")
   expect dialog.session.has_quit() and Fs.files["user.ini"].is_empty()
+}
+
+test "the arrows aren't said to choose a setting while an editor or a question is open" {
+  var dialog = open()
+  expect dialog.press(right).contains("choose a setting")
+  io.save("user.ini", "editor.tab_width = 3\n")
+  opener = each("\r", "{down}{down}\r", "{back_tab}\r", "q", "s")
+  expect not dialog.press(opener).contains("choose a setting")
+  expect dialog.press(escape).contains("choose a setting")
 }
 
 test "whatever is pressed, on any screen, files only change to what was reviewed" (
