@@ -7,6 +7,8 @@ import ./storage { Paths }
 import ./view
 
 pub const example: [u8] = embed "../example/description.json"
+pub const example_user: [u8] = embed "../example/user.ini"
+pub const example_project: [u8] = embed "../example/project.ini"
 
 pub const up = "\x1b[A"
 pub const down = "\x1b[B"
@@ -34,6 +36,8 @@ pub fn open(user: [u8] = "", project: [u8] = "") -> Dialog {
   _ = storage.refresh(edit app.draft, paths())
   Dialog { app, session: ui.Session.new((80, 24)) }
 }
+
+pub fn open_example() -> Dialog { open(example_user, example_project) }
 
 // Types the keys, and returns the screen with each run of spaces shortened to one.
 pub fn Dialog.press(edit self, keys: Str) -> Text {

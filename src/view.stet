@@ -5,7 +5,8 @@ import ./app { App }
 import ./conflict_view
 import ./display { layer_style, muted, problem, strong, value_text, warning }
 import ./editor_views
-import ./field { Field, File, Layer, Slot }
+import ./field { Field, File }
+import ./layers_view
 import ./review_view
 import ./storage { Paths }
 
@@ -40,7 +41,7 @@ pub fn show(edit app: App, paths: Paths) {
     })
 
     layer_rows = min(rows / 2, rows - min_table_rows)
-    if layer_rows >= min_panel_rows { layers(app.selected(), app.target, layer_rows) }
+    if layer_rows >= min_panel_rows { layers_view.show(app.selected(), app.target, layer_rows) }
   })
 
   notice_line(app)
@@ -170,56 +171,5 @@ fn field_status(field: Field) {
     ui.label("edited", style: strong)
   } else if File.all.any(file => field.slot(file).saved is :invalid(_)) {
     ui.label("invalid", style: problem)
-  }
-}
-
-fn layers(field: Field, target: File, max_rows: Size) {
-  setting = field.setting
-  ui.panel(setting.key, height: :at_most(max_rows), () => {
-    layer_row(field, :default, value_text(setting.default), "")
-    for file in File.all {
-      layer_row(field, file.layer, slot_text(field.slot(file)), slot_note(field.slot(file)))
-    }
-
-    if File.all.any(file => field.slot(file) is Slot { saved: :invalid(_), pending: none, .. }) {
-      ui.text("It has to be {setting.kind.requirement()}.", style: problem)
-    }
-
-    if field.has_hidden_edit() {
-      ui.text(display.hidden_edit_warning(field), style: warning)
-    } else if field.is_hidden_in(target) {
-      ui.text("The project file sets this, and would hide an edit to the user file.", style: muted)
-    }
-
-    // The help comes last, so that it's what gets cut off when there's no room.
-    if not setting.help.is_empty() { ui.text(setting.help) }
-  })
-}
-
-fn layer_row(field: Field, layer: Layer, value: Str, note: Str) {
-  is_source = field.effective().source == layer
-  ui.row(gap: 1, () => {
-    ui.label(if is_source { "▸" } else { " " })
-    ui.label(layer.name, style: layer_style(layer), width: :fixed(8))
-    ui.label(value, style: if is_source { strong } else { muted }, width: :fill)
-    ui.label(note, style: muted)
-  })
-}
-
-fn slot_text(slot: Slot) -> Text {
-  if slot.value() is some(value) { return value_text(value) }
-  if slot is Slot { saved: :invalid(entry), pending: none, .. } {
-    return display.one_line(entry.text)
-  }
-
-  "not set"
-}
-
-fn slot_note(slot: Slot) -> Text {
-  if slot.pending is not none { return "unsaved" }
-  match slot.saved {
-    :absent => ""
-    :valid(entry, _) => "line {entry.line_number}"
-    :invalid(entry) => "line {entry.line_number} is invalid, so it's ignored"
   }
 }
