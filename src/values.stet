@@ -122,7 +122,7 @@ fn join_words(words: [Text]) -> Text { words.map(word => spell_word(word)).join(
 
 const needs_quotes = ascii_set("\",#;")
 
-fn spell_word(word: Str) -> Text {
+pub fn spell_word(word: Str) -> Text {
   if not word.is_empty() and word == word.trim() and word.find_in(needs_quotes) is none {
     return word
   }

@@ -34,14 +34,16 @@ pub fn show(edit app: App, paths: Paths) {
   }
 
   heading(app, paths)
-  ui.with_size((_, rows) => {
+  ui.with_size((columns, rows) => {
     ui.row(height: :fill, () => {
       page_list(edit app)
       field_table(edit app)
     })
 
     layer_rows = min(rows / 2, rows - min_table_rows)
-    if layer_rows >= min_panel_rows { layers_view.show(app.selected(), app.target, layer_rows) }
+    if layer_rows >= min_panel_rows {
+      layers_view.show(app.selected(), app.target, columns, layer_rows)
+    }
   })
 
   notice_line(app)
