@@ -111,6 +111,23 @@ pub fn Field.effective(self) -> Resolved {
   @seen_from(:project)
 }
 
+// The value that the application uses until the edits are saved.
+pub fn Field.effective_on_disk(self) -> Resolved {
+  claim match result.source {
+    :project => @project.saved is :valid(_, value) and result.value == value
+    :user => @project.saved is not :valid(_, _)
+      and @user.saved is :valid(_, value)
+      and result.value == value
+    :default => @project.saved is not :valid(_, _)
+      and @user.saved is not :valid(_, _)
+      and result.value == @setting.default
+  }
+
+  var unedited = copy self
+  for file in File.all { unedited.undo(file) }
+  unedited.effective()
+}
+
 // The value that this file has or inherits, whatever is above it.
 pub fn Field.seen_from(self, file: File) -> Resolved {
   value = @slot(file).value() else return @inherited_by(file)

@@ -1,6 +1,6 @@
 // What a save would do, in the form that the user approves it.
 import ./draft { Contents, Draft }
-import ./field { Field, File }
+import ./field { Field, File, Resolved }
 import ./patch { Change, Patch }
 
 // `new_number` is the line's number in the new file, if it's a line there.
@@ -22,8 +22,24 @@ pub spec fn FileReview.has_change(self) -> Bool {
   any change in @patch.changes { change is not :kept(_) }
 }
 
+// An edited setting's effective value and source, before and after the save.
+pub data Effect { key: Text, label: Text, before: Resolved, after: Resolved }
+
+fn effect_on(edited: Field) -> Effect {
+  claim result.key == edited.setting.key
+  claim result.before == edited.effective_on_disk() and result.after == edited.effective()
+
+  Effect {
+    key: edited.setting.key,
+    label: edited.setting.label,
+    before: edited.effective_on_disk(),
+    after: edited.effective(),
+  }
+}
+
 pub type Review {
   pub readonly hidden: List<Field>,
+  pub readonly effects: List<Effect>,
   pub readonly user: FileReview,
   pub readonly project: FileReview,
 }
@@ -34,6 +50,12 @@ pub fn Review.new(draft: Draft) -> Review {
 
   claim every each in draft.fields {
     if each.has_hidden_edit() { result.hidden.has(each) }
+  }
+
+  claim every each in draft.fields {
+    if each.user.pending is not none or each.project.pending is not none {
+      result.effects.has(effect_on(each))
+    }
   }
 
   claim draft.is_respected_by(result.user.patch, :user)
@@ -48,6 +70,7 @@ pub fn Review.new(draft: Draft) -> Review {
 
   Review {
     hidden: draft.fields.filter(each => each.has_hidden_edit()),
+    effects: draft.fields.filter(each => each.edit_count() > 0).map(each => effect_on(each)),
     user: FileReview.new(draft.contents(:user), draft.patch(:user)),
     project: FileReview.new(draft.contents(:project), draft.patch(:project)),
   }

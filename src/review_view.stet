@@ -4,8 +4,8 @@ import extra/term_ui as ui
 import extra/tui { Style }
 import ./app { App, Notice }
 import ./display { muted, strong, warning }
-import ./field { File }
-import ./review { Review, Row }
+import ./field { File, Resolved }
+import ./review { Effect, Review, Row }
 import ./storage { Paths, Refusal }
 
 table Action | verb: Str | sign: Str | style: Style {
@@ -19,6 +19,7 @@ table Action | verb: Str | sign: Str | style: Style {
 type Item =
   | prose(Text, Style)
   | line(action: Action, old_number: Size?, new_number: Size?, bytes: [u8])
+  | effect(read Effect)
 
 // The files are read again first, so that the review is of what's there now.
 pub fn open(edit app: App, paths: Paths) {
@@ -95,6 +96,11 @@ fn items_of(shown: Review, paths: Paths) -> List<Item> {
     for row in rows { items.append(row_items(row)) }
   }
 
+  // These come last, so that a long list doesn't push the lines out of sight.
+  items.push(:prose(" ", muted))
+  items.push(:prose("The values in effect", strong))
+  for effect in shown.effects { items.push(:effect(effect)) }
+
   items
 }
 
@@ -117,6 +123,7 @@ const breaks = ascii_set("\r\n")
 fn show_item(item: Item) {
   match item {
     :prose(text, style) => ui.text(text, style: style)
+    :effect(effect) => ui.text(effect_text(effect))
     :line(action, old_number, new_number, bytes) => ui.row(gap: 1, style: action.style, () => {
       ui.label(
         "{action.verb.pad_start(7)} {number_cell(old_number)} {number_cell(new_number)} {action.sign}"
@@ -127,6 +134,22 @@ fn show_item(item: Item) {
       if action is :keep { ui.label(text, width: :fill) } else { ui.text(text, width: :fill) }
     })
   }
+}
+
+// Labels needn't be unique, so it gives the key too.
+fn effect_text(effect: Effect) -> Text {
+  subject = if effect.label == effect.key {
+    copy effect.key
+  } else {
+    "{effect.key}: {effect.label}"
+  }
+
+  if effect.before == effect.after { return "{subject} stays {resolved_text(effect.after)}." }
+  "{subject} goes from {resolved_text(effect.before)} to {resolved_text(effect.after)}."
+}
+
+fn resolved_text(resolved: Resolved) -> Text {
+  "{display.value_text(resolved.value)} ({resolved.source.name})"
 }
 
 fn number_cell(number: Size?) -> Text { (number.map(known => "{known}") else "").pad_start(3) }

@@ -29,6 +29,26 @@ test "the review shows each line, and nothing is saved until y" {
   expect dialog.press(down).contains("editor.format_on_save")
 }
 
+test "the review gives each edited setting's value and source, before and after" {
+  var dialog = helpers.open_example()
+  _ = dialog.press("{right}{down}{down}r{down}fr\t{right}{down}\r\rs")
+  expect drawn.review_lines(dialog).last_items(6) == [
+    "The values in effect",
+    "editor.tab_width: Tab width stays 2 (project).",
+    "editor.keymap: Keymap goes from vim (user) to standard (default).",
+    "editor.format_on_save: Format on save goes from [x] on (project) to [ ] off (default).",
+    "theme: Theme goes from dark (user) to high contrast (project).",
+    "font.size: Font size goes from 12 (default) to 12 (project).",
+  ]
+}
+
+test "the value before a save is what the files give by then" {
+  var dialog = helpers.open(user)
+  _ = dialog.press(right)
+  io.save("user.ini", user.replace("8", "3"))
+  expect dialog.press("sk").contains("Tab width goes from 3 (user) to 9 (user).")
+}
+
 test "all of a long line can be seen" {
   var dialog = helpers.open("files.exclude = {"x".repeat(3000)}\n")
   expect not dialog.press("{back_tab}\rathe-end\r\rs").contains("the-end")
@@ -51,8 +71,11 @@ test "on a small screen, scrolling shows each character of a changed line" {
   }
 
   tail = "{items.trim_prefix("item0, ")}#{"abcdefg".repeat(10)}".replace(" ", "")
+  effect = "The values in effect files.exclude: Excluded files goes from {items} (user) "
+    + "to {items.trim_prefix("item0, ")} (user)."
   expect (seen + last.join("")).replace(" ", "")
     == "Theuserfile,user.inireplace1-files.exclude=item0,{tail}with1+files.exclude={tail}"
+      + effect.replace(" ", "")
 }
 
 test "an edit that's hidden behind the dialog's back is pointed out, before and after the save" {
