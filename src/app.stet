@@ -4,6 +4,7 @@ import ./draft { Conflict, Draft }
 import ./field { Field, File }
 import ./list_editor { ListEditor }
 import ./list_layout { History }
+import ./results { Filter, Results }
 import ./review { Review }
 import ./values { Direction, Value }
 
@@ -32,6 +33,8 @@ pub data App {
   draft: Draft,
   page: Size = 0,
   row: Size = 0,
+  filter: Filter = Filter {},
+  results: Results? = none,  // While there are results, `page` and `row` keep where the user was.
   mode: Mode = :browsing,
   target: File = :user,    // Edits go to this file.
   notice: Notice? = none,  // It lasts until the next key.
@@ -52,7 +55,47 @@ pub fn App.fields_on(self, page: Size) -> [Field] {
   @draft.fields[@pages[page].start..@pages[page].end]
 }
 
-pub fn App.selected(self) -> edit Field { @draft.fields[@pages[@page].start + @row] }
+pub fn App.page_of(self, index: Size) -> Size { @pages.partition_point(page => page.end <= index) }
+
+// The selected field's index in the draft. The results may have none.
+pub fn App.selected_index(self) -> Size? {
+  if @results is some(listed) { listed.selected_setting() } else { @pages[@page].start + @row }
+}
+
+pub fn App.selected(self) -> edit Field {
+  index = @selected_index() else panic("a setting is selected")
+  @draft.fields[index]
+}
+
+pub fn App.select_result(edit self, row: Size) {
+  if edit @results is some(listed) { listed.row = row }
+}
+
+pub fn App.next_view(edit self) {
+  @filter.view = @filter.view.next()
+  @update_results()
+}
+
+pub fn App.clear_filter(edit self) {
+  @filter = Filter {}
+  @update_results()
+}
+
+// Works out the rows again, or goes back to the pages. The selection is kept if it can be.
+pub fn App.update_results(edit self) {
+  selected = @selected_index()
+  if @filter.is_active() {
+    var listed = Results.new(@draft.fields, @filter)
+    if selected is some(index) { listed.row = listed.settings.find(index) else 0 }
+    @results = listed
+  } else {
+    @results = none
+    if selected is some(index) {
+      @page = @page_of(index)
+      @row = index - @pages[@page].start
+    }
+  }
+}
 
 pub fn App.open_page(edit self, page: Size) {
   if page != @page { (@page, @row) = (page, 0) }
@@ -74,12 +117,14 @@ pub fn App.set(edit self, value: Value) {
 }
 
 pub fn App.step(edit self, direction: Direction) {
+  if @selected_index() is none { return }
   next = @selected().setting.kind.step(@target_value(), direction)
   if next != @target_value() { @set(next) }
 }
 
 // Flips a toggle, and opens an editor for anything else.
 pub fn App.activate(edit self) {
+  if @selected_index() is none { return }
   match (@selected().setting.kind, @target_value()) {
     (:toggle, _) => @step(:forward)
     (:choice(options), :choice(option)) if options.find(option) is some(index) => {
@@ -99,6 +144,7 @@ pub fn App.activate(edit self) {
 }
 
 pub fn App.reset(edit self) {
+  if @selected_index() is none { return }
   if @selected().slot(@target) is field.Slot { saved: :absent, pending: none, .. } {
     @notice = :news("The {@target.name} file doesn't set this, so there's nothing to reset.")
   }
@@ -107,6 +153,7 @@ pub fn App.reset(edit self) {
 }
 
 pub fn App.undo(edit self) {
+  if @selected_index() is none { return }
   if @selected().slot(@target).pending is none {
     @notice = :news("This has no unsaved edit in the {@target.name} file.")
   }

@@ -165,6 +165,11 @@ pub fn Field.has_hidden_edit(self) -> Bool {
   @user.pending is not none and @is_hidden_in(:user)
 }
 
+// An invalid value doesn't count once there's an edit to replace it.
+pub fn Field.has_invalid_value(self) -> Bool {
+  File.all.any(file => @slot(file) is Slot { saved: :invalid(_), pending: none, .. })
+}
+
 pub fn Field.edit_count(self) -> Size { File.all.count(file => @slot(file).pending is not none) }
 
 pub spec fn differs_only_in(file: File, before: Field, after: Field) -> Bool {

@@ -1,6 +1,7 @@
 // Runs the dialog on the example, with no terminal. Its files are on the test's fake disk.
 import io
 import extra/term_ui as ui
+import extra/tui
 import ./app { App }
 import ./description
 import ./storage { Paths }
@@ -45,10 +46,20 @@ pub fn Dialog.press(edit self, keys: Str) -> Text {
   @screen().lines().map(line => line.words().list().join(" ")).join("\n")
 }
 
-pub fn Dialog.screen(edit self) -> Text {
-  frame = @session.render((edit provider) => with ui.View = edit provider {
-    view.show(edit @app, paths())
-  })
+// The rows of the table of results, without its heading or its borders.
+pub fn Dialog.rows(edit self) -> List<Text> {
+  lines = @press("").lines().map(line => copy line)
+  end = lines.find_where(line => line.starts_with("╰")) else panic("there's no table")
+  lines[4..end].map(line => copy line.replace("│", "").trim()).filter(line => not line.is_empty())
+}
 
-  frame.text()
+// Beside the pages, it has the selected page too.
+pub fn Dialog.selected_row(edit self) -> Text {
+  ui.highlighted_text(@frame()).words().list().join(" ")
+}
+
+pub fn Dialog.screen(edit self) -> Text { @frame().text() }
+
+fn Dialog.frame(edit self) -> tui.Frame {
+  @session.render((edit provider) => with ui.View = edit provider { view.show(edit @app, paths()) })
 }

@@ -39,7 +39,7 @@ pub fn show(field: Field, target: File, columns: Size, max_rows: Size) {
 
 fn remarks_on(field: Field, target: File) -> List<Run> {
   var remarks = List<Run>()
-  if File.all.any(file => field.slot(file) is Slot { saved: :invalid(_), pending: none, .. }) {
+  if field.has_invalid_value() {
     remarks.push(Run { text: "It has to be {field.setting.kind.requirement()}.", style: problem })
   }
 

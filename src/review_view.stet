@@ -29,9 +29,11 @@ pub fn open(edit app: App, paths: Paths) {
       io.Error(cause) => "Can't read {cause.unquoted()}."
     })
 
-    return
+    // One of the files may have been read.
+    return app.update_results()
   }
 
+  app.update_results()
   if app.draft.first_conflict() is some(conflict) {
     app.mode = :settling(conflict)
   } else if app.draft.edit_count() == 0 {
@@ -53,6 +55,7 @@ pub fn show(edit app: App, shown: Review, paths: Paths) {
   if ui.is_pressed(:char('y'), help: "save") {
     app.notice = save(edit app, shown, paths)
     app.mode = :browsing
+    app.update_results()
   }
 
   if ui.is_pressed(:escape, help: "back") { app.mode = :browsing }

@@ -1,21 +1,15 @@
-// The main screen: the pages, their fields, and the layers of the selected field.
+// The main screen: a page of fields or the results, and the layers of the selected field.
 import extra/term_ui as ui
 import extra/tui { Style }
 import ./app { App }
 import ./conflict_view
-import ./display { layer_style, muted, problem, strong, value_text, warning }
+import ./display { layer_style, muted, strong, warning }
 import ./editor_views
 import ./field { Field, File }
+import ./field_table
 import ./layers_view
 import ./review_view
 import ./storage { Paths }
-
-const field_columns = [
-  ui.TableColumn { title: "Setting" },
-  ui.TableColumn { title: "Value" },
-  ui.TableColumn { title: "Source", width: :fixed(7) },
-  ui.TableColumn { title: "", width: :fixed(11) },
-]
 
 // A panel needs a row inside its borders, and the table needs one more for its heading.
 const min_panel_rows = 3
@@ -36,12 +30,16 @@ pub fn show(edit app: App, paths: Paths) {
   heading(app, paths)
   ui.with_size((columns, rows) => {
     ui.row(height: :fill, () => {
-      page_list(edit app)
-      field_table(edit app)
+      if app.results is some(listed) {
+        app.select_result(field_table.show_results(app, listed))
+      } else {
+        page_list(edit app)
+        field_table.show_page(edit app)
+      }
     })
 
     layer_rows = min(rows / 2, rows - min_table_rows)
-    if layer_rows >= min_panel_rows {
+    if layer_rows >= min_panel_rows and app.selected_index() is not none {
       layers_view.show(app.selected(), app.target, columns, layer_rows)
     }
   })
@@ -69,6 +67,7 @@ fn quit_dialog(edit app: App, paths: Paths) {
 }
 
 fn editor_dialog(edit app: App) {
+  if app.mode is not :editing(_) { return }
   setting = app.selected().setting
   if edit app.mode is :editing(editor) {
     outcome = editor_views.show(edit editor, setting, app.target)
@@ -84,10 +83,16 @@ fn commands(edit app: App, paths: Paths) {
   if ui.is_pressed(:right) { app.step(:forward) }
   if ui.is_pressed(:char('r'), help: "reset") { app.reset() }
   if ui.is_pressed(:char('u'), help: "undo") { app.undo() }
-  if ui.is_pressed(:tab, help: "page") { app.turn_page(1) }
-  if ui.is_pressed(:tab, mods: :shift) { app.turn_page(-1) }
+  if app.results is none {
+    if ui.is_pressed(:tab, help: "page") { app.turn_page(1) }
+    if ui.is_pressed(:tab, mods: :shift) { app.turn_page(-1) }
+  } else if ui.is_pressed(:escape, help: "back") {
+    app.clear_filter()
+  }
+
   if ui.is_pressed(:char('f'), help: "file") { app.switch_file() }
-  if ui.is_pressed(:char('s'), help: "review and save") { review_view.open(edit app, paths) }
+  if ui.is_pressed(:char('v'), help: "view") { app.next_view() }
+  if ui.is_pressed(:char('s'), help: "save") { review_view.open(edit app, paths) }
   if ui.is_pressed(:char('q'), help: "quit") {
     if app.draft.edit_count() == 0 { ui.quit() } else { app.mode = :confirming_quit }
   }
@@ -125,7 +130,11 @@ fn notice_line(app: App) {
 
 // An editor or a question takes the arrows.
 fn hint(app: App) -> Str {
-  if app.mode is :browsing { "↑ ↓ choose a setting, and ← → change it." } else { "" }
+  if app.mode is :browsing and app.selected_index() is not none {
+    "↑ ↓ choose a setting, and ← → change it."
+  } else {
+    ""
+  }
 }
 
 fn page_list(edit app: App) {
@@ -144,34 +153,5 @@ fn page_status(fields: [Field]) {
     ui.label("!", style: warning)
   } else if fields.any(field => field.edit_count() > 0) {
     ui.label("*")
-  }
-}
-
-fn field_table(edit app: App) {
-  ui.panel(copy app.pages[app.page].title, width: :fill, () => {
-    fields = app.fields_on(app.page)
-    app.row = ui.table_list("fields", field_columns, fields.size, app.row, (row, column) => {
-      field_cell(fields[row], column)
-    })
-  })
-}
-
-fn field_cell(field: Field, column: Size) {
-  effective = field.effective()
-  match column {
-    0 => ui.label(field.setting.label)
-    1 => ui.label(value_text(effective.value))
-    2 => ui.label(effective.source.name, style: layer_style(effective.source))
-    else => field_status(field)
-  }
-}
-
-fn field_status(field: Field) {
-  if field.has_hidden_edit() {
-    ui.label("edit hidden", style: warning)
-  } else if field.edit_count() > 0 {
-    ui.label("edited", style: strong)
-  } else if File.all.any(file => field.slot(file).saved is :invalid(_)) {
-    ui.label("invalid", style: problem)
   }
 }
