@@ -13,6 +13,7 @@ pub data Page { title: Text, start: Size, end: Size }
 
 pub type Mode =
   | browsing
+  | searching
   | editing(Editor)
   | settling(Conflict)
   | reviewing(Frozen<Review>)
@@ -69,6 +70,11 @@ pub fn App.selected(self) -> edit Field {
 
 pub fn App.select_result(edit self, row: Size) {
   if edit @results is some(listed) { listed.row = row }
+}
+
+pub fn App.search_for(edit self, take search: Text) {
+  @filter.search = search
+  @update_results()
 }
 
 pub fn App.next_view(edit self) {

@@ -21,27 +21,41 @@ const result_columns = [
 ]
 
 pub fn show_page(edit app: App) {
+  takes_focus = app.mode is not :searching
   ui.panel(copy app.pages[app.page].title, width: :fill, () => {
     fields = app.fields_on(app.page)
-    app.row = ui.table_list("fields", page_columns, fields.size, app.row, (row, column) => {
-      field_cell(fields[row], column)
-    })
+    app.row = ui.table_list(
+      "fields",
+      page_columns,
+      fields.size,
+      app.row,
+      takes_focus,
+      (row, column) => { field_cell(fields[row], column) },
+    )
   })
 }
 
 // Returns the selected row.
 pub fn show_results(app: App, listed: Results) -> Size {
+  takes_focus = app.mode is not :searching
   var selected = 0
   ui.panel(summary(app, listed), width: :fill, () => {
     if listed.size() == 0 { return ui.label("No settings match.", style: muted) }
-    selected = ui.table_list("fields", result_columns, listed.size(), listed.row, (row, column) => {
-      index = listed.settings[row]
-      if column == 0 {
-        ui.label(app.pages[app.page_of(index)].title, style: muted)
-      } else {
-        field_cell(app.draft.fields[index], column - 1)
-      }
-    })
+    selected = ui.table_list(
+      "fields",
+      result_columns,
+      listed.size(),
+      listed.row,
+      takes_focus,
+      (row, column) => {
+        index = listed.settings[row]
+        if column == 0 {
+          ui.label(app.pages[app.page_of(index)].title, style: muted)
+        } else {
+          field_cell(app.draft.fields[index], column - 1)
+        }
+      },
+    )
   })
 
   selected

@@ -1,4 +1,5 @@
-// The settings that a view picks out from all of the pages.
+// The settings that a view and a search pick out from all of the pages.
+import ./description { Setting }
 import ./field { Field, File }
 
 pub table View | title: Str {
@@ -20,10 +21,20 @@ fn View.includes(self, field: Field) -> Bool {
   }
 }
 
-pub data Filter { view: View = :everything }
+pub data Filter { view: View = :everything, search: Text = "" }
 
 // Whether the results replace the pages.
-pub fn Filter.is_active(self) -> Bool { @view is not :everything }
+pub fn Filter.is_active(self) -> Bool { @view is not :everything or not @search.is_empty() }
+
+fn Filter.words(self) -> List<Text> {
+  @search.split(' ').filter(word => not word.is_empty()).map(word => word.lower_ascii())
+}
+
+// The words are in lower case.
+fn matches(setting: Setting, words: [Text]) -> Bool {
+  texts = [setting.key.lower_ascii(), setting.label.lower_ascii(), setting.help.lower_ascii()]
+  words.all(word => texts.any(text => text.contains(word)))
+}
 
 // The rows as they were when they were worked out, so an edit doesn't move them.
 pub type Results {
@@ -32,9 +43,10 @@ pub type Results {
 }
 
 pub fn Results.new(fields: [Field], filter: Filter) -> Results {
+  words = filter.words()
   var settings = List<Size>()
   for index, field in fields {
-    if filter.view.includes(field) { settings.push(index) }
+    if filter.view.includes(field) and matches(field.setting, words) { settings.push(index) }
   }
 
   Results { settings }

@@ -17,9 +17,11 @@ const min_table_rows = min_panel_rows + 1
 
 // This runs several times for each key, so the state only changes inside handlers.
 pub fn show(edit app: App, paths: Paths) {
-  ui.intercept_keys(_ => {
+  ui.intercept_keys(event => {
     app.notice = none
-    false
+
+    // The list of pages would take these from the search line, and turn the page.
+    app.mode is :searching and event is :key(:up | :down | :page_up | :page_down, _)
   })
 
   if app.mode is :reviewing(shown) {
@@ -45,12 +47,30 @@ pub fn show(edit app: App, paths: Paths) {
   })
 
   notice_line(app)
-  if app.mode is :browsing { ui.key_help() } else { ui.label("") }
   ui.autofocus("fields")
+  if app.mode is :searching { return search_input(edit app) }
+  if not app.filter.search.is_empty() { ui.label("Search: {app.filter.search}") }
+  if app.mode is :browsing { ui.key_help() } else { ui.label("") }
   commands(edit app, paths)
   editor_dialog(edit app)
   if copy app.mode is :settling(conflict) { conflict_view.show(edit app, conflict, paths) }
   if app.mode is :confirming_quit { quit_dialog(edit app, paths) }
+}
+
+fn search_input(edit app: App) {
+  ui.row(gap: 1, () => {
+    ui.label("Search:", style: strong)
+    var typed = copy app.filter.search
+    if ui.text_input("search", edit typed) { app.mode = :browsing }
+    if typed != app.filter.search { app.search_for(typed) }
+  })
+
+  ui.label("enter go to the results  esc clear and go back", style: muted)
+  ui.autofocus("search")
+  if ui.is_pressed(:escape) {
+    app.mode = :browsing
+    app.clear_filter()
+  }
 }
 
 fn quit_dialog(edit app: App, paths: Paths) {
@@ -91,6 +111,7 @@ fn commands(edit app: App, paths: Paths) {
   }
 
   if ui.is_pressed(:char('f'), help: "file") { app.switch_file() }
+  if ui.is_pressed(:char('/'), help: "search") { app.mode = :searching }
   if ui.is_pressed(:char('v'), help: "view") { app.next_view() }
   if ui.is_pressed(:char('s'), help: "save") { review_view.open(edit app, paths) }
   if ui.is_pressed(:char('q'), help: "quit") {
@@ -124,6 +145,8 @@ fn notice_line(app: App) {
   match app.notice {
     some(:news(text)) => ui.text(text, style: strong)
     some(:warning(text)) => ui.text(text, style: warning)
+    // The search line takes the hint's row, so that a short screen still has room for the layers.
+    none if app.mode is :searching or not app.filter.search.is_empty() => {}
     none => ui.label(hint(app), style: muted)
   }
 }
