@@ -3,6 +3,7 @@ import ./description { Description }
 import ./field { Field, File }
 import ./ini
 import ./patch { Edits, Patch }
+import ./unknown { Unknown }
 
 // A file's bytes, or none if it doesn't exist.
 pub type Contents = List<u8>?
@@ -104,6 +105,12 @@ pub fn Draft.patch(self, file: File) -> Patch {
 
 pub fn Draft.document(self, file: File) -> ini.Document {
   ini.parse(@contents(file).value else [], @longest_key)
+}
+
+// The user file's come first.
+pub fn Draft.unknown_settings(self) -> List<Unknown> {
+  keys = Set.of(@fields.map(each => copy each.setting.key))
+  unknown.find(:user, @document(:user), keys) + unknown.find(:project, @document(:project), keys)
 }
 
 // A description can't have a key twice.

@@ -154,10 +154,11 @@ fn role_of(line: [u8], section: Str, open: OpenEntry?, longest_key: Int) -> Role
   first = text.first() else return :blank
   if comment_marks.has(first) { return :comment }
   if open is some(above) and indent_of(line).size > above.depth { return :continuation(above.key) }
-  if first == '[' { return :header(shortened(section_name(text), longest_key)) }
+  if first == '[' {
+    return :header(shortened(section_name(text).utf8_lossy(), longest_key))
+  }
 
-  name_size = text.find_in(name_ends) else return :unrecognized
-  name = text[..name_size].trim().utf8_lossy()
+  name = (entry_name(text) else return :unrecognized).utf8_lossy()
   :entry(shortened(if section.is_empty() { name } else { "{section}.{name}" }, longest_key))
 }
 
@@ -181,10 +182,21 @@ fn without_marks(line: [u8]) -> [u8] {
 
 // A damaged header keeps its bracket, which no key can have. So the lines below it are unknown
 // settings, and aren't taken for part of the section above.
-fn section_name(header: [u8]) -> Text {
+fn section_name(header: [u8]) -> [u8] {
   (inside, rest) = header[1..].cut(']')
   name = inside.trim()
-  if rest is none or name.is_empty() { header.utf8_lossy() } else { name.utf8_lossy() }
+  if rest is none or name.is_empty() { header } else { name }
+}
+
+fn entry_name(text: [u8]) -> [u8]? { text[..try text.find_in(name_ends)].trim() }
+
+// A header's or an entry's name, in full and as it's written.
+pub fn Line.name(self) -> [u8] {
+  require @role is :header(_) | :entry(_)
+
+  text = without_marks(@bytes).trim()
+  if @role is :header(_) { return section_name(text) }
+  entry_name(text) else panic("an entry has an equals sign or a colon")
 }
 
 // A value as it's written, without the spaces or the comments around it, and with an LF between its
@@ -215,7 +227,7 @@ spec fn texts_for(lines: [Line], key: Str) -> [List<u8>] {
 }
 
 // An empty first line adds nothing.
-fn with_line(take text: List<u8>, line: [u8]) -> List<u8> {
+pub fn with_line(take text: List<u8>, line: [u8]) -> List<u8> {
   claim result == if (old text).is_empty() { line } else { old text + "\n".bytes + line }
 
   if not text.is_empty() { text.push('\n') }
