@@ -6,6 +6,7 @@ import ./list_editor { ListEditor }
 import ./list_layout { History }
 import ./results { Filter, Results }
 import ./review { Review }
+import ./unknown { Unknown }
 import ./values { Direction, Value }
 
 // A page shows the draft's fields from `start` up to `end`.
@@ -68,13 +69,19 @@ pub fn App.selected(self) -> edit Field {
   @draft.fields[index]
 }
 
+pub fn App.selected_unknown(self) -> read Unknown? {
+  if @results is some(listed) { listed.unknown_at(listed.row) } else { none }
+}
+
 pub fn App.select_result(edit self, row: Size) {
   if edit @results is some(listed) { listed.row = row }
 }
 
 pub fn App.search_for(edit self, take search: Text) {
   @filter.search = search
-  @update_results()
+
+  // The files and the view are as they were, and finding the unknown settings takes time.
+  @list_results(if @results is some(listed) { copy listed.unknown } else { Frozen.of([]) })
 }
 
 pub fn App.next_view(edit self) {
@@ -89,10 +96,15 @@ pub fn App.clear_filter(edit self) {
 
 // Works out the rows again, or goes back to the pages. The selection is kept if it can be.
 pub fn App.update_results(edit self) {
+  @list_results(Frozen.of(if @filter.view is :problems { @draft.unknown_settings() } else { [] }))
+}
+
+fn App.list_results(edit self, take unknown: Frozen<List<Unknown>>) {
   selected = @selected_index()
   if @filter.is_active() {
-    var listed = Results.new(@draft.fields, @filter)
+    var listed = Results.new(@draft.fields, unknown, @filter)
     if selected is some(index) { listed.row = listed.settings.find(index) else 0 }
+    if @selected_unknown() is some(wanted) { listed.row = listed.row_of_unknown(wanted) else 0 }
     @results = listed
   } else {
     @results = none
@@ -122,15 +134,24 @@ pub fn App.set(edit self, value: Value) {
   @selected().set(@target, value, history)
 }
 
+// Returns whether a described setting is selected, and says why not if it's an unknown one.
+fn App.check_editable(edit self) -> Bool {
+  if @selected_unknown() is not none {
+    @notice = :news("An unknown setting can't be edited or reset.")
+  }
+
+  @selected_index() is not none
+}
+
 pub fn App.step(edit self, direction: Direction) {
-  if @selected_index() is none { return }
+  if not @check_editable() { return }
   next = @selected().setting.kind.step(@target_value(), direction)
   if next != @target_value() { @set(next) }
 }
 
 // Flips a toggle, and opens an editor for anything else.
 pub fn App.activate(edit self) {
-  if @selected_index() is none { return }
+  if not @check_editable() { return }
   match (@selected().setting.kind, @target_value()) {
     (:toggle, _) => @step(:forward)
     (:choice(options), :choice(option)) if options.find(option) is some(index) => {
@@ -150,7 +171,7 @@ pub fn App.activate(edit self) {
 }
 
 pub fn App.reset(edit self) {
-  if @selected_index() is none { return }
+  if not @check_editable() { return }
   if @selected().slot(@target) is field.Slot { saved: :absent, pending: none, .. } {
     @notice = :news("The {@target.name} file doesn't set this, so there's nothing to reset.")
   }
@@ -159,7 +180,7 @@ pub fn App.reset(edit self) {
 }
 
 pub fn App.undo(edit self) {
-  if @selected_index() is none { return }
+  if not @check_editable() { return }
   if @selected().slot(@target).pending is none {
     @notice = :news("This has no unsaved edit in the {@target.name} file.")
   }

@@ -4,6 +4,7 @@ import ./app { App }
 import ./display { layer_style, muted, problem, strong, value_text, warning }
 import ./field { Field, File }
 import ./results { Results }
+import ./unknown { Unknown }
 
 const page_columns = [
   ui.TableColumn { title: "Setting" },
@@ -40,21 +41,15 @@ pub fn show_results(app: App, listed: Results) -> Size {
   takes_focus = app.mode is not :searching
   var selected = 0
   ui.panel(summary(app, listed), width: :fill, () => {
-    if listed.size() == 0 { return ui.label("No settings match.", style: muted) }
+    count = listed.size()
+    if count == 0 { return ui.label("No settings match.", style: muted) }
     selected = ui.table_list(
       "fields",
       result_columns,
-      listed.size(),
+      count,
       listed.row,
       takes_focus,
-      (row, column) => {
-        index = listed.settings[row]
-        if column == 0 {
-          ui.label(app.pages[app.page_of(index)].title, style: muted)
-        } else {
-          field_cell(app.draft.fields[index], column - 1)
-        }
-      },
+      (row, column) => { result_cell(app, listed, row, column) },
     )
   })
 
@@ -62,7 +57,28 @@ pub fn show_results(app: App, listed: Results) -> Size {
 }
 
 fn summary(app: App, listed: Results) -> Text {
-  "{app.filter.view.title}: {listed.settings.size} of {app.draft.fields.size} settings"
+  known = "{app.filter.view.title}: {listed.settings.size} of {app.draft.fields.size} settings"
+  if app.filter.view is :problems { "{known}, {listed.unknown_count()} unknown" } else { known }
+}
+
+fn result_cell(app: App, listed: Results, row: Size, column: Size) {
+  if listed.unknown_at(row) is some(found) { return unknown_cell(found, column) }
+  index = listed.settings[row]
+  if column == 0 {
+    return ui.label(app.pages[app.page_of(index)].title, style: muted)
+  }
+
+  field_cell(app.draft.fields[index], column - 1)
+}
+
+fn unknown_cell(found: Unknown, column: Size) {
+  match column {
+    0 => ui.label("unknown", style: problem)
+    1 => ui.label(display.escaped(found.key))
+    2 => ui.label(display.one_line(found.value))
+    3 => ui.label(found.file.name, style: layer_style(found.file.layer))
+    else => ui.label("line {found.line_number}", style: muted)
+  }
 }
 
 fn field_cell(field: Field, column: Size) {

@@ -1,9 +1,10 @@
-// The panel that shows what each layer says about the selected setting.
+// The panel that shows what each layer says about the selected setting, or explains an unknown one.
 import unicode
 import extra/term_ui as ui
 import extra/tui { Run }
 import ./display { layer_style, muted, problem, strong, value_text, warning }
 import ./field { Field, File, Layer, Slot }
+import ./unknown { Unknown }
 import ./wrapping
 
 // A panel's borders take this many rows, and as many columns.
@@ -34,6 +35,19 @@ pub fn show(field: Field, target: File, columns: Size, max_rows: Size) {
 
     // The help comes last, so that it's what gets cut off when there's no room.
     if not field.setting.help.is_empty() { ui.text(field.setting.help) }
+  })
+}
+
+// The table may have had no room for all of the key, or of the value.
+pub fn show_unknown(found: Unknown, fields: [Field], max_rows: Size) {
+  key = display.escaped(found.key)
+  ui.panel(key, height: :at_most(max_rows), () => {
+    if unknown.suggestion(found.key, fields.map(field => field.setting.key[..])) is some(meant) {
+      ui.text("Did you mean {meant}?", style: warning)
+    }
+
+    ui.text("{key} = {display.one_line(found.value)}")
+    ui.text("The description doesn't have this key. Its lines are saved as they are.", style: muted)
   })
 }
 

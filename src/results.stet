@@ -1,6 +1,7 @@
 // The settings that a view and a search pick out from all of the pages.
 import ./description { Setting }
 import ./field { Field, File }
+import ./unknown { Unknown }
 
 pub table View | title: Str {
   everything   | "All"
@@ -27,7 +28,7 @@ pub data Filter { view: View = :everything, search: Text = "" }
 pub fn Filter.is_active(self) -> Bool { @view is not :everything or not @search.is_empty() }
 
 fn Filter.words(self) -> List<Text> {
-  @search.split(' ').filter(word => not word.is_empty()).map(word => word.lower_ascii())
+  Set.of(@search.split(' ').map(word => word.lower_ascii())).keys()
 }
 
 // The words are in lower case.
@@ -36,22 +37,52 @@ fn matches(setting: Setting, words: [Text]) -> Bool {
   words.all(word => texts.any(text => text.contains(word)))
 }
 
-// The rows as they were when they were worked out, so an edit doesn't move them.
+fn matches_key(key: [u8], words: [Text]) -> Bool {
+  lower = key.lower_ascii()
+  words.all(word => lower.contains(word))
+}
+
+// The rows as they were when they were worked out, so an edit doesn't move them. The described
+// settings come first. The dialog copies its state at every key, so the unknown ones are shared.
 pub type Results {
-  pub readonly settings: List<Size>,  // These are indexes of the draft's fields.
+  pub readonly settings: List<Size>,              // These are indexes of the draft's fields.
+  pub readonly unknown: Frozen<List<Unknown>>,    // These are the view's, whatever the search.
+  pub readonly unknown_rows: Frozen<List<Size>>,  // These are indexes of `unknown`.
   pub row: Size = 0,
 }
 
-pub fn Results.new(fields: [Field], filter: Filter) -> Results {
+pub fn Results.new(
+  fields: [Field],
+  take unknown: Frozen<List<Unknown>>,
+  filter: Filter,
+) -> Results {
   words = filter.words()
-  var settings = List<Size>()
+  var settings = List<Size>(), unknown_rows = List<Size>()
   for index, field in fields {
     if filter.view.includes(field) and matches(field.setting, words) { settings.push(index) }
   }
 
-  Results { settings }
+  for index, each in unknown.value {
+    if matches_key(each.key, words) { unknown_rows.push(index) }
+  }
+
+  Results { settings, unknown, unknown_rows: Frozen.of(unknown_rows) }
 }
 
-pub fn Results.size(self) -> Size { @settings.size }
+pub fn Results.unknown_count(self) -> Size { @unknown_rows.value.size }
+
+pub fn Results.size(self) -> Size { @settings.size + @unknown_count() }
+
+pub fn Results.unknown_at(self, row: Size) -> read Unknown? {
+  index = try @unknown_rows.value.get(row - @settings.size)
+  @unknown.value[index]
+}
 
 pub fn Results.selected_setting(self) -> Size? { @settings.get(@row) }
+
+// Its line number and its value may have changed.
+pub fn Results.row_of_unknown(self, wanted: Unknown) -> Size? {
+  @settings.size + try @unknown_rows.value.find_where(index => {
+    @unknown.value[index].file == wanted.file and @unknown.value[index].digest == wanted.digest
+  })
+}

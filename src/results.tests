@@ -38,8 +38,11 @@ test "Edited has the edits to either file, and Problems has a hidden one" {
     == ["Editor Tab width 2 project edit hidden", "Editor Word wrap [x] on project edited"]
   expect dialog.selected_row().contains("Word wrap")
   _ = dialog.press("v")
-  expect dialog.rows()
-    == ["Editor Tab width 2 project edit hidden", "Appearance Font size 12 default invalid"]
+  expect dialog.rows() == [
+    "Editor Tab width 2 project edit hidden",
+    "Appearance Font size 12 default invalid",
+    "unknown editor.minimap off user line 9",
+  ]
 }
 
 test "an invalid value is a problem until there's an edit to that same file" {

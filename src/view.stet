@@ -41,7 +41,10 @@ pub fn show(edit app: App, paths: Paths) {
     })
 
     layer_rows = min(rows / 2, rows - min_table_rows)
-    if layer_rows >= min_panel_rows and app.selected_index() is not none {
+    if layer_rows < min_panel_rows { return }
+    if app.selected_unknown() is some(found) {
+      layers_view.show_unknown(found, app.draft.fields, layer_rows)
+    } else if app.selected_index() is not none {
       layers_view.show(app.selected(), app.target, columns, layer_rows)
     }
   })
