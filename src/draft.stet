@@ -110,7 +110,9 @@ pub fn Draft.document(self, file: File) -> ini.Document {
 // The user file's come first.
 pub fn Draft.unknown_settings(self) -> List<Unknown> {
   keys = Set.of(@fields.map(each => copy each.setting.key))
-  unknown.find(:user, @document(:user), keys) + unknown.find(:project, @document(:project), keys)
+  var found = List<Unknown>()
+  for file in File.all { found.append(unknown.find(file, @document(file), keys)) }
+  found
 }
 
 // A description can't have a key twice.

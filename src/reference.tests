@@ -61,6 +61,11 @@ pub fn lines_of(file: [u8]) -> List<Line> {
   lines
 }
 
+pub fn is_damaged_header(line: Line) -> Bool {
+  (name, rest) = line.content.trim().cut(']')
+  line.is_header and (rest is none or name[1..].trim().is_empty())
+}
+
 // Each value that the key is given, as what its lines spell. An empty first line adds nothing.
 pub fn texts_of(file: [u8], key: Str) -> List<List<List<u8>>> {
   var texts = List<List<List<u8>>>()
