@@ -78,6 +78,8 @@ pub fn App.select_result(edit self, row: Size) {
 }
 
 pub fn App.search_for(edit self, take search: Text) {
+  claim identical(@draft, old @draft)
+
   @filter.search = search
 
   // The files and the view are as they were, and finding the unknown settings takes time.
@@ -85,17 +87,23 @@ pub fn App.search_for(edit self, take search: Text) {
 }
 
 pub fn App.next_view(edit self) {
+  claim identical(@draft, old @draft)
+
   @filter.view = @filter.view.next()
   @update_results()
 }
 
 pub fn App.clear_filter(edit self) {
+  claim identical(@draft, old @draft)
+
   @filter = Filter {}
   @update_results()
 }
 
 // Works out the rows again, or goes back to the pages. The selection is kept if it can be.
 pub fn App.update_results(edit self) {
+  claim identical(@draft, old @draft)
+
   @list_results(Frozen.of(if @filter.view is :problems { @draft.unknown_settings() } else { [] }))
 }
 
@@ -129,7 +137,19 @@ pub fn App.switch_file(edit self) {
 // into the user file by accident.
 pub fn App.target_value(self) -> Value { @selected().seen_from(@target).value }
 
+// No other field changes, and nor do the rows or the selection.
+spec fn edits_only_selected(before: App, after: App) -> Bool {
+  identical(after.results, before.results)
+    and after.selected_index() == before.selected_index()
+    and after.draft.fields.size == before.draft.fields.size
+    and every index, each in after.draft.fields {
+      before.selected_index() == index or each == before.draft.fields[index]
+    }
+}
+
 pub fn App.set(edit self, value: Value) {
+  claim edits_only_selected(old self, self)
+
   history = if @mode is :editing(:list(editor)) { copy editor.history } else { History {} }
   @selected().set(@target, value, history)
 }
@@ -144,6 +164,8 @@ fn App.check_editable(edit self) -> Bool {
 }
 
 pub fn App.step(edit self, direction: Direction) {
+  claim edits_only_selected(old self, self)
+
   if not @check_editable() { return }
   next = @selected().setting.kind.step(@target_value(), direction)
   if next != @target_value() { @set(next) }
@@ -151,6 +173,8 @@ pub fn App.step(edit self, direction: Direction) {
 
 // Flips a toggle, and opens an editor for anything else.
 pub fn App.activate(edit self) {
+  claim edits_only_selected(old self, self)
+
   if not @check_editable() { return }
   match (@selected().setting.kind, @target_value()) {
     (:toggle, _) => @step(:forward)
@@ -171,6 +195,8 @@ pub fn App.activate(edit self) {
 }
 
 pub fn App.reset(edit self) {
+  claim edits_only_selected(old self, self)
+
   if not @check_editable() { return }
   if @selected().slot(@target) is field.Slot { saved: :absent, pending: none, .. } {
     @notice = :news("The {@target.name} file doesn't set this, so there's nothing to reset.")
@@ -180,6 +206,8 @@ pub fn App.reset(edit self) {
 }
 
 pub fn App.undo(edit self) {
+  claim edits_only_selected(old self, self)
+
   if not @check_editable() { return }
   if @selected().slot(@target).pending is none {
     @notice = :news("This has no unsaved edit in the {@target.name} file.")

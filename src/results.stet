@@ -13,6 +13,16 @@ pub table View | title: Str {
 pub fn View.next(self) -> View { View.all[(Int(self) + 1) % View.all.size] }
 
 fn View.includes(self, field: Field) -> Bool {
+  spec has_edit = field.user.pending is not none or field.project.pending is not none
+  claim result == match self {
+    :everything => true
+    :overridden => has_edit or field.user.saved is not :absent or field.project.saved is not :absent
+    :edited => has_edit
+    :problems => (field.user.pending is not none and field.effective().source is :project)
+      or (field.user.saved is :invalid(_) and field.user.pending is none)
+      or (field.project.saved is :invalid(_) and field.project.pending is none)
+  }
+
   match self {
     :everything => true
     :overridden =>
@@ -33,11 +43,19 @@ fn Filter.words(self) -> List<Text> {
 
 // The words are in lower case.
 fn matches(setting: Setting, words: [Text]) -> Bool {
+  claim result == every word in words {
+    setting.key.lower_ascii().contains(word)
+      or setting.label.lower_ascii().contains(word)
+      or setting.help.lower_ascii().contains(word)
+  }
+
   texts = [setting.key.lower_ascii(), setting.label.lower_ascii(), setting.help.lower_ascii()]
   words.all(word => texts.any(text => text.contains(word)))
 }
 
 fn matches_key(key: [u8], words: [Text]) -> Bool {
+  claim result == every word in words { key.lower_ascii().contains(word) }
+
   lower = key.lower_ascii()
   words.all(word => lower.contains(word))
 }
@@ -51,11 +69,28 @@ pub type Results {
   pub row: Size = 0,
 }
 
+spec fn is_rising_below(indexes: [Size], end: Int) -> Bool {
+  every index in indexes { index < end }
+    and every at in 1..indexes.size { indexes[at - 1] < indexes[at] }
+}
+
 pub fn Results.new(
   fields: [Field],
   take unknown: Frozen<List<Unknown>>,
   filter: Filter,
 ) -> Results {
+  // The rows are exactly those that match, each once, and in their order.
+  claim is_rising_below(result.settings, fields.size) and every index, field in fields {
+    result.settings.has(index)
+      == (filter.view.includes(field) and matches(field.setting, filter.words()))
+  }
+
+  claim result.unknown.value == (old unknown).value and result.row == 0
+  claim is_rising_below(result.unknown_rows.value, result.unknown.value.size)
+    and every index, each in result.unknown.value {
+      result.unknown_rows.value.has(index) == matches_key(each.key, filter.words())
+    }
+
   words = filter.words()
   var settings = List<Size>(), unknown_rows = List<Size>()
   for index, field in fields {
