@@ -2,6 +2,7 @@
 // file of half a million lines that it reaches through a link, and that changes while it's open.
 // It also has the program make a file, since a fake disk gives that another mode than a real one.
 // Then it edits a list of 100,000 lines, and tries a real named pipe, which would block a read.
+// Last, it times Problems and a search, with 10,000 described settings and 500,000 unknown ones.
 import exec
 import file_details
 import io
@@ -62,6 +63,7 @@ fn main() {
   edit_large_file()
   edit_long_list()
   refuse_pipe()
+  search_many_settings()
 }
 
 fn edit_large_file() {
@@ -114,4 +116,55 @@ fn refuse_pipe() {
   var screen = tui.Pane.new(80, 24, 0)
   wait_for(terminal, edit screen, "named pipe")
   if not exec.wait_for_end(child) is :exited(1) { panic("it didn't refuse the pipe") }
+}
+
+fn large_description() -> Text {
+  pages = List.filled_by(100, page => {
+    members = List.filled_by(100, n => {
+      `{"key": "`
+        + "page{page}.option{n}"
+        + `", "type": "toggle", "default": true, "help": "Help."}`
+    })
+
+    `{"title": "Page", "settings": [` + members.join(", ") + "]}"
+  })
+
+  `{"pages": [` + pages.join(", ") + "]}"
+}
+
+// Each key, and what the screen shows once it's answered. They end where they began.
+const search_steps: [(Str, Str)] = [
+  ("v", "Overridden: 0 of 10000 settings"),
+  ("v", "Edited: 0 of 10000 settings"),
+  ("v", "Problems: 0 of 10000 settings, 500000 unknown"),
+  ("/", "Search:"),
+  ("x", "Search: x"),
+  ("4", ", 111111 unknown"),
+  ("9", ", 11111 unknown"),
+  ("\x1b", "Pages"),
+]
+
+fn search_many_settings() {
+  io.remove("user.ini")
+  io.remove("project.ini")
+  io.save("description.json", large_description())
+  io.save("user.ini", List.filled_by(500_000, n => "plugin.x{n} = value {n}\n").join(""))
+  child = start()
+  terminal = Exec.stream(child, :input) else panic("it has no terminal")
+  var screen = tui.Pane.new(80, 24, 0)
+  wait_for(terminal, edit screen, "Pages")
+
+  // The best of three rounds counts, since the machine may be busy with something else.
+  var times = List.filled(search_steps.size, 10s)
+  for _ in 0..3 {
+    for index, (key, answer) in search_steps {
+      pressed = Clock.monotonic()
+      terminal.add(key.bytes)
+      wait_for(terminal, edit screen, answer)
+      times[index] = min(times[index], Clock.monotonic() - pressed)
+    }
+  }
+
+  if times.any(time => time > 1s) { panic("a key took over a second: {times}") }
+  quit(child, terminal)
 }
