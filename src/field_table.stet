@@ -13,13 +13,23 @@ const page_columns = [
   ui.TableColumn { title: "", width: :fixed(11) },
 ]
 
-const result_columns = [
-  ui.TableColumn { title: "Page", width: :at_most(14) },
-  ui.TableColumn { title: "Setting", width: :weighted(3) },
-  ui.TableColumn { title: "Value", width: :weighted(2) },
-  ui.TableColumn { title: "Source", width: :fixed(7) },
-  ui.TableColumn { title: "", width: :fit },
-]
+// An unknown key may take the value's room, since it's what the user has to find in the file.
+fn result_columns(listed: Results, screen_columns: Size) -> List<ui.TableColumn> {
+  key_room = max(screen_columns - columns_beside_key, min_key_columns)
+  [
+    ui.TableColumn { title: "Page", width: :at_most(14) },
+    ui.TableColumn {
+      title: "Setting",
+      width: if listed.unknown_count() > 0 { :at_most(key_room) } else { :weighted(3) },
+    },
+    ui.TableColumn { title: "Value", width: :weighted(2) },
+    ui.TableColumn { title: "Source", width: :fixed(7) },
+    ui.TableColumn { title: "", width: :fit },
+  ]
+}
+
+const columns_beside_key = 40
+const min_key_columns = 14
 
 pub fn show_page(edit app: App) {
   takes_focus = app.mode is not :searching
@@ -37,7 +47,7 @@ pub fn show_page(edit app: App) {
 }
 
 // Returns the selected row.
-pub fn show_results(app: App, listed: Results) -> Size {
+pub fn show_results(app: App, listed: Results, screen_columns: Size) -> Size {
   takes_focus = app.mode is not :searching
   var selected = 0
   ui.panel(summary(app, listed), width: :fill, () => {
@@ -45,7 +55,7 @@ pub fn show_results(app: App, listed: Results) -> Size {
     if count == 0 { return ui.label("No settings match.", style: muted) }
     selected = ui.table_list(
       "fields",
-      result_columns,
+      result_columns(listed, screen_columns),
       count,
       listed.row,
       takes_focus,

@@ -80,3 +80,22 @@ test "leaving from an unknown setting goes back to where I was" {
   var dialog = open_example()
   expect dialog.press("\t{down}{down}vvv{down}{each(escape, "v")}").contains("╭ font.line_height")
 }
+
+test "a row has the full key, even if that leaves less room for the value" {
+  key = "plugins.spell_checker.dictionary_path"
+  var dialog = open("{key} = {"folder/".repeat(500)}\nfont.size = huge\n")
+  _ = dialog.press("vvv")
+  expect dialog.rows()[1].starts_with("unknown {key} folder/")
+  expect dialog.rows()[1].ends_with("user line 1")
+
+  var small = open_example()
+  small.session.resize((50, 12))
+  _ = small.press("vvv{down}")
+  expect small.selected_row().starts_with(minimap)
+}
+
+test "a long value doesn't push the suggestion off the screen" {
+  var dialog = open("keymap = {"vim ".repeat(500)}\n")
+  dialog.session.resize((50, each(12, 14, 24)))
+  expect dialog.press("vvv").contains("Did you mean editor.keymap?")
+}

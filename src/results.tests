@@ -181,3 +181,12 @@ test "a small screen has the search, the counts, the new keys and the layer in e
     expect screen.contains(part)
   }
 }
+
+test "at 80 by 8, the keys leave room for the selected result" {
+  var dialog = open_example()
+  dialog.session.resize((80, 8))
+  screen = dialog.press(each("v", "/tab\r"))
+  for part in ["Tab width 2 project", "/ search", "v view", "esc back"] {
+    expect screen.contains(part)
+  }
+}

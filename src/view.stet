@@ -33,7 +33,7 @@ pub fn show(edit app: App, paths: Paths) {
   ui.with_size((columns, rows) => {
     ui.row(height: :fill, () => {
       if app.results is some(listed) {
-        app.select_result(field_table.show_results(app, listed))
+        app.select_result(field_table.show_results(app, listed, columns))
       } else {
         page_list(edit app)
         field_table.show_page(edit app)
@@ -52,7 +52,7 @@ pub fn show(edit app: App, paths: Paths) {
   notice_line(app)
   ui.autofocus("fields")
   if app.mode is :searching { return search_input(edit app) }
-  if not app.filter.search.is_empty() { ui.label("Search: {app.filter.search}") }
+  if app.notice is none or not app.filter.search.is_empty() { hint_line(app) }
   if app.mode is :browsing { ui.key_help() } else { ui.label("") }
   commands(edit app, paths)
   editor_dialog(edit app)
@@ -106,16 +106,16 @@ fn commands(edit app: App, paths: Paths) {
   if ui.is_pressed(:right) { app.step(:forward) }
   if ui.is_pressed(:char('r'), help: "reset") { app.reset() }
   if ui.is_pressed(:char('u'), help: "undo") { app.undo() }
+  if ui.is_pressed(:char('/'), help: "search") { app.mode = :searching }
+  if ui.is_pressed(:char('v'), help: "view") { app.next_view() }
   if app.results is none {
     if ui.is_pressed(:tab, help: "page") { app.turn_page(1) }
     if ui.is_pressed(:tab, mods: :shift) { app.turn_page(-1) }
-  } else if ui.is_pressed(:escape, help: "back") {
+  } else if ui.is_pressed(:escape) {
     app.clear_filter()
   }
 
   if ui.is_pressed(:char('f'), help: "file") { app.switch_file() }
-  if ui.is_pressed(:char('/'), help: "search") { app.mode = :searching }
-  if ui.is_pressed(:char('v'), help: "view") { app.next_view() }
   if ui.is_pressed(:char('s'), help: "save") { review_view.open(edit app, paths) }
   if ui.is_pressed(:char('q'), help: "quit") {
     if app.draft.edit_count() == 0 { ui.quit() } else { app.mode = :confirming_quit }
@@ -148,19 +148,26 @@ fn notice_line(app: App) {
   match app.notice {
     some(:news(text)) => ui.text(text, style: strong)
     some(:warning(text)) => ui.text(text, style: warning)
-    // The search line takes the hint's row, so that a short screen still has room for the layers.
-    none if app.mode is :searching or not app.filter.search.is_empty() => {}
-    none => ui.label(hint(app), style: muted)
+    none => {}
   }
 }
 
-// An editor or a question takes the arrows.
-fn hint(app: App) -> Str {
-  if app.mode is :browsing and app.selected_index() is not none {
-    "↑ ↓ choose a setting, and ← → change it."
-  } else {
-    ""
-  }
+// The search takes the hint's place, so that a short screen still has room for the layers.
+fn hint_line(app: App) {
+  // An editor or a question takes the keys.
+  has_keys = app.mode is :browsing
+  ui.row(gap: 2, () => {
+    if not app.filter.search.is_empty() {
+      ui.label("Search: {app.filter.search}", width: :fill)
+    } else if has_keys and app.selected_index() is not none {
+      ui.label("↑ ↓ choose a setting, and ← → change it.", style: muted, width: :fill)
+    } else {
+      ui.label("", width: :fill)
+    }
+
+    // The row of keys below has no room for this one at 80 columns.
+    if has_keys and app.results is not none { ui.label("esc back", style: muted) }
+  })
 }
 
 fn page_list(edit app: App) {
