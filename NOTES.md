@@ -48,7 +48,7 @@ None.
 - Lines below a header that's empty or has no closing bracket count as unknown settings.
 - A number may have a sign or an exponent, as in `1e1`. Any value may end in a comma.
 - The arrows stop at a number's limits. A number that's typed or read is never rounded or clamped.
-- Values and the review show control characters, invisible ones, spaces other than the ordinary
+- Values, unknown keys and the review show control characters, invisible ones, spaces other than the ordinary
   one, and bytes that aren't UTF-8, as `\xNN`, and tabs as spaces. A joiner or an emoji's variation
   selector is left in place after a character that isn't ASCII.
 - The review doesn't show line breaks, the byte order mark that starts a file, or how many spaces
@@ -71,17 +71,20 @@ None.
 - A save replaces the file, and keeps its permissions. A symbolic link to it still works, but
   another hard link keeps the old contents.
 - On a short screen the layers give way to the selected field's row, which needs 8 rows at 80
-  columns. A panel with no room for all three layers shows just the one in effect.
+  columns, or 9 with both a search and a notice. A panel with no room for all three layers shows
+  just the one in effect.
 - The value in effect wraps in the layers panel, and takes the help's room but not a warning's. A
   list that still doesn't fit ends with a count of the items that aren't shown whole.
 - The review ends with each edited setting's effective value and source, before and after the save.
   Before is what the files give now, with no unsaved edit.
-- The screen only says that the arrows choose a setting while no editor or question is open.
+- The screen only says that the arrows choose a setting while no editor or question is open. A
+  search takes the place of that hint. In the search line, Up and Down do nothing.
 - An empty search in All shows the pages, even while the search line is open. Coming back to them
   by v, or by deleting the search, selects what Esc would. A search of only spaces matches anything.
 - Each s reads the files again, so it works the results out again even if there's nothing to save.
 - An unknown key's section is all that comes before its last dot, however the file divides it
   between a header and a name. A very long header is cut short in the keys below it, and a search
-  doesn't see the part that's cut. Keys that only differ there still get a row each.
+  doesn't see the part that's cut. Keys that only differ there still get a row each. If a row has no
+  room for all of a key, the panel below wraps it.
 - Ctrl-C drops unsaved edits without asking, and exits with 130. The exit code is 1 if the dialog
   can't start, as when two of its three paths lead to one file, and 2 for a wrong command line.

@@ -30,16 +30,49 @@ saves changes without disturbing the comments or layout of hand-edited files.
 |-|-|
 | ↑ ↓ | Choose a setting |
 | Tab, Shift-Tab | Turn the page |
+| / | Search all of the pages. Then Enter moves to the results |
+| v | Go round the views: All, Overridden, Edited and Problems |
+| Esc | Clear the search and the view, and open the selected setting's page |
 | f | Switch between changing the user file and the project file |
 | ← → | Flip a toggle, go through a choice, or step a number |
 | Enter, Space | Flip a toggle, or open the editor for a choice, a number or a list |
 | r | Reset: remove the chosen file's override |
 | u | Undo this setting's unsaved edit in the chosen file |
-| s | Review the lines that will be added, replaced or removed. Then y saves, and Esc goes back |
+| s | Review the lines that will be added, replaced or removed, and each edited setting's value before and after. Then y saves, and Esc goes back |
 | q | Quit, after asking about any unsaved edits |
 
 If someone else has changed a setting that you've edited, s first shows their value beside yours.
 Then t takes theirs, k keeps yours, and Esc leaves the choice for later. ↑ ↓ scroll long values.
+
+## Finding a setting
+
+A setting matches a search if each of its space-separated words is in the setting's key, label or
+help, ignoring ASCII case. Every character is literal, and values aren't searched. A search narrows
+the view.
+
+| View | It lists a setting if |
+|-|-|
+| All | always |
+| Overridden | either file has a line for it, or it has an unsaved edit |
+| Edited | it has an unsaved edit in either file |
+| Problems | it has a hidden edit, or a file gives it an invalid value and has no unsaved edit to it |
+
+With a search, or any view but All, one table replaces the pages. The keys work as on a page, except
+for Tab. An edit never adds or removes a row. The rows are worked out again when the search or the
+view changes, and when the files are read again or saved.
+
+    ╭ Problems: 1 of 9 settings, 1 unknown ────────────────────────────────────────╮
+    │Page       Setting          Value                             Source          │
+    │Appearance Font size        12                                default invalid │
+    │unknown    editor.tabwidth  8                                 user    line 9  │
+    ╰──────────────────────────────────────────────────────────────────────────────╯
+    ╭ editor.tabwidth ─────────────────────────────────────────────────────────────╮
+    │Did you mean editor.tab_width?                                                │
+
+Problems ends with the keys that the files have and the description doesn't, each with the line and
+the value of its last occurrence. They're searched by key, and can't be edited or reset. Selecting
+one suggests a described key with the same last part, ignoring ASCII case, `_` and `-`. One in the
+same section is preferred, and then the first.
 
 ## The description
 
@@ -114,6 +147,14 @@ Proved, for every input:
 - **Hidden edits.** A field is flagged exactly when it has an edit in the user file and takes its
   value from the project. With no flag, each new, unsaved value is the one in effect. A review lists
   every flagged field, and the save's notice is a warning if there's one.
+- **Results.** When the rows are worked out, they're exactly the described settings that are in the
+  view and have each word of the search, once each and in order, and likewise the unknown settings
+  that were found. Searching and changing views change no edit. Setting, stepping, resetting and
+  undoing change only the selected setting, and neither the rows nor the selection. Splitting a
+  search into words, finding the unknown settings, suggestions, when the rows are worked out, and
+  where the selection goes then, are only tested.
+- **Before and after.** A review has each edited setting's effective value and source, both as the
+  files give them and with the edits. Its wording on the screen is only tested.
 - **Saving.** A review's rows hold all of its changes and no others. Only a save writes files, and
   it writes the bytes of the review that it's given, each to its own file. It succeeds only once it
   has written each file that has a change, and a save that fails gives a warning. That this is the
@@ -131,12 +172,16 @@ Only tested:
   generated, with every kind of setting, colons, values over several lines, byte order marks, mixed
   line breaks and bytes that aren't UTF-8. The judge is a second reader, src/reference.tests, which
   is written from this page. No test uses a real application's reader.
+- Searches, views, edits and saves in random order, against a model that uses that second reader.
+- That the layers panel shows the layer in effect, and counts the items that don't fit.
 - Refusing UTF-16 and named pipes.
 - Saves that meet a changed file, a second dialog, a failing disk or a power cut.
 - That the three paths lead to three files, and that a long header or name doesn't multiply the
-  memory used.
+  memory used. Problems keeps the first 200 bytes of a header for each unknown key below it, or as
+  many as the longest described key has, if that's more.
 - The built program, on a file of half a million lines and a list of 100,000, and the permissions of
-  the files it saves.
+  the files it saves. With 10,000 described settings and 500,000 unknown ones, it opens Problems and
+  answers each key of a search within a second.
 
 Checked at run time:
 - That a file still has the bytes that its review was made from, just before it's replaced.
