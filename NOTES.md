@@ -48,9 +48,9 @@ None.
 - Lines below a header that's empty or has no closing bracket count as unknown settings.
 - A number may have a sign or an exponent, as in `1e1`. Any value may end in a comma.
 - The arrows stop at a number's limits. A number that's typed or read is never rounded or clamped.
-- Values, unknown keys and the review show control characters, invisible ones, spaces other than the ordinary
-  one, and bytes that aren't UTF-8, as `\xNN`, and tabs as spaces. A joiner or an emoji's variation
-  selector is left in place after a character that isn't ASCII.
+- Values, unknown keys and the review show control characters, invisible ones, spaces other than the
+  ordinary one, and bytes that aren't UTF-8, as `\xNN`, and tabs as spaces. A joiner or an emoji's
+  variation selector is left in place after a character that isn't ASCII.
 - The review doesn't show line breaks, the byte order mark that starts a file, or how many spaces
   there are where a line ends or wraps.
 - If a save puts a blank line's LF right after a CR, the two read as one line break. The review
