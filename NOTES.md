@@ -1,13 +1,16 @@
 # Notes
 
 ## Open questions
-None.
+- Should an emptied header go even if the next header would then be read as part of the setting
+  above, because it's indented further? The ticket lists no such exception, but rule 8 outranks it,
+  so that header stays, with the line above it.
 
 ## Rules that must always hold
 1. The value I see is the project's if it has one, or else mine, or else the default, and the
    dialog says which.
 2. Lines that I didn't change are saved byte for byte, including comments, unknown settings and
-   lines inside a list that I edited.
+   lines inside a list that I edited. The only exceptions are a header that the save empties, and
+   the blank line directly above it.
 3. What's saved is exactly what the review showed me.
 4. If a higher layer hides my edit, I'm always told.
 5. Resetting a field removes its override, and shows the value that it inherits.
@@ -21,6 +24,8 @@ None.
    alone never adds or removes a row, and a key only ever changes the selected setting.
 10. Searching and changing views never make, lose or hide an edit. The counts, the hidden-edit
     warnings, the review and the question on quitting cover every edit, listed or not.
+11. A header only goes in the save that empties it, and the review shows it going.
+12. No comment is ever lost.
 
 ## Other rules
 - A list in a higher layer replaces the one below. Lists aren't merged.
@@ -31,7 +36,15 @@ None.
   default. Setting it to what the file already has is no edit.
 - An edit changes only the last value for its key. For a toggle, a choice or a number, it puts the
   value on its first line, and removes the continuing lines. A reset removes every line for the key.
-  A comment at the end of a removed line stays, on a line of its own, and so do blank lines.
+  A comment at the end of a removed line stays, on a line of its own, and so do blank lines, apart
+  from the one directly above a header that goes.
+- Any text after a header's closing bracket counts as its comment, as in `[font]#mine`.
+- The line above an emptied header is the one in the old file, even if the save puts a new setting
+  between them. New lines are placed and spelled as if the header stayed, so a new section has a
+  blank line above it even if no other line is left.
+- Where several emptied headers in a row could each keep the next from continuing a setting, only
+  the first stays.
+- A file that loses all of its lines keeps its byte order mark.
 - A list over several lines stays so. A line whose items are untouched is saved byte for byte. A
   changed item stays on its line, which is spelled anew but keeps a comma at its end. An item that's
   added at the end gets a new line, indented like the first continuing line. A continuing line that
