@@ -111,22 +111,35 @@ test "no edit is left once the files have them" (user: Sample, project: Sample, 
 }
 
 // A model that knows the pieces, and not the parser: returns each line that no step names, with its
-// break, and the comment of each of the others.
+// break, and the comment of each of the others. It leaves out a header that the steps may empty.
 fn untouched_parts(sample: Sample, steps: [Step]) -> List<Text> {
   var parts = List<Text>(), prefix = "", key = "", takes_indented = false
-  for (piece, end) in sample.real_lines() {
+  var headers = List<Size>()
+  lines = sample.real_lines()
+  for index, (piece, end) in lines {
     is_skipped = piece is :blank | :commented_out
     is_indented = piece is :nested_section | :tight
     if not is_skipped and not (is_indented and takes_indented) {
       if piece is :section { prefix = "s." }
       if piece is :nested_section { prefix = "t.u." }
       if piece is :damaged_header { prefix = "?" }
+      if piece is :section | :nested_section | :damaged_header { headers.push(index) }
       key = prefix + piece.text.cut('=').0.trim()
       takes_indented = piece.text.has('=') and not is_indented
     }
 
     is_named = not is_skipped and steps.any(step => step.file is :user and step.key.text == key)
     parts.push(if is_named { copy piece.comment } else { piece.text + end })
+  }
+
+  for index, header in headers {
+    end = headers.get(index + 1) else lines.size
+    if lines[header].0 is :section
+        and lines[header + 1..end].any(((piece, _)) => piece is not :blank)
+        and parts[header + 1..end].all(part => part.is_blank()) {
+      parts[header] = ""
+      if header > 0 and lines[header - 1].0 is :blank { parts[header - 1] = "" }
+    }
   }
 
   parts

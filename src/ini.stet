@@ -167,7 +167,7 @@ fn shortened(take name: Text, longest_key: Int) -> Text {
   if name.size > longest_key { "[" } else { name }
 }
 
-fn indent_of(line: [u8]) -> [u8] {
+pub fn indent_of(line: [u8]) -> [u8] {
   text = without_marks(line)
   text[..text.skip(0, spaces)]
 }
@@ -197,6 +197,11 @@ pub fn Line.name(self) -> [u8] {
   text = without_marks(@bytes).trim()
   if @role is :header(_) { return section_name(text) }
   entry_name(text) else panic("an entry has an equals sign or a colon")
+}
+
+// Nothing follows the header's closing bracket. Whatever does is taken for a comment.
+pub fn Line.is_bare_header(self) -> Bool {
+  @role is :header(_) and @bytes.cut(']').1 is some(rest) and rest.trim().is_empty()
 }
 
 // A value as it's written, without the spaces or the comments around it, and with an LF between its

@@ -1,6 +1,7 @@
 // Turns edits into changes to a file's lines. The review and the save both come from one Patch.
 part proofs/patch
 
+import ./empty_headers
 import ./ini { Document, Line }
 import ./list_layout { History, Row }
 import ./placement { NewEntry, NewLine, section_after, section_of }
@@ -165,6 +166,7 @@ pub fn plan(document: Document, edits: Edits) -> Patch {
   spec body = changes
   add_at_end(edit changes, last_lines, line_break)
   proof end_is_well_placed(body, changes, last_entries, sections)
+  empty_headers.remove(edit changes)
   Patch { byte_order_mark: document.byte_order_mark, changes }
 }
 
@@ -274,6 +276,14 @@ pub fn Patch.bytes(self) -> List<u8> {
   claim result == @byte_order_mark + @changes.flat_map(change => change.new_bytes())
 
   @byte_order_mark + @changes.flat_map(change => change.new_bytes())
+}
+
+// The role that the line had in the old file, or that a new one is meant to have.
+pub fn Change.role(self) -> read ini.Role {
+  match self {
+    :kept(line) | :replaced(line, _) | :removed(line) => line.role
+    :added(line, _) => line.role
+  }
 }
 
 pub fn Change.new_bytes(self) -> [u8] {

@@ -63,3 +63,44 @@ test "a file that ends without a line break still does" {
 test "a removed last line leaves no gap before a new one" {
   expect patched("x = 0\na = 1", [reset("a"), set("b", 2)]) == "x = 0\nb = 2\n"
 }
+
+test "an emptied header goes with one blank line above it, and no other line" {
+  expect patched(" x = 0\n\n \t\n [ s ] \n\n a = 1\n\n  2\n a = 3\n\n[t]\n", [reset("s.a")])
+    == " x = 0\n\n\n\n\n[t]\n"
+  expect patched("\n# about s\n[s]\na = 1", [reset("s.a")]) == "\n# about s\n"
+}
+
+test "a header stays, with the line above it, if anything follows its bracket" {
+  header = "\n[s]{each(" # why", "\t; why", "#why", " why", "]")}\n"
+  expect patched("{header}a = 1\n", [reset("s.a")]) == header
+}
+
+test "a header stays if anything but blank lines is left below it" {
+  rest = each("b = 2\n", "stray\n", "# why\n", "\n# about t\n[t]\n")
+  expect patched("\n[s]\na = 1\n{rest}", [reset("s.a")]) == "\n[s]\n{rest}"
+}
+
+test "a header that was already empty stays, even if the blank line below it goes" {
+  expect patched("\n[s]\n\n[s]\na = 1\n[s]\n", [reset("s.a")]) == "\n[s]\n[s]\n"
+}
+
+test "a new setting keeps only the header that it goes below" {
+  expect patched("[s]\na = 1\n[s]\na = 2\n", [reset("s.a"), set("s.b", 3)]) == "[s]\nb = 3\n"
+  expect patched("# top\n\n[s]\na = 1\n", [reset("s.a"), set("b", 2)]) == "# top\nb = 2\n"
+}
+
+test "a file that loses all of its lines keeps its byte order mark" {
+  expect patched("\u{feff}[s]\na = 1\n", [reset("s.a")]) == "\u{feff}"
+}
+
+test "an emptied header stays only if the next one would continue a setting" {
+  rest = "\n[s]\n  a = 1\n  [t]\n"
+  expect patched("x = 0\n{rest}", [reset("s.a")]) == "x = 0\n\n[s]\n  [t]\n"
+  expect patched(rest, [reset("s.a"), set("x", 0)]) == "\nx = 0\n[s]\n  [t]\n"
+  expect patched("  x = 0\n{rest}", [reset("s.a")]) == "  x = 0\n  [t]\n"
+  expect patched("x = 0 # why\n{rest}", [reset("s.a"), reset("x")]) == "# why\n  [t]\n"
+
+  both = [reset("s.a"), reset("t.a")]
+  expect patched("x = 0\n{rest}  a = 1\n[u]\n", both) == "x = 0\n[u]\n"
+  expect patched("x = 0\n{rest}  a = 1\n  [u]\n", both) == "x = 0\n\n[s]\n  [u]\n"
+}

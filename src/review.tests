@@ -24,5 +24,6 @@ test "a change comes with its header and its neighbors" {
 }
 
 test "rows are numbered in both the old file and the new" {
-  expect rows_for(sample, [("r.a", :reset), ("s.g", turn_on)]) == "1=1 -2 3=2 9=8 +9"
+  expect rows_for(sample, [("r.a", :reset), ("s.g", turn_on)]) == "-1 -2 3=1 9=7 +8"
+  expect rows_for(sample, [("s.a", :reset), ("s.g", turn_on)]) == "3=3 -4 5=4 9=8 +9"
 }

@@ -3,6 +3,7 @@ import ./description { Setting }
 import ./draft { Draft }
 import ./field { File, Resolved }
 import ./helpers
+import ./patch { Change }
 import ./reference { byte_order_mark, lines_of, texts_of, value_of }
 import ./samples { Sample }
 import ./values { Kind, Value }
@@ -59,6 +60,64 @@ fn other_entries(file: [u8], asked: Map<Text, Value?>) -> List<reference.Line> {
 
 fn headers(file: [u8]) -> List<reference.Line> { lines_of(file).filter(line => line.is_header) }
 
+// Whether README.md has the header at `index` go, unless the next one needs it.
+fn is_emptied(lines: [reference.Line], index: Size, asked: Map<Text, Value?>) -> Bool {
+  (opening, rest) = lines[index].content.trim().cut(']')
+  if not lines[index].is_header or rest != "".bytes { return false }
+  after = lines[index + 1..]
+  below = after[..after.find_where(line => line.is_header) else after.size]
+  settings = below.filter(line => not line.content.trim().is_empty())
+  are_all_removed = settings.all(line => {
+    line.key is some(key) and asked.get(key) is some(none) and line.comment.is_empty()
+  })
+
+  // A new setting goes below the last header for its section.
+  section = opening[1..].trim()
+  is_last = not after.any(line => {
+    line.is_header
+      and not reference.is_damaged_header(line)
+      and line.content.trim()[1..].cut(']').0.trim() == section
+  })
+
+  gains_setting = is_last and asked.any((key, value) => {
+    value is not none
+      and key.cut('.').0.bytes == section
+      and key.has('.')
+      and not lines.any(line => line.key == key)
+  })
+
+  not settings.is_empty() and are_all_removed and not gains_setting
+}
+
+// Whether the saved file would lose another header too, without the line with this number.
+fn is_needed(changes: [Change], number: Int) -> Bool {
+  others = changes.filter(change => not (change is :kept(line) and line.number == number))
+  headers(others.flat_map(change => change.new_bytes())).size
+    < headers(changes.flat_map(change => change.new_bytes())).size - 1
+}
+
+// Of the lines that aren't a setting's, just the emptied headers and their blank lines are removed.
+fn expect_only_emptied_headers_go(before: [u8], planned: patch.Patch, asked: Map<Text, Value?>) {
+  lines = lines_of(before)
+  goes = List.filled_by(lines.size, index => {
+    planned.changes.any(change => change is :removed(line) and line.number == index + 1)
+  })
+
+  var staying = List<reference.Line>()
+  for index, line in lines {
+    if line.is_header {
+      expect goes[index]
+        == (is_emptied(lines, index, asked) and not is_needed(planned.changes, index + 1))
+      if not goes[index] { staying.push(line) }
+    } else if line.key is none {
+      is_above_one = lines.get(index + 1) is some(next) and next.is_header and goes[index + 1]
+      expect goes[index] == (is_above_one and line.content.trim().is_empty())
+    }
+  }
+
+  expect headers(planned.bytes()).starts_with(staying)
+}
+
 // `asked` has the last value that each key was given, or none after a reset.
 fn expect_saved_as_asked(before: [u8], after: [u8], asked: Map<Text, Value?>, setting: Setting) {
   (old_texts, new_texts) = (texts_of(before, setting.key), texts_of(after, setting.key))
@@ -86,7 +145,7 @@ fn expect_round_trip(user: [u8], project: [u8], steps: [Step]) {
     edits = asked[Int(file)]
     for each in draft.fields { expect_saved_as_asked(before, after, edits, each.setting) }
     expect other_entries(after, edits) == other_entries(before, edits)
-    expect headers(after).starts_with(headers(before))
+    expect_only_emptied_headers_go(before, draft.patch(file), edits)
     expect comments(after) == comments(before)
     if before.starts_with(byte_order_mark) { expect after.starts_with(byte_order_mark) }
   }
@@ -123,6 +182,25 @@ test "however its lines are indented, a save changes how no other line is read" 
       index: u8(index),
       action,
     }))
+  }
+}
+
+test "however they're indented, removing emptied headers changes how no other line is read" {
+  (outer, inner) = (each("", " "), each("", " ", "  "))
+  user = each("", "editor.keymap = vim\n", " theme = dark\n", "theme = dark # why\n", "a=\nb\n")
+    + "{outer}[font]\n{inner}size = 14\n\n{each("", inner)}[files]\n{inner}exclude = a\n"
+    + "{each("", " ", "  ")}[editor]\nword_wrap = on\n"
+
+  // Each resets the font size, and does something to the theme and to the excluded files.
+  set = Action.set(Seed { number: 2, items: [] })
+  for theme in [set, :reset] {
+    for excluded in [set, :reset] {
+      expect_round_trip(user, "", [
+        Step { file: :user, index: 5, action: :reset },
+        Step { file: :user, index: 4, action: theme },
+        Step { file: :user, index: 7, action: excluded },
+      ])
+    }
   }
 }
 
