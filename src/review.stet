@@ -106,6 +106,8 @@ fn is_context(changes: [Change], index: Size) -> Bool {
   has_change(changes[..index].last_items(1)) or has_change(below.first_items(reach))
 }
 
-fn is_header(change: Change) -> Bool { change is :kept(line) and line.role is :header(_) }
+fn is_header(change: Change) -> Bool {
+  change is :kept(line) | :removed(line) and line.role is :header(_)
+}
 
 fn has_change(changes: [Change]) -> Bool { changes.any(change => change is not :kept(_)) }

@@ -27,3 +27,7 @@ test "rows are numbered in both the old file and the new" {
   expect rows_for(sample, [("r.a", :reset), ("s.g", turn_on)]) == "-1 -2 3=1 9=7 +8"
   expect rows_for(sample, [("s.a", :reset), ("s.g", turn_on)]) == "3=3 -4 5=4 9=8 +9"
 }
+
+test "a removed header's lines don't come with the header above" {
+  expect rows_for("[r]\na = 1\nb = 2\n[s]\na = 1\n", [("s.a", :reset)]) == "3=3 -4 -5"
+}
