@@ -1,7 +1,8 @@
 // Types into the built program, PROGRAM, on a terminal of its own, and checks what it saves in a
 // file of half a million lines that it reaches through a link, and that changes while it's open.
 // It also has the program make a file, since a fake disk gives that another mode than a real one.
-// Then it edits a list of 100,000 lines, and tries a real named pipe, which would block a read.
+// Then it edits a list of 100,000 lines, empties 170,000 headers with one reset, and tries a real
+// named pipe, which would block a read.
 // Last, it times Problems and a search, with 10,000 described settings and 500,000 unknown ones.
 import exec
 import file_details
@@ -62,6 +63,7 @@ fn main() {
   io.save("description.json", example)
   edit_large_file()
   edit_long_list()
+  empty_many_headers()
   refuse_pipe()
   search_many_settings()
 }
@@ -104,6 +106,21 @@ fn edit_long_list() {
   if io.read_text("user.ini") != "[files]\nexclude =\n{folders}    out\n" {
     panic("it saved the wrong list")
   }
+
+  quit(child, terminal)
+}
+
+fn empty_many_headers() {
+  io.save("user.ini", "\n[font]\nsize = 14\n".repeat(170_000))
+  child = start()
+  terminal = Exec.stream(child, :input) else panic("it has no terminal")
+  var screen = tui.Pane.new(80, 24, 0)
+  wait_for(terminal, edit screen, "Tab width")
+  terminal.add("\t\x1b[Brs".bytes)
+  wait_for(terminal, edit screen, "remove   2     - [font]")
+  terminal.add("y".bytes)
+  wait_for(terminal, edit screen, "Saved.")
+  if not io.read("user.ini").is_empty() { panic("it left some lines behind") }
 
   quit(child, terminal)
 }
