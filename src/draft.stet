@@ -1,5 +1,6 @@
 // All of the settings, with the files that they were read from and the unsaved edits.
 import ./description { Description }
+import ./empty_headers
 import ./field { Field, File }
 import ./ini
 import ./patch { Edits, Patch }
@@ -83,17 +84,18 @@ pub fn Draft.first_conflict(self) -> Conflict? {
 }
 
 // The patch accounts for every byte of the file, and keeps each line that isn't an edited
-// setting's.
+// setting's, apart from an emptied header and its blank line.
 pub spec fn Draft.is_respected_by(self, planned: Patch, file: File) -> Bool {
   planned.byte_order_mark + ini.bytes_of(patch.old_lines(planned.changes))
       == (@contents(file).value else [])
     and every change in planned.changes {
-      if change is :replaced(line, _) | :removed(line) {
+      if change is :replaced(line, _) | :removed(line) and not empty_headers.is_litter(change) {
         line.key() is some(key) and any each in @fields {
           each.setting.key == key and each.slot(file).pending is not none
         }
       }
     }
+    and empty_headers.are_removed(planned.changes)
 }
 
 pub fn Draft.patch(self, file: File) -> Patch {

@@ -201,6 +201,10 @@ pub fn Line.name(self) -> [u8] {
 
 // Nothing follows the header's closing bracket. Whatever does is taken for a comment.
 pub fn Line.is_bare_header(self) -> Bool {
+  claim if result {
+    @bytes.find(']') is some(end) and every at in end + 1..@bytes.size { @bytes[at].is_space() }
+  }
+
   @role is :header(_) and @bytes.cut(']').1 is some(rest) and rest.trim().is_empty()
 }
 

@@ -1,7 +1,7 @@
 // Turns edits into changes to a file's lines. The review and the save both come from one Patch.
 part proofs/patch
 
-import ./empty_headers
+import ./empty_headers { is_litter }
 import ./ini { Document, Line }
 import ./list_layout { History, Row }
 import ./placement { NewEntry, NewLine, section_after, section_of }
@@ -113,12 +113,14 @@ spec fn can_follow(above: [ini.Role], role: ini.Role) -> Bool {
   }
 }
 
-// The patch makes these edits to the document, and does nothing else.
+// The patch makes these edits to the document, removes the headers that they empty, and does
+// nothing else.
 pub spec fn Patch.carries_out(self, edits: Edits, document: Document) -> Bool {
   old_lines(@changes) == document.lines
     and every change in @changes {
-      is_as_asked(change, edits, document.lines, document.line_break())
+      is_litter(change) or is_as_asked(change, edits, document.lines, document.line_break())
     }
+    and empty_headers.are_removed(@changes)
     and adds_missing_keys(@changes, edits, document.lines)
     and every index in 0..@changes.size { is_well_placed(@changes, index) }
 }
@@ -126,8 +128,26 @@ pub spec fn Patch.carries_out(self, edits: Edits, document: Document) -> Bool {
 pub fn plan(document: Document, edits: Edits) -> Patch {
   claim result.byte_order_mark == document.byte_order_mark
   claim old_lines(result.changes) == document.lines
-  claim every change in result.changes { is_allowed(change, edits) }
+  claim every change in result.changes { is_litter(change) or is_allowed(change, edits) }
   claim result.carries_out(edits, document)
+
+  var changes = change_settings(document, edits)
+  spec untidy = changes
+  empty_headers.remove(edit changes)
+  proof litter_changes_nothing_else(untidy, changes)
+  Patch { byte_order_mark: document.byte_order_mark, changes }
+}
+
+// Makes the edits, and keeps every header and blank line.
+fn change_settings(document: Document, edits: Edits) -> List<Change> {
+  claim old_lines(result) == document.lines
+  claim every change in result { is_allowed(change, edits) }
+  claim every change in result {
+    is_as_asked(change, edits, document.lines, document.line_break())
+  }
+
+  claim adds_missing_keys(result, edits, document.lines)
+  claim every index in 0..result.size { is_well_placed(result, index) }
 
   entries = document.entries()
   placed = placement.place(document, missing_entries(edits, entries))
@@ -166,8 +186,7 @@ pub fn plan(document: Document, edits: Edits) -> Patch {
   spec body = changes
   add_at_end(edit changes, last_lines, line_break)
   proof end_is_well_placed(body, changes, last_entries, sections)
-  empty_headers.remove(edit changes)
-  Patch { byte_order_mark: document.byte_order_mark, changes }
+  changes
 }
 
 // The edits that have no line to replace.

@@ -1,4 +1,4 @@
-// What the proof of `plan` needs.
+// What the proofs of `plan` and `change_settings` need.
 part of patch
 
 // The changes cover the first `done` lines, and the first `inserted` insertions.
@@ -65,5 +65,15 @@ proof fn continuations_are_well_placed(
   if not added.is_empty() {
     spec shorter = changes[..changes.size - 1]
     continuations_are_well_placed(body, shorter, last, added[..added.size - 1])
+  }
+}
+
+proof fn litter_changes_nothing_else(before: [Change], after: [Change]) {
+  require empty_headers.differ_by_litter(before, after)
+  claim old_lines(after) == old_lines(before) and roles_of(after) == roles_of(before)
+  claim every key: Text { added_for(after, key) == added_for(before, key) }
+
+  if not before.is_empty() {
+    litter_changes_nothing_else(before[..before.size - 1], after[..after.size - 1])
   }
 }
