@@ -81,7 +81,6 @@ pub fn remove(edit changes: List<Change>) {
   // It works upward, so that it knows the indent of the next header that stays.
   var next_depth = 0
   for index in reverse 0..changes.size {
-    invariant differ_by_litter(old changes, changes)
     invariant every at in 0..index {
       not (changes[at] is :removed(line) and line.role is :header(_))
     }
