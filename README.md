@@ -110,6 +110,19 @@ comment lines are skipped over, and any other line ends the value. A line break 
 comma does. Each line may end in a comma or a comment, an empty first line adds nothing, and quotes
 don't span lines. A toggle, a choice or a number needs exactly one item in all.
 
+When a save removes the last setting below a header, it removes the header too, and the line
+directly above it if that's blank. Other blank lines stay, and so does a comment above the header.
+The review shows both as removed lines, but they don't count as edits. A header that's given more
+than once is judged each time on its own. It stays, with the line above it, if:
+- its own line has a comment, or any other text after the bracket;
+- anything but blank lines is left between it and the next header or the end of the file, even just
+  the comment from a removed line;
+- the same save adds a setting below it;
+- it was already empty; or
+- without it, the next header would continue the setting above, because it's indented further.
+
+A file that loses all of its lines is saved empty, and isn't deleted.
+
 A settings file is refused if it's a named pipe, or begins with a UTF-16 byte order mark. At the
 start, the dialog exits with 1 and says why. If a file becomes one of those later, it warns, saves
 nothing and keeps your edits. UTF-16 without a mark isn't detected, and a save would spoil it.
@@ -123,9 +136,9 @@ Proved, for every input:
   that setting's first line. Measuring an indent, telling a blank line or a comment, working out a
   line's key or section, and reading a value, are only tested.
 - **Other lines.** A review accounts for every byte of both files, and only replaces or removes
-  lines whose key has an unsaved edit in that file. The others keep their bytes and their order.
-  A file is split into lines at its line breaks, and nowhere else. That CR LF is one break, and not
-  two, is only tested.
+  lines whose key has an unsaved edit in that file, apart from emptied headers and their blank
+  lines. The others keep their bytes and their order. A file is split into lines at its line breaks,
+  and nowhere else. That CR LF is one break, and not two, is only tested.
 - **Edits.** A review has every edit, given that no two settings share a key. A new value changes
   only the lines of its key's last occurrence. Unless that's a list over several lines, the value
   goes on the first line, and only comments are left of the others. If the key has no line, it gets
@@ -144,6 +157,12 @@ Proved, for every input:
 - **Resets.** After a reset, that layer gives the field no value, it inherits from the layers
   below, and the other file's layer is as it was. The review removes each of the key's lines, or
   replaces it with its comment. Telling the comment from the value is only tested.
+- **Emptied headers.** A review only removes a header if it removes a setting below it, leaves or
+  adds nothing but blank lines before the next header, and only white space follows the header's
+  bracket. It removes a blank line exactly if that's directly above a header that it removes. An
+  emptied header that's found to have no comment goes, unless the next header that stays is
+  indented. That it then stays just when that header needs it, and that a header with no comment is
+  found to have none, are only tested.
 - **Hidden edits.** A field is flagged exactly when it has an edit in the user file and takes its
   value from the project. With no flag, each new, unsaved value is the one in effect. A review lists
   every flagged field, and the save's notice is a warning if there's one.
@@ -179,9 +198,9 @@ Only tested:
 - That the three paths lead to three files, and that a long header or name doesn't multiply the
   memory used. Problems keeps the first 200 bytes of a header for each unknown key below it, or as
   many as the longest described key has, if that's more.
-- The built program, on a file of half a million lines and a list of 100,000, and the permissions of
-  the files it saves. With 10,000 described settings and 500,000 unknown ones, it opens Problems and
-  answers each key of a search within a second.
+- The built program, on a file of half a million lines, a list of 100,000 and 170,000 emptied
+  headers, and the permissions of the files it saves. With 10,000 described settings and 500,000
+  unknown ones, it opens Problems and answers each key of a search within a second.
 
 Checked at run time:
 - That a file still has the bytes that its review was made from, just before it's replaced.
