@@ -129,62 +129,67 @@ nothing and keeps your edits. UTF-16 without a mark isn't detected, and a save w
 
 ## What's proved, and what's tested
 
-Proved, for every input:
-- **Values.** A field's effective value is the project's if it has one, or else the user's, or else
-  the default, and its source is that layer. A field is loaded from its key's last occurrence, with
-  the text of all of its lines. A line continues a setting exactly if it's indented further than
-  that setting's first line. Measuring an indent, telling a blank line or a comment, working out a
-  line's key or section, and reading a value, are only tested.
-- **Other lines.** A review accounts for every byte of both files, and only replaces or removes
-  lines whose key has an unsaved edit in that file, apart from emptied headers and their blank
-  lines. The others keep their bytes and their order. A file is split into lines at its line breaks,
-  and nowhere else. That CR LF is one break, and not two, is only tested.
-- **Edits.** A review has every edit, given that no two settings share a key. A new value changes
-  only the lines of its key's last occurrence. Unless that's a list over several lines, the value
-  goes on the first line, and only comments are left of the others. If the key has no line, it gets
-  exactly one, in its section, with its name and that value. The only other new lines are a header
-  for such a line and a blank line above that header, after all of the old lines, and more lines of
-  an edited list, right below one of its own. These are only tested: refusing a description that
-  repeats a key, splitting a key into its section and name, spelling a value, putting it into an old
-  line, and that line breaks keep the lines apart.
-- **Placing.** The place that's chosen for a new setting in an old section is above the next header,
-  with only blank lines and comments between, or at the end of the file. The setting is indented at
-  least as far as that header. That no save changes how another setting or header is read is only
-  tested.
-- **Lists over several lines.** An edit never removes the first line, and sharing the items out
-  among the lines loses none and keeps their order. Which line gets which item, that the review has
-  them all, and that untouched lines keep their bytes, are only tested.
-- **Resets.** After a reset, that layer gives the field no value, it inherits from the layers
-  below, and the other file's layer is as it was. The review removes each of the key's lines, or
-  replaces it with its comment. Telling the comment from the value is only tested.
-- **Emptied headers.** A review only removes a header if it removes a setting below it, leaves or
-  adds nothing but blank lines before the next header, and only white space follows the header's
-  bracket. It removes a blank line exactly if that's directly above a header that it removes. An
-  emptied header that's found to have no comment goes, unless the next header that stays is
-  indented. That it then stays just when that header needs it, and that a header with no comment is
-  found to have none, are only tested.
-- **Hidden edits.** A field is flagged exactly when it has an edit in the user file and takes its
-  value from the project. With no flag, each new, unsaved value is the one in effect. A review lists
-  every flagged field, and the save's notice is a warning if there's one.
-- **Results.** When the rows are worked out, they're exactly the described settings that are in the
-  view and have each word of the search, once each and in order, and likewise the unknown settings
-  that were found. Searching and changing views change no edit. Setting, stepping, resetting and
-  undoing change only the selected setting, and neither the rows nor the selection. Splitting a
-  search into words, finding the unknown settings, suggestions, when the rows are worked out, and
-  where the selection goes then, are only tested.
-- **Before and after.** A review has each edited setting's effective value and source, both as the
-  files give them and with the edits. Its wording on the screen is only tested.
-- **Saving.** A review's rows hold all of its changes and no others. Only a save writes files, and
-  it writes the bytes of the review that it's given, each to its own file. It succeeds only once it
-  has written each file that has a change, and a save that fails gives a warning. That this is the
-  review on the screen, and its line numbers, are only tested.
-- **Other people's changes.** When a file is read again, each edit is kept, unless the file now has
-  what it asks for. It's in conflict if a line for its key has come, gone or changed its value.
-  Changing it to another edit keeps the conflict, and no review is made while there's one. A save
-  only asks to replace the bytes that its review was made from. That the files are read again at s,
-  and that it takes k to overrule a conflict, are only tested.
+These rules are proved for every input, apart from what each lists as only tested. They share two
+more gaps, which are tested too:
+- **Reading a line.** The proofs take it as given what kind of line it is, and what its indent,
+  section, key, value and comment are.
+- **The keys and the screen.** It isn't proved that a key makes the edit that you asked for, in the
+  file that you chose, or that the screen shows the values, warnings and review that were worked out.
 
-Only tested:
+The rules:
+- **Values.** A setting's value is the project's if it has a valid one, or else the user's, or else
+  the default, and its source is that layer. If a file gives a key twice, the last one counts, with
+  all of its lines. A line continues a setting exactly if it's indented further than that setting's
+  first line.
+- **Other lines.** A save only replaces or removes the lines of settings that you edited in that
+  file, apart from emptied headers and their blank lines. The others keep their bytes and their
+  order. A file is split into lines at its line breaks, and nowhere else.
+  *Only tested:* that CR LF is one break, and not two.
+- **Edits.** A new value changes only the lines of its key's last occurrence. Unless that's a list
+  over several lines, the value goes on the first line, and only comments are left of the others. If
+  the key has no line, it gets exactly one, in its section, with its name and that value. Nothing
+  else is added, except more lines of an edited list, and a new section's header and blank line at
+  the end of the file.
+  *Only tested:* refusing a description that repeats a key, splitting a key into its section and
+  name, spelling a value, putting it into an old line, and that line breaks keep the lines apart.
+- **Placing.** The place that's chosen for a new setting in an old section has only blank lines and
+  comments between it and the next header, or the end of the file. The setting is indented at least
+  as far as that header.
+  *Only tested:* that the save uses that place and indent, and that no save changes how another
+  setting or header is read.
+- **Lists over several lines.** An edit never removes the list's first line.
+  *Only tested:* that the saved list has all of your items in order, which line gets which item, and
+  that its untouched lines keep their bytes.
+- **Resets.** After a reset, that file gives the setting no value, and inherits one from the layers
+  below. The other file's layer is as it was. The save removes each of the key's lines, or leaves
+  just its comment.
+- **Emptied headers.** A header only goes in a save that removes a setting below it and leaves
+  nothing there but blank lines, and never if text follows its bracket. A blank line goes exactly if
+  it's directly above a header that goes. An emptied header with no comment always goes, unless the
+  next header that stays is indented.
+  *Only tested:* that in that last case it stays just when the indented header needs it.
+- **Hidden edits.** An edit is flagged as hidden exactly when it's in the user file and the value in
+  effect is the project's. If a setting has no flag, its new, unsaved value is the one in effect. A
+  review lists every hidden edit, and saving one gives a warning.
+- **Results.** For a given view and search, the rows are exactly the described settings that are in
+  the view and have each word, once each and in order. The unknown settings that were found are
+  matched likewise, by key. Searching and changing views change no edit. Setting, stepping, resetting
+  and undoing change only the selected setting, and neither the rows nor the selection.
+  *Only tested:* splitting a search into words, finding the unknown settings, suggestions, when the
+  rows are worked out, and where the selection goes then.
+- **Before and after.** A review has each edited setting's effective value and source, both as the
+  files give them and with the edits.
+- **Saving.** A review lists every change that it would make, and no others. Only a save writes
+  files, and it writes just what its review says, to the right file. It succeeds only once it has
+  written each file that has a change, and a save that fails gives a warning.
+  *Only tested:* the review's line numbers.
+- **Other people's changes.** When a file is read again, your edit is kept, unless the file now has
+  what it asks for. It's in conflict if someone has added or removed an occurrence of its key, or
+  changed the value of one. Changing it to another edit keeps the conflict, and no review is made
+  while there's one. A save only asks to replace the bytes that its review was made from.
+  *Only tested:* that the files are read again at s, and that it takes k to overrule a conflict.
+
+These are only tested as well:
 - The screens and the keys. On generated files and edits, and with random keys, the review's lines
   and numbers are read off the screen and applied by hand, and have to give the saved files.
 - That saved files read back as the dialog showed them, and keep every comment. The files are
