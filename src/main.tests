@@ -1,11 +1,12 @@
 // These tests run the real main on a simulated machine.
 import file_details
+import tasks
 import extra/tui
 import server/scenarios {
   HostProcess, becomes_true, main_host, read_file, read_file_bytes, run_command, start_command,
   write_file,
 }
-import ./helpers { down, example, right, utf16 }
+import ./helpers { back_tab, down, example, example_project, example_user, right, utf16 }
 
 const arguments = "description.json user.ini project.ini"
 
@@ -163,5 +164,42 @@ test "it starts exactly if its three paths lead to three files" with scenarios {
       expect complaint("description.json {route} b").contains("must differ")
       expect complaint("description.json a {route}").contains("must differ")
     }
+  })
+}
+
+// A terminal sends Alt with a key as Esc and then that key.
+fn alt(key: Str) -> Text { "\x1b{key}" }
+
+// Types the keys, and returns the screen a second later.
+fn screen_after(process: HostProcess, keys: Str) -> Text {
+  process.type_text(keys)
+  _ = tasks.sleep(1s)
+  screen_of(process)
+}
+
+test "Alt with a key edits an item as in a shell" with scenarios {
+  (keys, item) = each(("biu{alt("\x7f")}build", "build"), ("ab cd{alt("b")}X", "ab Xcd"))
+  on_machine(() => {
+    write_file("user.ini", "[files]\nexclude = .git, out\n")
+    press(start_dialog(), "{back_tab}\ra{keys}\r\rsy", "Saved.")
+    expect read_file("user.ini") == "[files]\nexclude = .git, out, {item}\n"
+  })
+}
+
+test "Alt with a key is no command in a search, or after it" with scenarios {
+  on_machine(() => {
+    write_file("user.ini", example_user)
+    write_file("project.ini", example_project)
+    dialog = start_dialog()
+    searching = screen_after(dialog, "/font size{alt("r")}{alt("f")}")
+    for part in ["Search: font size", "enter go to the results", "(•) user"] {
+      expect searching.contains(part)
+    }
+
+    expect not searching.contains("unsaved")
+    _ = screen_after(dialog, "\x1b")
+    browsing = screen_after(dialog, alt("r") + alt("q"))
+    expect browsing.contains("Pages") and not browsing.contains("unsaved")
+    press(dialog, "f", "(•) project")
   })
 }
