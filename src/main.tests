@@ -14,11 +14,13 @@ fn on_machine(scene: fn()) {
   scenarios.run(main, autostart: false, files: [("description.json", example)], scene)
 }
 
-fn screen_of(process: HostProcess) -> Text {
+fn frame_of(process: HostProcess) -> tui.Frame {
   var pane = tui.Pane.new(80, 24, 0)
   _ = pane.push(process.terminal_output().bytes)
-  pane.frame(0).text()
+  pane.frame(0)
 }
+
+fn screen_of(process: HostProcess) -> Text { frame_of(process).text() }
 
 // Types the keys, and waits for the screen to show the text.
 fn press(process: HostProcess, keys: Str, expected: Str) {
@@ -201,5 +203,52 @@ test "Alt with a key is no command in a search, or after it" with scenarios {
     browsing = screen_after(dialog, alt("r") + alt("q"))
     expect browsing.contains("Pages") and not browsing.contains("unsaved")
     press(dialog, "f", "(•) project")
+  })
+}
+
+// Each place that takes keys. Nothing is typed there yet, so there's no text for Alt to edit.
+table Place | keys: Text              | sign: Str {
+  page      | down                    | "editor.word_wrap"
+  notice    | "{down}u"               | "no unsaved edit"
+  results   | "v{down}"               | "Overridden"
+  search    | "/"                     | "Search:"
+  narrowing | "v/"                    | "Search:"
+  number    | "\r"                    | "Type a whole number"
+  choice    | "{down}{down}\r"        | "enter choose"
+  list      | "{back_tab}\rax\ray\r[" | "move up"
+  item      | "{back_tab}\ra"         | "Type the item"
+  review    | "s"                     | "Review"
+  conflict  | "{down}{down}rs"        | "take theirs"
+  quitting  | "q"                     | "Quit without saving?"
+}
+
+// Every ASCII key, and the others in both of the ways that terminals send them with Alt.
+fn alt_keys() -> List<Text> {
+  var keys = List.filled_by(128, code => alt("{Char(u8(code))}"))
+  keys.push(alt("é"))
+  for end in ["A", "B", "C", "D", "F", "H", "Z"] {
+    keys.extend([alt("\x1b[{end}"), alt("\x1bO{end}"), "\x1b[1;3{end}"])
+  }
+
+  for number in 2..=6 { keys.extend([alt("\x1b[{number}~"), "\x1b[{number};3~"]) }
+  keys
+}
+
+test "on no screen does Alt with any key close something or act as a command" with scenarios {
+  place = each(Place.all)
+  on_machine(() => {
+    write_file("user.ini", example_user)
+    dialog = start_dialog()
+    press(dialog, right, "1 unsaved edit")
+    write_file("user.ini", example_user.replace("vim", "emacs"))
+    press(dialog, place.keys, place.sign)
+    before = frame_of(dialog).runs()
+    for key in alt_keys() {
+      _ = screen_after(dialog, key)
+      expect (key, frame_of(dialog).runs()) == (key, before)
+    }
+
+    dialog.type_text("\x03")
+    expect dialog.wait_for_exit(5s) == 130
   })
 }
