@@ -26,6 +26,7 @@
     warnings, the review and the question on quitting cover every edit, listed or not.
 11. A header only goes in the save that empties it, and the review shows it going.
 12. No comment is ever lost.
+13. Nothing that I type into an item, a number or a search acts as a command.
 
 ## Other rules
 - A list in a higher layer replaces the one below. Lists aren't merged.

@@ -41,6 +41,11 @@ saves changes without disturbing the comments or layout of hand-edited files.
 | s | Review the lines that will be added, replaced or removed, and each edited setting's value before and after. Then y saves, and Esc goes back |
 | q | Quit, after asking about any unsaved edits |
 
+Alt with a key is never a command. While you type an item, a number or a search, Alt-b and Alt-f
+move by a word, and Alt-Backspace and Alt-d delete one. Elsewhere Alt does nothing. A terminal sends
+Alt as Esc and then the key, so Esc and a second key within 50 ms count as Alt. Two Escs only do if
+they arrive together.
+
 If someone else has changed a setting that you've edited, s first shows their value beside yours.
 Then t takes theirs, k keeps yours, and Esc leaves the choice for later. ↑ ↓ scroll long values.
 
@@ -198,6 +203,7 @@ These are only tested as well:
   is written from this page. No test uses a real application's reader.
 - Searches, views, edits and saves in random order, against a model that uses that second reader.
 - That the layers panel shows the layer in effect, and counts the items that don't fit.
+- That Alt with a key closes nothing and is no command, for each key on each screen.
 - Refusing UTF-16 and named pipes.
 - Saves that meet a changed file, a second dialog, a failing disk or a power cut.
 - That the three paths lead to three files, and that a long header or name doesn't multiply the

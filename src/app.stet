@@ -73,6 +73,11 @@ pub fn App.selected_unknown(self) -> read Unknown? {
   if @results is some(listed) { listed.unknown_at(listed.row) } else { none }
 }
 
+// Whether the keys go to a line of text.
+pub fn App.is_typing(self) -> Bool {
+  @mode is :searching | :editing(:number(_) | :list(ListEditor { typing: some(_), .. }))
+}
+
 pub fn App.select_result(edit self, row: Size) {
   if edit @results is some(listed) { listed.row = row }
 }

@@ -16,7 +16,9 @@ pub const down = "\x1b[B"
 pub const right = "\x1b[C"
 pub const left = "\x1b[D"
 pub const back_tab = "\x1b[Z"
-pub const escape = "\x1b"
+
+// Esc as a sequence of its own, since a bare one would make the next key an Alt key.
+pub const escape = "\x1b[27u"
 
 // ASCII text as UTF-16, with its byte order mark.
 pub fn utf16(text: Str, is_big_endian: Bool) -> List<u8> {
@@ -42,7 +44,7 @@ pub fn open_example() -> Dialog { open(example_user, example_project) }
 
 // Types the keys, and returns the screen with each run of spaces shortened to one.
 pub fn Dialog.press(edit self, keys: Str) -> Text {
-  @session.send_keys(keys, uses_alt: false)
+  @session.send_keys(keys)
   @screen().lines().map(line => line.words().list().join(" ")).join("\n")
 }
 

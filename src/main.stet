@@ -9,6 +9,7 @@ import terminal
 import extra/term_ui as ui
 import ./app { App }
 import ./description
+import ./keyboard
 import ./storage { Paths }
 import ./view
 
@@ -25,9 +26,6 @@ claim never uses files except [files.read, storage.save]
 
 // How long the program has to finish after a signal such as SIGTERM.
 const time_to_stop = 5s
-
-// No command uses Alt, so Esc and a quick second key are two keys.
-const ui_options = ui.Options { uses_alt: false }
 
 type Failure { message: LogLine }
 
@@ -67,9 +65,11 @@ fn destination(path: Path) -> Path {
 // Takes over the terminal, runs the view until it ends, and then puts the terminal back.
 fn run_on_screen(take app: App, paths: Paths) -> ui.Ending {
   (ending, received) = terminal.full_screen(time_to_stop, screen => with ScreenIo = screen.io() {
-    ui.run(edit app, ui_options, (edit state, edit provider) => with ui.View = edit provider {
-      view.show(edit state, paths)
-    })
+    with ScreenIo = keyboard.AltFilter {} {
+      ui.run(edit app, (edit state, edit provider) => with ui.View = edit provider {
+        view.show(edit state, paths)
+      })
+    }
   }) catch e {
     fail Failure { message: "can't use the terminal: {e}" }
   }

@@ -252,3 +252,14 @@ test "on no screen does Alt with any key close something or act as a command" wi
     expect dialog.wait_for_exit(5s) == 130
   })
 }
+
+test "Esc is a key of its own if the next one takes over 50 ms" with scenarios {
+  (pause, is_alt) = each((45ms, true), (55ms, false))
+  on_machine(() => {
+    dialog = start_dialog()
+    press(dialog, "/", "Search:")
+    dialog.type_text("\x1b")
+    _ = tasks.sleep(pause)
+    expect screen_after(dialog, "f").contains(if is_alt { "Search:" } else { "(•) project" })
+  })
+}

@@ -18,6 +18,7 @@ const min_table_rows = min_panel_rows + 1
 // This runs several times for each key, so the state only changes inside handlers.
 pub fn show(edit app: App, paths: Paths) {
   ui.intercept_keys(event => {
+    if event is :key(_, mods) and mods.has_alt and not app.is_typing() { return true }
     app.notice = none
 
     // The list of pages would take these from the search line, and turn the page.
