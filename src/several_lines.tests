@@ -122,3 +122,30 @@ test "a new item comes before a new setting, and the file ends as it did" {
   expect saved(user, "{back_tab}{down}{right}{up}\ra#c\r\r")
     == "[files]\n exclude: a\n\t\tb\n\t\t\"#c\"\n autosave_ms = 1250{end}".replace("\n", line_break)
 }
+
+test "a comment moves with its item, and one on a line of its own stays" {
+  expect saved_list("[files]\nexclude =\n  build  # big\n  .env  # secret\n", "ax\r[[")
+    == "[files]\nexclude =\n  x\n  build  # big\n  .env  # secret\n"
+  expect saved_list("[files]\nexclude = build  # big\n  # keep\n  .env # secret\n", "]")
+    == "[files]\nexclude = .env # secret\n  # keep\n  build  # big\n"
+}
+
+const shared_line = "[files]\nexclude = a, b  # both\n  c  # why\n"
+
+test "an item with a comment splits the line that it lands in, and no other" {
+  expect saved_list(shared_line, "{down}{down}[")
+    == "[files]\nexclude = a  # both\n  c  # why\n  b\n"
+  expect saved_list(shared_line, "{down}{down}[[")
+    == "[files]\nexclude = c  # why\n  a, b  # both\n"
+}
+
+test "moving an item up and down again is no edit" {
+  var dialog = open(shared_line)
+  expect not dialog.press("{back_tab}\r{down}{down}[{each("", "\r\r{down}")}]\r")
+    .contains("unsaved")
+}
+
+test "a list on one line stays on one line" {
+  expect saved_list("files.exclude = build  # big\n", "ax\r[")
+    == "files.exclude = x, build  # big\n"
+}
