@@ -31,6 +31,9 @@ fn words_on(line: Size?, items: Items) -> List<Word> {
   items.filter(item => item.1 == line).map(item => item.0)
 }
 
+// Each line has another space before its comment.
+fn comment_on(line: Size) -> Text { "{" ".repeat(line + 1)}# {line}" }
+
 // The file with these items. An untouched line has quotes that the dialog wouldn't write.
 fn Model.file(self, items: Items) -> Text {
   var file = "[files]\n"
@@ -41,8 +44,7 @@ fn Model.file(self, items: Items) -> Text {
         .map(word => if is_untouched { "\"{word.name}\"" } else { copy word.name })
         .join(", ")
       + if line.has_comma and not words.is_empty() { "," } else { "" }
-    comment = if line.has_comment { "# {index}" } else { "" }
-    text = [value, comment].filter(part => not part.is_empty()).join(" ")
+    text = copy (value + if line.has_comment { comment_on(index) } else { "" }).trim_start()
     if line.follows_gap { file.add("\n; gap\n") }
     if index == 0 {
       file.add("exclude = {text}".trim_end() + "\n")
@@ -81,50 +83,52 @@ fn ListEditor.enter(edit self, word: Word) {
 
 type Step = add(Word) | change(at: u8, Word) | delete(at: u8) | reopen
 
+// Takes the step in the dialog, and in the model's items.
+fn App.take_step(edit self, step: Step, model: Model, edit items: Items) {
+  match step {
+    :add(word) => {
+      @edit_list((edit editor) => {
+        editor.start_adding()
+        editor.enter(word)
+      })
+
+      items.push((word, none))
+    }
+    :change(_, _) | :delete(_) if items.is_empty() => {}
+    :change(at, word) => {
+      index = at % items.size
+      @edit_list((edit editor) => {
+        editor.selected = index
+        editor.start_changing()
+        editor.enter(word)
+      })
+
+      items[index].0 = word
+    }
+    :delete(at) => {
+      index = at % items.size
+      @edit_list((edit editor) => {
+        editor.selected = index
+        editor.delete()
+      })
+
+      _ = items.remove(index)
+    }
+    :reopen => {
+      @reopen()
+
+      // Going back to what the file has is no edit.
+      if items.map(item => item.0) == model.items().map(item => item.0) { items = model.items() }
+    }
+  }
+}
+
 test "adding, changing and deleting items touches only their own lines" (
   model: Model,
   steps: List<Step>,
 ) {
   var app = opened(model), items = model.items()
-  for step in steps + [Step.reopen] {
-    match step {
-      :add(word) => {
-        app.edit_list((edit editor) => {
-          editor.start_adding()
-          editor.enter(word)
-        })
-
-        items.push((word, none))
-      }
-      :change(_, _) | :delete(_) if items.is_empty() => {}
-      :change(at, word) => {
-        index = at % items.size
-        app.edit_list((edit editor) => {
-          editor.selected = index
-          editor.start_changing()
-          editor.enter(word)
-        })
-
-        items[index].0 = word
-      }
-      :delete(at) => {
-        index = at % items.size
-        app.edit_list((edit editor) => {
-          editor.selected = index
-          editor.delete()
-        })
-
-        _ = items.remove(index)
-      }
-      :reopen => {
-        app.reopen()
-
-        // Going back to what the file has is no edit.
-        if items.map(item => item.0) == model.items().map(item => item.0) { items = model.items() }
-      }
-    }
-  }
-
+  for step in steps + [Step.reopen] { app.take_step(step, model, edit items) }
   expect app.draft.patch(:user).bytes() == model.file(items).bytes
 }
 
@@ -144,4 +148,99 @@ test "moving items keeps a list on its lines, with its comments" (
   (before, after) = (model.file(model.items()), app.draft.patch(:user).bytes())
   expect value_of(after, app.selected().setting) == app.target_value()
   expect lines_of(after).map(line => line.comment) == lines_of(before).map(line => line.comment)
+}
+
+type Action = move(at: u8, is_up: Bool) | other(Step)
+
+// Returns the model's items, once the list has been accepted.
+fn App.take_actions(edit self, actions: [Action], model: Model) -> Items {
+  var items = model.items()
+  for action in actions + [Action.other(:reopen)] {
+    match action {
+      :other(step) => @take_step(step, model, edit items)
+      :move(_, _) if items.is_empty() => {}
+      :move(at, is_up) => {
+        (index, offset) = (at % items.size, if is_up { -1 } else { 1 })
+        @edit_list((edit editor) => {
+          editor.selected = index
+          editor.move_item(offset)
+        })
+
+        if 0 <= index + offset < items.size { items.swap(index, index + offset) }
+      }
+    }
+  }
+
+  items
+}
+
+// The comment that belongs to an item from this line, with the space before it.
+fn Model.own_comment(self, line: Size?) -> Text? {
+  index = try line
+  if @lines[index].has_comment and @lines[index].others.is_empty() {
+    comment_on(index)
+  } else {
+    none
+  }
+}
+
+// The saved line that each of the list's items is on.
+fn lines_by_item(file: [u8]) -> List<reference.Line> {
+  lines_of(file).filter(line => line.key == "files.exclude").flat_map(line => {
+    line.value.split(',').filter(word => not word.is_empty()).map(_ => copy line)
+  })
+}
+
+fn has_to_itself(line: reference.Line, comment: Str) -> Bool {
+  not line.value.trim_chars(",").has(',') and line.content.ends_with(concat([line.value, comment]))
+}
+
+fn all_comments(file: [u8]) -> List<List<u8>> {
+  lines_of(file).map(line => line.comment).filter(comment => not comment.is_empty()).sorted()
+}
+
+test "after any edits, an item has its own comment and its line to itself, and no other's" (
+  model: Model,
+  actions: List<Action>,
+) {
+  var app = opened(model)
+  items = app.take_actions(actions, model)
+  after = app.draft.patch(:user).bytes()
+  expect value_of(after, app.selected().setting) == :list(items.map(item => copy item.0.name))
+  expect all_comments(after) == all_comments(model.file(model.items()))
+
+  owned = model.items().filter_map(item => model.own_comment(item.1))
+  for index, line in lines_by_item(after) {
+    match model.own_comment(items[index].1) {
+      some(comment) => expect has_to_itself(line, comment)
+      none => expect not owned.any(comment => comment.trim() == line.comment)
+    }
+  }
+}
+
+test "an item has its own comment after I keep my edits over someone else's, too" (
+  model: Model,
+  actions: List<Action>,
+  adds_first: Bool,
+) {
+  var app = opened(model)
+  items = app.take_actions(actions, model)
+  if app.draft.edit_count() == 0 { return }
+  before = model.file(model.items())
+  theirs = if adds_first {
+    before.replace("exclude =", "exclude = theirs\n ")
+  } else {
+    before.replace("\n# end", " theirs\n# end")
+  }
+
+  app.draft.load(:user, copy theirs.bytes)
+  after = app.draft.patch(:user).bytes()
+  expect value_of(after, app.selected().setting) == :list(items.map(item => copy item.0.name))
+  expect all_comments(after) == all_comments(theirs)
+
+  // An item that I changed may be matched by its new text.
+  for index, line in lines_by_item(after) {
+    comment = model.own_comment(items[index].1) else continue
+    if model.items().has(items[index]) { expect has_to_itself(line, comment) }
+  }
 }
