@@ -27,6 +27,7 @@
 11. A header only goes in the save that empties it, and the review shows it going.
 12. No comment is ever lost.
 13. Nothing that I type into an item, a number or a search acts as a command.
+14. Moving items never parts an item from its own comment.
 
 ## Other rules
 - A list in a higher layer replaces the one below. Lists aren't merged.
@@ -49,9 +50,16 @@
 - A list over several lines stays so. A line whose items are untouched is saved byte for byte. A
   changed item stays on its line, which is spelled anew but keeps a comma at its end. An item that's
   added at the end gets a new line, indented like the first continuing line. A continuing line that
-  loses all its items goes. A moved item trades places with its neighbor, and comments don't move.
+  loses all its items goes.
+- A moved item trades places with its neighbor, unless either has its own comment. Then the two just
+  pass each other, and a line of several that's passed whole stays together, with its comment. The
+  items fill the list's lines from the top, and each line keeps its indent and any comma at its end.
+  The later parts of a split line get new lines.
+- Whose a comment is goes by the file, and not by unsaved edits. A changed item keeps its comment,
+  and a deleted one leaves it behind, on the line where it was.
 - If such a list's edit didn't begin with what the file now has, as after k or a reset, items are
-  matched by their text. Each other item takes the place of one that went, or else a new line.
+  matched by their text, and one that has its own comment keeps it, in any order. Each other item
+  takes the place of one that went, or else a new line.
 - A new setting goes at the end of its section, after the whole value above it, and is indented like
   that setting's first line. If the next header is indented further, it's indented like that header,
   which would otherwise continue it. A new section goes at the end of the file. New lines have the

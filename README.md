@@ -115,6 +115,11 @@ comment lines are skipped over, and any other line ends the value. A line break 
 comma does. Each line may end in a comma or a comment, an empty first line adds nothing, and quotes
 don't span lines. A toggle, a choice or a number needs exactly one item in all.
 
+In a list over several lines, a comment at the end of a line with just one item belongs to that
+item. It moves with the item, with the same space before it, and no other item joins that line. If
+the item lands inside a line of several, that line is split, and its comment stays with the first
+part. Comments on lines of their own don't move. A list on one line stays on one line.
+
 When a save removes the last setting below a header, it removes the header too, and the line
 directly above it if that's blank. Other blank lines stay, and so does a comment above the header.
 The review shows both as removed lines, but they don't count as edits. A header that's given more
@@ -163,8 +168,8 @@ The rules:
   *Only tested:* that the save uses that place and indent, and that no save changes how another
   setting or header is read.
 - **Lists over several lines.** An edit never removes the list's first line.
-  *Only tested:* that the saved list has all of your items in order, which line gets which item, and
-  that its untouched lines keep their bytes.
+  *Only tested:* that the saved list has all of your items in order, which line gets which item and
+  which comment, that no comment is lost, and that its untouched lines keep their bytes.
 - **Resets.** After a reset, that file gives the setting no value, and inherits one from the layers
   below. The other file's layer is as it was. The save removes each of the key's lines, or leaves
   just its comment.

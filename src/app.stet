@@ -3,7 +3,7 @@ import ./description { Description }
 import ./draft { Conflict, Draft }
 import ./field { Field, File }
 import ./list_editor { ListEditor }
-import ./list_layout { History }
+import ./list_history { History }
 import ./results { Filter, Results }
 import ./review { Review }
 import ./unknown { Unknown }
@@ -190,7 +190,7 @@ pub fn App.activate(edit self) {
     (:list, :list(items)) => {
       history = match @selected().slot(@target).pending {
         some(:set(_, so_far)) => copy so_far
-        some(:reset) | none => History.new(items)
+        some(:reset) | none => History { original: items }
       }
 
       @mode = :editing(:list(ListEditor { items, history }))

@@ -1,7 +1,7 @@
 // One setting across the three layers, with the edits to it that aren't saved yet.
 import ./description { Setting }
 import ./ini
-import ./list_layout { History }
+import ./list_history { History }
 import ./patch { Edit }
 import ./values { Value }
 

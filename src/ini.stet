@@ -309,10 +309,19 @@ pub fn Line.has_break(self) -> Bool { not @line_break().is_empty() }
 pub fn Line.value(self) -> List<u8> { copy @parts().value }
 
 // Returns a setting's line with another value, and everything around the value as it was.
-pub fn Line.with_value(self, value: Str) -> List<u8> {
+pub fn Line.with_value(self, value: Str) -> List<u8> { @with_value_and_comment(value, @comment()) }
+
+pub fn Line.with_value_and_comment(self, value: Str, comment: [u8]) -> List<u8> {
   parts = @parts()
   gap = if value.is_empty() { "".bytes } else { parts.gap }
-  concat([parts.lead, gap, value, parts.trailer, @line_break()])
+  trailer = if comment == @comment() { parts.trailer } else { comment }
+  concat([parts.lead, gap, value, trailer, @line_break()])
+}
+
+// The comment on a setting's line, with the space before it. It's empty if there's none.
+pub fn Line.comment(self) -> List<u8> {
+  trailer = @parts().trailer
+  if trailer.trim().is_empty() { [] } else { copy trailer }
 }
 
 // Returns a setting's line with only its comment left, or none if it has no comment.

@@ -1,5 +1,5 @@
 // A list while it's being edited.
-import ./list_layout { History }
+import ./list_history { History }
 
 // An item that's being typed. `replaces` is none for a new one.
 pub data Typing { text: Text, replaces: Size? }
@@ -34,14 +34,14 @@ pub fn ListEditor.finish_typing(edit self) {
 pub fn ListEditor.delete(edit self) {
   if @items.is_empty() { return }
   _ = @items.remove(@selected)
-  if @selected < @history.places.size { _ = @history.places.remove(@selected) }
+  @history.steps.push(:deleted(@selected))
   if @selected == @items.size and @selected > 0 { @selected -= 1 }
 }
 
-// The two items trade places, so a list in a file keeps its shape.
 pub fn ListEditor.move_item(edit self, offset: Int) {
   to = @selected + offset
   if to < 0 or to >= @items.size { return }
   @items.swap(@selected, to)
+  @history.steps.push(:swapped(@selected, to))
   @selected = to
 }

@@ -132,10 +132,15 @@ test "adding, changing and deleting items touches only their own lines" (
   expect app.draft.patch(:user).bytes() == model.file(items).bytes
 }
 
-test "moving items keeps a list on its lines, with its comments" (
-  model: Model,
+test "moving items that have no comments of their own keeps a list on its lines" (
+  drawn: Model,
   moves: List<(u8, Bool)>,
 ) {
+  var model = copy drawn
+  for edit line in model.lines {
+    line.has_comment = line.has_comment and not line.others.is_empty()
+  }
+
   var app = opened(model)
   for (at, is_up) in moves {
     app.edit_list((edit editor) => {
@@ -242,5 +247,20 @@ test "an item has its own comment after I keep my edits over someone else's, too
   for index, line in lines_by_item(after) {
     comment = model.own_comment(items[index].1) else continue
     if model.items().has(items[index]) { expect has_to_itself(line, comment) }
+  }
+}
+
+test "moving items that have a line each leaves every other line where it is" (
+  drawn: Model,
+  moves: List<(u8, Bool)>,
+) {
+  var model = copy drawn
+  for edit line in model.lines { line.others = [] }
+  var app = opened(model)
+  _ = app.take_actions(moves.map(((at, is_up)) => Action.move(at, is_up)), model)
+  (before, after) = (lines_of(model.file(model.items())), lines_of(app.draft.patch(:user).bytes()))
+  expect after.size == before.size
+  for index, line in before {
+    if line.value.is_empty() or line.key != "files.exclude" { expect after[index] == line }
   }
 }

@@ -1,20 +1,12 @@
 // Decides which line each item goes on, when a list that has several lines is edited.
-import diff
 import ./ini { Line }
+import ./list_history { History, Place, known }
 import ./placement { NewLine }
 import ./values { Value }
 
-// The list that an edit began with, and the places in it that haven't been deleted. The edited
-// list's first items stand in those places, and the rest were added. The two lists alone can't tell
-// which of two equal items went, or a changed item from a new one.
-pub data History { original: List<Text> = [], places: List<Size> = [] }
-
-pub fn History.new(items: [Text]) -> History {
-  History { original: copy items, places: List.filled_by(items.size, place => place) }
-}
-
-// What becomes of a line: its new value, or none if that's untouched, and the new lines below it.
-pub data Row { value: Text?, below: List<NewLine> }
+// What becomes of a line: its new value, or none if it's untouched, the comment that goes with that
+// value, and the new lines below it.
+pub data Row { value: Text?, comment: List<u8>, below: List<NewLine> }
 
 // Returns a Row for each of the list's lines, which are its entry and then its continuations.
 pub fn lay_out(key: Str, lines: [Line], items: [Text], history: History) -> List<Row> {
@@ -23,82 +15,123 @@ pub fn lay_out(key: Str, lines: [Line], items: [Text], history: History) -> List
     every line in row.below { line.role is :continuation(own) and own == key }
   }
 
-  before = lines.map(line => items_on(line))
-  var line_of_place = List<Size>()
-  for index, held in before { line_of_place.grow_by(held.size, index) }
-  places = places_of(items, before.flat_map(held => held), history)
-  homes = places.map(place => place.map(known => line_of_place[known]))
-
+  before = lines.map(line => places_on(line))
+  groups = grouped(items, homes_of(history.places_of(items, before.flat_map(held => held)), before))
   var rows = List<Row>()
-  for index, share in share_out(items, homes, lines.size) {
-    is_untouched = before[index] == known(share.own)
+  for index, share in share_out(groups, seats_of(groups), lines.size) {
+    line = lines[index]
+
+    // A line that's left with no items still has its comment.
+    own = share.own.first() else Group { items: [], home: index }
+    below = share.own[min(1, share.own.size)..] + share.below
+    comment = own.comment(lines)
+    is_untouched =
+      before[index].map(place => place.text) == known(own.items) and comment == line.comment()
     rows.push(Row {
-      value: if is_untouched { none } else { spelled_like(lines[index], share.own) },
-      below: share.below.map(item => continuation(key, lines[1].indent(), item)),
+      value: if is_untouched { none } else { spelled_like(line, own.items) },
+      comment,
+      below: below.map(group => continuation(key, lines, group)),
     })
   }
 
   rows
 }
 
-// A line that can't be read counts as one item, which is like no other.
-fn items_on(line: Line) -> List<Text?> {
-  text = line.value().into_text() else return [none]
-  known(values.split_words(text) else return [none])
+// A line that can't be read counts as one item.
+fn places_on(line: Line) -> List<Place> {
+  words = words_on(line) else return [Place { text: none, has_own_comment: false }]
+  has_own_comment = words.size == 1 and not line.comment().is_empty()
+  words.map(word => Place { text: word, has_own_comment })
 }
 
-fn known(items: [Text]) -> List<Text?> { items.map(item => some(copy item)) }
+fn words_on(line: Line) -> List<Text>? { values.split_words(try line.value().into_text()) }
 
-// Each item's place in the list that the file has, or none for a new one. The places only go up.
-fn places_of(items: [Text], saved: [Text?], history: History) -> List<Size?> {
-  if saved == known(history.original) {
-    return List.filled_by(items.size, index => history.places.get(index))
+// The line that each of the places is on. Each place that's past the end gets another line.
+fn homes_of(places: [Size?], before: [List<Place>]) -> List<Size?> {
+  var line_of_place = List<Size>()
+  for index, held in before { line_of_place.grow_by(held.size, index) }
+
+  var homes = List<Size?>(), above = 0
+  for found in places {
+    place = found else {
+      homes.push(none)
+      continue
+    }
+
+    // A new item only joins an old line if it has to, to come before one of that line's items.
+    line = line_of_place.get(place) else before.size + place
+    if line == above and not before[line][0].has_own_comment {
+      for edit home in homes[housed_count(homes)..] { home = line }
+    }
+
+    homes.push(line)
+    above = line
   }
 
-  // The edit began with another list, as when someone else has changed the file since.
-  var places = List<Size?>(), vacant = Deque<Size>()
-  for change in diff.items(saved, known(items)) {
-    match change {
-      :same(place, _) => {
-        vacant.clear()
-        places.push(place)
-      }
-      :removed(place) => vacant.push_back(place)
-      :added(_) => places.push(vacant.pop_front())
+  homes
+}
+
+// The items that are to share a line. They have the comment of their `home`.
+data Group { items: List<Text>, home: Size? }
+
+// Where a line's items are parted, only the first part has it as its home.
+fn grouped(items: [Text], homes: [Size?]) -> List<Group> {
+  var groups = List<Group>(), begun = Set<Size?>()
+  for index, item in items {
+    home = homes[index]
+    if index > 0 and home is not none and home == homes[index - 1] {
+      groups[groups.size - 1].items.push(item)
+    } else {
+      groups.push(Group { items: [item], home: if begun.has(home) { none } else { home } })
+      begun.add(home)
     }
   }
 
-  places
+  groups
 }
 
-// The items on one of the old lines, and those that get lines of their own below it.
-data Share { own: List<Text>, below: List<Text> }
+fn Group.comment(self, lines: [Line]) -> List<u8> {
+  if @home is some(index) and lines.get(index) is some(line) { line.comment() } else { [] }
+}
 
-// `homes` has the line that each item was on. A new item only joins an old line if it has to, to
-// come before one of that line's items. Those at the end go below the last line.
-fn share_out(items: [Text], homes: [Size?], line_count: Size) -> List<Share> {
+// The line that each group goes on. Those that have a home fill their homes from the top down, so
+// the blank lines and the comments between those lines stay where they are.
+fn seats_of(groups: [Group]) -> List<Size?> {
+  var free = groups.filter_map(group => group.home).sorted().reversed(), seats = List<Size?>()
+  for group in groups {
+    seats.push(if group.home is none { none } else { free.pop() })
+  }
+
+  seats
+}
+
+// The groups up to the one whose seat is an old line, and those that come below that line.
+data Share { own: List<Group>, below: List<Group> }
+
+// A group with no seat goes below the line before it. Those at the end go below the last line.
+fn share_out(groups: [Group], seats: [Size?], line_count: Size) -> List<Share> {
   claim result.size == line_count
-  claim if line_count > 0 { result.flat_map(share => share.own + share.below) == items }
+  claim if line_count > 0 { result.flat_map(share => share.own + share.below) == groups }
 
   var shares = List<Share>(), start = 0
-  housed = housed_count(homes)
+  housed = housed_count(seats)
   for line in 0..line_count {
-    invariant start <= items.size
-      and shares.flat_map(share => share.own + share.below) == items[..start]
-    invariant if 0 < line == line_count { start == items.size }
+    invariant start <= groups.size
+      and shares.flat_map(share => share.own + share.below) == groups[..start]
+    invariant if 0 < line == line_count { start == groups.size }
 
-    ahead = homes[start..housed]
-    size = ahead.find_where(home => home is some(other) and other > line) else ahead.size
+    ahead = seats[start..housed]
+    size = ahead.find_where(seat => seat is some(other) and other > line) else ahead.size
     split = start + housed_count(ahead[..size])
-    end = if line == line_count - 1 { items.size } else { start + size }
-    shares.push(Share { own: copy items[start..split], below: copy items[split..end] })
+    end = if line == line_count - 1 { groups.size } else { start + size }
+    shares.push(Share { own: copy groups[start..split], below: copy groups[split..end] })
     start = end
   }
 
   shares
 }
 
-// The number of items up to the last one that has a line.
+// How many there are up to the last one that has a line.
 fn housed_count(homes: [Size?]) -> Size {
   homes.find_last_where(home => home is not none).map(index => index + 1) else 0
 }
@@ -109,7 +142,7 @@ fn spelled_like(line: Line, items: [Text]) -> Text {
   Value.list(copy items).spelling() + if has_comma { "," } else { "" }
 }
 
-fn continuation(key: Str, indent: [u8], item: Str) -> NewLine {
-  content = concat([indent, Value.list([item]).spelling()])
+fn continuation(key: Str, lines: [Line], group: Group) -> NewLine {
+  content = concat([lines[1].indent(), Value.list(group.items).spelling(), group.comment(lines)])
   NewLine { role: :continuation(copy key), content }
 }

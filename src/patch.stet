@@ -3,7 +3,8 @@ part proofs/patch
 
 import ./empty_headers { is_litter }
 import ./ini { Document, Line }
-import ./list_layout { History, Row }
+import ./list_history { History }
+import ./list_layout { Row }
 import ./placement { NewEntry, NewLine, section_after, section_of }
 import ./values { Value }
 
@@ -45,7 +46,7 @@ spec fn is_as_asked(change: Change, edits: Edits, lines: [Line], line_break: [u8
         some(:set(_, _)) if ini.is_set_below(lines, key, line.number) => change is :kept(_)
         some(:set(:list(_), _)) if ini.is_continued(lines, key) => change is :kept(_)
           or (line.continues(key) and is_cleared(line, change))
-          or any text: Text { is_rewritten(line, text, change) }
+          or is_list_line_rewritten(line, key, lines, change)
         some(:set(value, _)) if line.sets(key) => is_rewritten(line, value.spelling(), change)
         some(:set(_, _) | :reset) => is_cleared(line, change)
       }
@@ -57,6 +58,19 @@ spec fn is_as_asked(change: Change, edits: Edits, lines: [Line], line_break: [u8
 
 spec fn is_rewritten(line: Line, value: Str, change: Change) -> Bool {
   change is :replaced(_, bytes) and bytes == line.with_value(value)
+}
+
+// Any comment that the line has now is from one of its list's lines.
+spec fn is_list_line_rewritten(line: Line, key: Str, lines: [Line], change: Change) -> Bool {
+  change is :replaced(_, bytes) and any text: Text {
+    any comment: List<u8> {
+      bytes == line.with_value_and_comment(text, comment) and is_comment_of(lines, key, comment)
+    }
+  }
+}
+
+spec fn is_comment_of(lines: [Line], key: Str, comment: [u8]) -> Bool {
+  comment.is_empty() or any line in lines { line.key() == key and line.comment() == comment }
 }
 
 spec fn is_cleared(line: Line, change: Change) -> Bool {
@@ -249,7 +263,7 @@ fn change_to(
     :set(:list(_), _) if entries[key].is_continued => match rows[line.number].value {
       none => :kept(line)
       some("") if line.role is :continuation(_) => cleared(line)
-      some(text) => :replaced(line, line.with_value(text))
+      some(text) => :replaced(line, line.with_value_and_comment(text, rows[line.number].comment))
     }
     :set(value, _) if line.role is :entry(_) => :replaced(line, line.with_value(value.spelling()))
     :set(_, _) => cleared(line)

@@ -1,5 +1,5 @@
 import ./ini
-import ./list_layout { History }
+import ./list_history { History }
 
 fn rows_for(source: Str, edits: [(Text, patch.Edit)]) -> Text {
   reviewed =

@@ -53,6 +53,16 @@ fn comments(file: [u8]) -> List<List<u8>> {
   lines_of(file).map(line => line.comment).filter(comment => not comment.is_empty())
 }
 
+// They keep their order, except that one on an edited list's line may move with its items.
+fn expect_same_comments(before: [u8], after: [u8], asked: Map<Text, Value?>) {
+  movable = lines_of(before)
+    .filter(line => line.key is some(key) and asked.get(key) is some(some(:list(_))))
+    .map(line => line.comment)
+  expect comments(after).sorted() == comments(before).sorted()
+  expect comments(after).filter(comment => not movable.has(comment))
+    == comments(before).filter(comment => not movable.has(comment))
+}
+
 // Each line of another setting, with how it's read.
 fn other_entries(file: [u8], asked: Map<Text, Value?>) -> List<reference.Line> {
   lines_of(file).filter(line => line.key is some(key) and not asked.has(key))
@@ -146,7 +156,7 @@ fn expect_round_trip(user: [u8], project: [u8], steps: [Step]) {
     for each in draft.fields { expect_saved_as_asked(before, after, edits, each.setting) }
     expect other_entries(after, edits) == other_entries(before, edits)
     expect_only_emptied_headers_go(before, draft.patch(file), edits)
-    expect comments(after) == comments(before)
+    expect_same_comments(before, after, edits)
     if before.starts_with(byte_order_mark) { expect after.starts_with(byte_order_mark) }
   }
 

@@ -149,3 +149,15 @@ test "a list on one line stays on one line" {
   expect saved_list("files.exclude = build  # big\n", "ax\r[")
     == "files.exclude = x, build  # big\n"
 }
+
+test "an item's comment goes with it after a reset, or when I keep my list over theirs" {
+  user = "files.exclude = build  # big\n  .env # secret\n"
+  expect saved(user, "{back_tab}r\rabuild\ra.env\r[\r")
+    == "files.exclude = .git\n  .env # secret\n  build  # big\n"
+
+  var dialog = open(user)
+  _ = dialog.press("{back_tab}\res\r]\r")
+  io.save("user.ini", "{user}  out\n")
+  expect dialog.press("sky").contains("Saved.")
+  expect io.read_text("user.ini") == "files.exclude = .env # secret\n  builds  # big\n"
+}
