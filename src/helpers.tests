@@ -20,6 +20,10 @@ pub const back_tab = "\x1b[Z"
 // Esc as a sequence of its own, since a bare one would make the next key an Alt key.
 pub const escape = "\x1b[27u"
 
+// Its first marker is on line 2.
+pub const half_merged =
+  "[editor]\n<<<<<<< HEAD\ntab_width = 2\n=======\ntab_width = 6\n>>>>>>> topic\n"
+
 // ASCII text as UTF-16, with its byte order mark.
 pub fn utf16(text: Str, is_big_endian: Bool) -> List<u8> {
   units: List<u16> = [0xfeff]

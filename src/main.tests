@@ -6,7 +6,9 @@ import server/scenarios {
   HostProcess, becomes_true, main_host, read_file, read_file_bytes, run_command, start_command,
   write_file,
 }
-import ./helpers { back_tab, down, example, example_project, example_user, right, utf16 }
+import ./helpers {
+  back_tab, down, example, example_project, example_user, half_merged, right, utf16,
+}
 
 const arguments = "description.json user.ini project.ini"
 
@@ -80,6 +82,15 @@ test "it won't start on a UTF-16 file, and asks for UTF-8" with scenarios {
     message = complaint(arguments)
     expect [name, "UTF-16", "UTF-8"].all(part => message.contains(part))
     expect read_file_bytes("{name}") == bytes
+  })
+}
+
+test "it won't start on a half-merged file, and says where the merge is" with scenarios {
+  name = each<Literal>("user.ini", "project.ini")
+  on_machine(() => {
+    write_file("{name}", half_merged)
+    message = complaint(arguments)
+    expect [name, "unfinished merge", "line 2"].all(part => message.contains(part))
   })
 }
 

@@ -3,7 +3,7 @@ import io
 import system { FakeDisk }
 import ./drawn
 import ./field { File }
-import ./helpers { back_tab, down, escape, right, utf16 }
+import ./helpers { back_tab, down, escape, half_merged, right, utf16 }
 
 with Fs, Disk, FileInfo, FileControl = FakeDisk.new()
 
@@ -124,6 +124,7 @@ table Unreadable | reason: Str {
   little_endian  | "UTF-16"
   big_endian     | "UTF-16"
   pipe           | "named pipe"
+  merge          | "unfinished merge at line 2"
 }
 
 test "whenever either file becomes unreadable, nothing is saved and the edits wait" {
@@ -134,6 +135,8 @@ test "whenever either file becomes unreadable, nothing is saved and the edits wa
   io.remove(path)
   if kind is :pipe {
     file_details.make_pipe(path, 0o644)
+  } else if kind is :merge {
+    io.save(path, half_merged)
   } else {
     io.save(path, utf16(user, kind is :big_endian))
   }
