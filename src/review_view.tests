@@ -4,6 +4,7 @@ import system { FakeDisk }
 import ./drawn
 import ./field { File }
 import ./helpers { back_tab, down, escape, half_merged, right, utf16 }
+import ./reference
 
 with Fs, Disk, FileInfo, FileControl = FakeDisk.new()
 
@@ -151,6 +152,45 @@ test "whenever either file becomes unreadable, nothing is saved and the edits wa
   expect dialog.press("sy").contains("Saved")
   expect io.read_text("user.ini") == user.replace("8", "9")
   expect io.read_text("project.ini") == "{user}word_wrap = true\n"
+}
+
+table MergeLine     | text: Str {
+  opening           | "<<<<<<< HEAD"
+  bare_opening      | "<<<<<<<"
+  marked_opening    | "\u{feff}<<<<<<<<"
+  short_opening     | "<<<<<< HEAD"
+  indented_opening  | " <<<<<<< HEAD"
+  commented_opening | "# <<<<<<< HEAD"
+  closing           | ">>>>>>> a=b"
+  bare_closing      | ">>>>>>>"
+  short_closing     | ">>>>>>"
+  indented_closing  | "\t>>>>>>> topic"
+  commented_closing | "# >>>>>>> topic"
+  divider           | "======="
+  setting           | "theme = dark"
+  blank             | ""
+}
+
+test "a file is refused exactly if it has an unfinished merge" (
+  pieces: List<(MergeLine, u8)>,
+  last: MergeLine,
+  file: File,
+) {
+  text = pieces.map(((line, end)) => line.text + ["\n", "\r\n", "\r"][end % 3]).join("") + last.text
+  lines = reference.lines_of(text).map(line => line.content)
+  first = lines.find_where(line => line.starts_with("<<<<<<<")) else lines.size
+  var dialog = helpers.open()
+  _ = dialog.press(right)
+  io.save(helpers.paths().of_file(file), text)
+  before = copy Fs.files
+  screen = dialog.press("sy")
+  if lines[first..].any(line => line.starts_with(">>>>>>>")) {
+    expect Fs.files == before and screen.contains("1 unsaved edit")
+    expect dialog.press("s")
+      .contains("Can't read {file.name}.ini: it has an unfinished merge at line {first + 1}.")
+  } else {
+    expect screen.contains("Saved.")
+  }
 }
 
 test "a save doesn't bring a UTF-16 mark to the top of a file" {
