@@ -133,9 +133,11 @@ than once is judged each time on its own. It stays, with the line above it, if:
 
 A file that loses all of its lines is saved empty, and isn't deleted.
 
-A settings file is refused if it's a named pipe, or begins with a UTF-16 byte order mark. At the
-start, the dialog exits with 1 and says why. If a file becomes one of those later, it warns, saves
-nothing and keeps your edits. UTF-16 without a mark isn't detected, and a save would spoil it.
+A settings file is refused if it's a named pipe, begins with a UTF-16 byte order mark, or has an
+unfinished merge, which is a line that begins with `<<<<<<<` and a later one that begins with
+`>>>>>>>`, neither of them indented. At the start, the dialog exits with 1 and says why. If a file
+becomes one of those later, it warns, saves nothing and keeps your edits. UTF-16 without a mark
+isn't detected, and a save would spoil it.
 
 ## What's proved, and what's tested
 
@@ -209,7 +211,7 @@ These are only tested as well:
 - Searches, views, edits and saves in random order, against a model that uses that second reader.
 - That the layers panel shows the layer in effect, and counts the items that don't fit.
 - That Alt with a key closes nothing and is no command, for each key on each screen.
-- Refusing UTF-16 and named pipes.
+- Refusing UTF-16, unfinished merges and named pipes.
 - Saves that meet a changed file, a second dialog, a failing disk or a power cut.
 - That the three paths lead to three files, and that a long header or name doesn't multiply the
   memory used. Problems keeps the first 200 bytes of a header for each unknown key below it, or as

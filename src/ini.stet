@@ -149,6 +149,21 @@ fn first_line_size(source: [u8]) -> Size {
   if source[at..].starts_with("\r\n") { at + 2 } else { at + 1 }
 }
 
+// The number of the line where a merge's conflict markers begin, if the file has any.
+pub fn unfinished_merge(source: [u8]) -> Size? {
+  var rest = source, number = 0, opening: Size? = none
+  while not rest.is_empty() {
+    size = first_line_size(rest)
+    line = without_marks(rest[..size])
+    number += 1
+    if opening is none and line.starts_with("<<<<<<<") { opening = number }
+    if opening is not none and line.starts_with(">>>>>>>") { return opening }
+    rest = rest[size..]
+  }
+
+  none
+}
+
 fn role_of(line: [u8], section: Str, open: OpenEntry?, longest_key: Int) -> Role {
   text = without_marks(line).trim()
   first = text.first() else return :blank

@@ -85,7 +85,8 @@ fn main() -> u8 {
   ending = run_on_screen(load(options.description.path(), paths), paths) catch e {
     message: LogLine = match e {
       Failure(failure) => failure.message
-      storage.Refusal(refusal) => "can't read the settings: {refusal.path}: {refusal.flaw.message}"
+      storage.Refusal(refusal) =>
+        "can't read the settings: {refusal.path}: {refusal.flaw.message()}"
       io.Error(cause) => "can't read the settings: {cause}"
     }
 

@@ -83,7 +83,7 @@ fn save(edit app: App, approved: Review, paths: Paths) -> Notice {
   :warning("Saved, but {hidden_count(approved)}: {keys}.")
 }
 
-fn refusal_text(refusal: Refusal) -> Text { "Can't read {refusal.path}: {refusal.flaw.message}." }
+fn refusal_text(refusal: Refusal) -> Text { "Can't read {refusal.path}: {refusal.flaw.message()}." }
 
 fn hidden_count(shown: Review) -> Text {
   "{shown.hidden.size.with_noun("edit is", "edits are")} hidden by the project file"

@@ -3,6 +3,7 @@ import file_changes { Snapshot }
 import io
 import ./draft { Contents, Draft }
 import ./field { File }
+import ./ini
 import ./review { FileReview, Review }
 
 pub data Paths { user: Path, project: Path }
@@ -17,9 +18,14 @@ pub fn Paths.of_file(self, file: File) -> Path {
 // A file that would hang a read, or that a save would spoil.
 pub data Refusal { path: Text, flaw: Flaw }
 
-pub table Flaw | message: LogLine {
-  pipe         | "it's a named pipe"
-  utf16        | "it's UTF-16, and has to be saved as UTF-8"
+pub type Flaw = pipe | utf16 | merge(line_number: Size)
+
+pub fn Flaw.message(self) -> LogLine {
+  match self {
+    :pipe => "it's a named pipe"
+    :utf16 => "it's UTF-16, and has to be saved as UTF-8"
+    :merge(line_number) => "it has an unfinished merge at line {line_number}"
+  }
 }
 
 pub fn refuse_pipe(path: Path) {
@@ -30,6 +36,10 @@ fn contents_of(path: Path) -> Contents {
   refuse_pipe(path)
   contents = file_changes.snapshot(path).bytes
   if has_utf16_mark(contents else []) { fail Refusal { path: path.display(), flaw: :utf16 } }
+  if ini.unfinished_merge(contents else []) is some(line_number) {
+    fail Refusal { path: path.display(), flaw: :merge(line_number) }
+  }
+
   contents
 }
 
