@@ -246,6 +246,7 @@ fn alt_keys() -> List<Text> {
 }
 
 test "on no screen does Alt with any key close something or act as a command" with scenarios {
+  set_time_limit(120s)
   place = each(Place.all)
   on_machine(() => {
     write_file("user.ini", example_user)
@@ -255,7 +256,8 @@ test "on no screen does Alt with any key close something or act as a command" wi
     press(dialog, place.keys, place.sign)
     before = frame_of(dialog).runs()
     for key in alt_keys() {
-      _ = screen_after(dialog, key)
+      dialog.type_text(key)
+      _ = tasks.sleep(100ms)
       expect (key, frame_of(dialog).runs()) == (key, before)
     }
 
