@@ -121,6 +121,22 @@ test "a missing file is made for an edit, once its folder exists" with scenarios
   })
 }
 
+test "a save that fails says so if it has written the project file" with scenarios {
+  on_machine(() => {
+    dialog = start_dialog("description.json no/user.ini project.ini")
+    reason = "Make the folder for no/user.ini, and save again."
+    press(dialog, "{down} f{down}{right}sy", "Make the folder")
+    screen = screen_of(dialog).words().list().join(" ")
+    expect screen.contains("╯ Saved the project file, but not the user file. {reason}")
+    expect screen.contains("1 unsaved edit ")
+    expect read_file("project.ini") == "[editor]\nkeymap = vim\n"
+
+    press(dialog, "s", "Review")
+    press(dialog, "y", reason)
+    expect not screen_of(dialog).contains("Saved")
+  })
+}
+
 test "two dialogs on one file keep each other's edits" with scenarios {
   on_machine(() => {
     (first, second) = (start_dialog(), start_dialog())
