@@ -104,6 +104,31 @@ test "a failed save is reported, and can be tried again" {
   expect dialog.press("sy").contains("Saved.")
 }
 
+const half_saved = "Saved the project file, but not the user file."
+
+test "whichever call fails, the warning says whether the project file was written" {
+  var dialog = helpers.open(user)
+  edits = each("{right}f{down}{right}", "f{down}{right}", right)
+  _ = dialog.press("{edits}s")
+  Fs.failing_calls = [each(0..70)]
+  screen = dialog.press("y").replace("\n", " ")
+  some(:warning(text)) = dialog.app.notice else return
+  is_written = not Fs.files["project.ini"].is_empty()
+  expect text.starts_with("{half_saved} The save stopped at") == is_written
+  expect text.contains("Saved") == is_written and screen.contains(text)
+  if is_written { expect dialog.app.draft.edits(:project).is_empty() }
+}
+
+test "all of that warning can be read on a short screen" {
+  var dialog = helpers.open(user)
+  dialog.session.resize((80, each(8..16)))
+  _ = dialog.press("{right}f{down}{right}{each("", "/wrap\r")}s")
+  file_details.chmod("user.ini", 0o444)
+  screen = dialog.press("y").replace("\n", " ")
+  expect screen.contains("{half_saved} The save stopped at user.ini")
+  expect screen.contains("Unsaved edits are still here.")
+}
+
 test "there's no review without an edit, or without a readable file" {
   var dialog = helpers.open(user)
   expect dialog.press("s").contains("nothing to save")
