@@ -86,6 +86,8 @@
   edit, or changing it to what the file now has, takes their value.
 - The two files are saved one after the other, the project's first, so a failure can leave just
   that one saved. The dialog keeps the edits that weren't saved.
+- The project file counts as written if it reads back with the new bytes, even if its own save
+  failed at the last step. The warning then begins the same way, even with no edit to the user file.
 - Nothing is saved if a reset would bring a stray UTF-16 byte order mark to the top of a file, since
   the dialog couldn't open that file again.
 - A missing file counts as empty, and is made when it has an edit to save. Its folder has to exist.

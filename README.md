@@ -49,6 +49,9 @@ they arrive together.
 If someone else has changed a setting that you've edited, s first shows their value beside yours.
 Then t takes theirs, k keeps yours, and Esc leaves the choice for later. ↑ ↓ scroll long values.
 
+The project file is saved first. If a save writes it and then fails, the warning begins "Saved the
+project file, but not the user file." and goes on to give the reason.
+
 ## Finding a setting
 
 A setting matches a search if each of its space-separated words is in the setting's key, label or

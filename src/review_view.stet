@@ -72,15 +72,20 @@ fn save(edit app: App, approved: Review, paths: Paths) -> Notice {
       :refused(refusal) => "Not saved. {refusal_text(refusal)}"
       :would_be_refused(file) =>
         "Not saved: the {file.name} file would begin with a UTF-16 byte order mark."
-      :failed(io.Error { reason: :missing, path, .. }) =>
-        "Make the folder for {path}, and save again."
-      :failed(cause) => "The save stopped at {cause.unquoted()}. Unsaved edits are still here."
+      :failed(cause) => failure_text(cause)
+      :failed_after_project(cause) =>
+        "Saved the project file, but not the user file. {failure_text(cause)}"
     })
   }
 
   if approved.hidden.is_empty() { return :news("Saved.") }
   keys = approved.hidden.map(each => each.setting.key).join(", ")
   :warning("Saved, but {hidden_count(approved)}: {keys}.")
+}
+
+fn failure_text(cause: io.Error) -> Text {
+  if cause.reason is :missing { return "Make the folder for {cause.path}, and save again." }
+  "The save stopped at {cause.unquoted()}. Unsaved edits are still here."
 }
 
 fn refusal_text(refusal: Refusal) -> Text { "Can't read {refusal.path}: {refusal.flaw.message()}." }

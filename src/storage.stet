@@ -63,6 +63,7 @@ pub type SaveError =
   | refused(Refusal)
   | would_be_refused(File)
   | failed(io.Error)
+  | failed_after_project(io.Error)  // The project file has been written.
 
 // Saves the review of this draft. After a failure, the draft still has each edit that isn't saved.
 pub fn save(edit draft: Draft, approved: Review, paths: Paths) fails SaveError {
@@ -86,6 +87,11 @@ pub fn save(edit draft: Draft, approved: Review, paths: Paths) fails SaveError {
     }
   }
 
+  // If it fails after a write that succeeded, it says that the project file was written.
+  claim if fails and Snapshot.replace_if_unchanged returned _ {
+    fails SaveError.failed_after_project(_)
+  }
+
   // A file with no edits is checked too, since a change to it may hide an edit to the other.
   changed = refresh(edit draft, paths) catch e {
     match e {
@@ -105,8 +111,21 @@ pub fn save(edit draft: Draft, approved: Review, paths: Paths) fails SaveError {
 
   // The project goes first. Otherwise a failure between the two could leave a saved user edit
   // hidden behind an override that was about to be removed.
-  save_file(edit draft, :project, approved.project, paths.project)
-  save_file(edit draft, :user, approved.user, paths.user)
+  save_file(edit draft, :project, approved.project, paths.project) catch cause {
+    // A file's save can still fail once it has been replaced, as when its folder can't be synced.
+    found = contents_of(paths.project) catch _ { fail SaveError.failed(cause) }
+    if cause.reason is :changed or found != approved.project.patch.bytes() {
+      fail SaveError.failed(cause)
+    }
+
+    draft.load(:project, found)
+    fail SaveError.failed_after_project(cause)
+  }
+
+  save_file(edit draft, :user, approved.user, paths.user) catch cause {
+    if approved.project.rows.is_empty() { fail SaveError.failed(cause) }
+    fail SaveError.failed_after_project(cause)
+  }
 }
 
 spec fn is_write_of(approved: FileReview, seen: Snapshot, bytes: [u8]) -> Bool {
@@ -116,13 +135,10 @@ spec fn is_write_of(approved: FileReview, seen: Snapshot, bytes: [u8]) -> Bool {
 // Others have to be able to read a project's file. The umask still applies.
 const new_file_mode = 0o666
 
-fn save_file(edit draft: Draft, file: File, approved: FileReview, path: Path) fails SaveError {
+fn save_file(edit draft: Draft, file: File, approved: FileReview, path: Path) {
   if approved.rows.is_empty() { return }
   bytes = approved.patch.bytes()
   snapshot = Snapshot { bytes: approved.original.value }
-  snapshot.replace_if_unchanged(path, bytes, mode: new_file_mode) catch e {
-    fail SaveError.failed(e)
-  }
-
+  snapshot.replace_if_unchanged(path, bytes, mode: new_file_mode)
   draft.load(file, bytes)
 }
