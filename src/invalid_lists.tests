@@ -1,0 +1,87 @@
+// Opens the editor on generated lists, valid or not, and checks that no item is lost.
+import ./app { App }
+import ./description
+import ./field { File }
+import ./helpers
+import ./reference { lines_of, value_of }
+
+// What stands between two commas. `item` is empty if it gives none.
+table Piece | text: Str    | item: Str {
+  bare      | "a"          | "a"
+  spaced    | " b c "      | "b c"
+  quoted    | `"d"`        | "d"
+  commas    | `",e,, # f"` | ",e,, # f"
+  nothing   | ""           | ""
+  spaces    | " \t"        | ""
+}
+
+type Flaw = open_quote | inner_quote | no_comma | not_utf8
+
+fn Flaw.bytes(self) -> List<u8> {
+  match self {
+    :open_quote => `"g`.bytes
+    :inner_quote => `g"h`.bytes
+    :no_comma => `"g" h`.bytes
+    :not_utf8 => [0xe9]
+  }
+}
+
+type Pieces = List<Piece> where it.size <= 4
+data Line { pieces: Pieces, has_comment: Bool }
+type Lines = List<Line> where 1 <= it.size <= 4
+
+fn Line.has_stray_comma(self) -> Bool {
+  @pieces[..max(@pieces.size - 1, 0)].any(piece => piece.item.is_empty())
+}
+
+fn file_of(lines: [Line]) -> Text {
+  var file = "[files]\nexclude ="
+  for index, line in lines {
+    comment = if line.has_comment { " # {index}" } else { "" }
+    file.add(" {line.pieces.map(piece => piece.text).join(",")}{comment}\n")
+  }
+
+  file
+}
+
+// Opens the list's editor and, if that worked, finishes it with no change.
+fn finish_editing(file: File, contents: [u8]) -> App {
+  var app = App { ..App.new(description.parse(helpers.example)), target: file, page: 2 }
+  app.draft.load(file, copy contents)
+  app.activate()
+  if copy app.mode is :editing(:list(editor)) { app.set(:list(editor.items)) }
+  app
+}
+
+test "finishing a list keeps every item, and only spells the lines with stray commas anew" (
+  lines: Lines,
+  file: File,
+) {
+  before = file_of(lines)
+  app = finish_editing(file, before)
+  expect app.draft.edit_count() == Int(lines.any(line => line.has_stray_comma()))
+
+  after = app.draft.patch(file).bytes().utf8_lossy()
+  items = lines.flat_map(line => line.pieces.map(piece => copy piece.item))
+  expect value_of(after, app.selected().setting) == :list(items.filter(item => not item.is_empty()))
+  expect comments(after) == comments(before)
+  for index, line in lines {
+    expect line.has_stray_comma() or after.lines().has(before.lines()[index + 1])
+  }
+}
+
+fn comments(file: [u8]) -> List<List<u8>> {
+  lines_of(file).map(line => line.comment).filter(comment => not comment.is_empty())
+}
+
+test "a list whose items can't all be read isn't opened" (
+  lines: Lines,
+  others: Pieces,
+  flaw: Flaw,
+  file: File,
+) {
+  last = concat([others.map(piece => "{piece.text},").join(""), flaw.bytes()])
+  app = finish_editing(file, concat([file_of(lines), " ", last]))
+  expect app.draft.edit_count() == 0
+  expect app.notice is some(:warning(text)) and text.contains("line 2")
+}
