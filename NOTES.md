@@ -28,12 +28,14 @@
 12. No comment is ever lost.
 13. Nothing that I type into an item, a number or a search acts as a command.
 14. Moving items never parts an item from its own comment.
+15. The list editor never drops an item unless I ask.
 
 ## Other rules
 - A list in a higher layer replaces the one below. Lists aren't merged.
 - If a file gives a key twice, the last one counts. If that's invalid, the layer below counts.
 - Keys and options are case-sensitive. A toggle is read in any case, and written as true or false.
-- An edit starts from what the chosen file has or inherits, and not from a layer above it.
+- An edit starts from what the chosen file has or inherits, and not from a layer above it. An
+  invalid list is the exception, as README.md says.
 - Setting a field to the value that it inherits still writes an override, so a project can pin a
   default. Setting it to what the file already has is no edit.
 - An edit changes only the last value for its key. For a toggle, a choice or a number, it puts the

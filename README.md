@@ -123,6 +123,12 @@ item. It moves with the item, with the same space before it, and no other item j
 the item lands inside a line of several, that line is split, and its comment stays with the first
 part. Comments on lines of their own don't move. A list on one line stays on one line.
 
+A comma that doesn't follow an item on its line is a stray one, and makes the value invalid. If
+that's all that's wrong with the chosen file's list, the editor opens on that file's items.
+Finishing it is an edit even if you change nothing, and spells the lines with stray commas anew. If
+the list is invalid in another way, the editor doesn't open. Correct it in the file and press s to
+read that again, or reset it.
+
 When a save removes the last setting below a header, it removes the header too, and the line
 directly above it if that's blank. Other blank lines stay, and so does a comment above the header.
 The review shows both as removed lines, but they don't count as edits. A header that's given more
@@ -214,6 +220,7 @@ These are only tested as well:
 - Searches, views, edits and saves in random order, against a model that uses that second reader.
 - That the layers panel shows the layer in effect, and counts the items that don't fit.
 - That Alt with a key closes nothing and is no command, for each key on each screen.
+- That the editor has every item of a list with stray commas, and opens on no other invalid list.
 - Refusing UTF-16, unfinished merges and named pipes.
 - Saves that meet a changed file, a second dialog, a failing disk or a power cut.
 - That the three paths lead to three files, and that a long header or name doesn't multiply the

@@ -187,16 +187,32 @@ pub fn App.activate(edit self) {
       @mode = :editing(:choice(options, index))
     }
     (:number(_), current) => @mode = :editing(:number(NumberEditor { current }))
-    (:list, :list(items)) => {
-      history = match @selected().slot(@target).pending {
-        some(:set(_, so_far)) => copy so_far
-        some(:reset) | none => History { original: items }
-      }
-
-      @mode = :editing(:list(ListEditor { items, history }))
-    }
+    (:list, :list(items)) => @open_list(items)
     else => panic("a value is of its setting's kind")
   }
+}
+
+// `shown` is the list that the chosen file has or inherits.
+fn App.open_list(edit self, take shown: List<Text>) {
+  slot = @selected().slot(@target)
+  var items = shown
+
+  // An invalid list is ignored, but finishing the edit would replace its items.
+  if slot is field.Slot { saved: :invalid(entry), pending: none, .. } {
+    items = values.recover_items(entry.text) else {
+      @notice = :warning(
+        "The list at line {entry.line_number} is invalid, so correct it and press s, or reset it."
+      )
+      return
+    }
+  }
+
+  history = match slot.pending {
+    some(:set(_, so_far)) => copy so_far
+    some(:reset) | none => History { original: items }
+  }
+
+  @mode = :editing(:list(ListEditor { items, history }))
 }
 
 pub fn App.reset(edit self) {

@@ -25,8 +25,9 @@ pub fn lay_out(key: Str, lines: [Line], items: [Text], history: History) -> List
     own = share.own.first() else Group { items: [], home: index }
     below = share.own[min(1, share.own.size)..] + share.below
     comment = own.comment(lines)
-    is_untouched =
-      before[index].map(place => place.text) == known(own.items) and comment == line.comment()
+    is_untouched = before[index].map(place => place.text) == known(own.items)
+      and comment == line.comment()
+      and is_valid(line)
     rows.push(Row {
       value: if is_untouched { none } else { spelled_like(line, own.items) },
       comment,
@@ -39,12 +40,15 @@ pub fn lay_out(key: Str, lines: [Line], items: [Text], history: History) -> List
 
 // A line that can't be read counts as one item.
 fn places_on(line: Line) -> List<Place> {
-  words = words_on(line) else return [Place { text: none, has_own_comment: false }]
+  words =
+    values.recover_items(line.value()) else return [Place { text: none, has_own_comment: false }]
   has_own_comment = words.size == 1 and not line.comment().is_empty()
   words.map(word => Place { text: word, has_own_comment })
 }
 
-fn words_on(line: Line) -> List<Text>? { values.split_words(try line.value().into_text()) }
+fn is_valid(line: Line) -> Bool {
+  line.value().into_text() is some(text) and values.split_words(text) is not none
+}
 
 // The line that each of the places is on. Each place that's past the end gets another line.
 fn homes_of(places: [Size?], before: [List<Place>]) -> List<Size?> {

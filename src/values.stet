@@ -131,9 +131,14 @@ pub fn spell_word(word: Str) -> Text {
 }
 
 // Splits a text at its commas, into words that are either bare or in quotes.
-pub fn split_words(text: Str) -> List<Text>? {
+pub fn split_words(text: Str, skips_stray_commas: Bool = false) -> List<Text>? {
   var words = List<Text>(), rest = text.trim()
   while not rest.is_empty() {
+    if skips_stray_commas and rest.strip_prefix(",") is some(others) {
+      rest = others.trim()
+      continue
+    }
+
     (word, after) = try first_word(rest)
     words.push(word)
     rest = after.trim()
@@ -141,6 +146,16 @@ pub fn split_words(text: Str) -> List<Text>? {
   }
 
   words
+}
+
+// The items on these lines, or none if anything but stray commas is wrong with them.
+pub fn recover_items(lines: [u8]) -> List<Text>? {
+  var items = List<Text>()
+  for line in (try lines.utf8()).split('\n') {
+    items.append(try split_words(line, skips_stray_commas: true))
+  }
+
+  items
 }
 
 // Returns the word that the text starts with, and what follows it.
