@@ -178,7 +178,8 @@ The rules:
   as far as that header.
   *Only tested:* that the save uses that place and indent, and that no save changes how another
   setting or header is read.
-- **Lists over several lines.** An edit never removes the list's first line.
+- **Lists over several lines.** An edit never removes the list's first line. A line that's spelled
+  anew has no comment but one from that list's lines.
   *Only tested:* that the saved list has all of your items in order, which line gets which item and
   which comment, that no comment is lost, and that its untouched lines keep their bytes.
 - **Resets.** After a reset, that file gives the setting no value, and inherits one from the layers
@@ -202,8 +203,10 @@ The rules:
   files give them and with the edits.
 - **Saving.** A review lists every change that it would make, and no others. Only a save writes
   files, and it writes just what its review says, to the right file. It succeeds only once it has
-  written each file that has a change, and a save that fails gives a warning.
-  *Only tested:* the review's line numbers.
+  written each file that has a change, and a save that fails gives a warning. If it fails after the
+  project file's save has succeeded, it reports that file as written.
+  *Only tested:* the review's line numbers, the warning's words, and noticing that a project file
+  whose own save failed was replaced all the same.
 - **Other people's changes.** When a file is read again, your edit is kept, unless the file now has
   what it asks for. It's in conflict if someone has added or removed an occurrence of its key, or
   changed the value of one. Changing it to another edit keeps the conflict, and no review is made

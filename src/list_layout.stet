@@ -15,6 +15,10 @@ pub fn lay_out(key: Str, lines: [Line], items: [Text], history: History) -> List
     every line in row.below { line.role is :continuation(own) and own == key }
   }
 
+  claim every row in result {
+    row.comment.is_empty() or any line in lines { line.comment() == row.comment }
+  }
+
   before = lines.map(line => places_on(line))
   groups = grouped(items, homes_of(history.places_of(items, before.flat_map(held => held)), before))
   var rows = List<Row>()

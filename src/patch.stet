@@ -62,10 +62,10 @@ spec fn is_rewritten(line: Line, value: Str, change: Change) -> Bool {
 
 // Any comment that the line has now is from one of its list's lines.
 spec fn is_list_line_rewritten(line: Line, key: Str, lines: [Line], change: Change) -> Bool {
-  change is :replaced(_, bytes) and any text: Text {
-    any comment: List<u8> {
-      bytes == line.with_value_and_comment(text, comment) and is_comment_of(lines, key, comment)
-    }
+  change is :replaced(_, bytes) and any row: Row {
+    row.value is some(text)
+      and bytes == line.with_value_and_comment(text, row.comment)
+      and is_comment_of(lines, key, row.comment)
   }
 }
 
@@ -184,6 +184,7 @@ fn change_settings(document: Document, edits: Edits) -> List<Change> {
 
     spec earlier = changes
     changes.push(change_to(line, edits, entries, rows))
+    prove is_as_asked(changes[earlier.size], edits, document.lines, line_break)
     prove every at in 0..earlier.size { changes[..at] == earlier[..at] }
     prove roles_of(changes) == roles_of(earlier) + [line.role]
     prove is_planned_up_to(changes, document, edits, placed.insertions, index + 1, next)
@@ -232,6 +233,10 @@ fn list_rows(lines: [Line], edits: Edits, entries: Map<Text, ini.Entry>) -> Map<
         and lines[number - 1].key() == key
         and edits.get(key) is some(:set(:list(_), _))
     }
+  }
+
+  claim every number, row in result {
+    lines[number - 1].key() is some(key) and is_comment_of(lines, key, row.comment)
   }
 
   var rows = Map<Size, Row>()
