@@ -178,10 +178,10 @@ The rules:
   as far as that header.
   *Only tested:* that the save uses that place and indent, and that no save changes how another
   setting or header is read.
-- **Lists over several lines.** An edit never removes the list's first line. A line that's spelled
-  anew has no comment but one from that list's lines.
-  *Only tested:* that the saved list has all of your items in order, which line gets which item and
-  which comment, that no comment is lost, and that its untouched lines keep their bytes.
+- **Lists over several lines.** An edit never removes the list's first line. The layout that's worked
+  out for the list has each of its comments, however the items were moved.
+  *Only tested:* that the save follows that layout, that the saved list has all of your items in
+  order, which line gets which item and which comment, and that untouched lines keep their bytes.
 - **Resets.** After a reset, that file gives the setting no value, and inherits one from the layers
   below. The other file's layer is as it was. The save removes each of the key's lines, or leaves
   just its comment.

@@ -8,6 +8,10 @@ import ./values { Value }
 // value, and the new lines below it.
 pub data Row { value: Text?, comment: List<u8>, below: List<NewLine> }
 
+spec fn Row.has_comment(self, comment: [u8]) -> Bool {
+  @comment == comment or any line in @below { line.content.ends_with(comment) }
+}
+
 // Returns a Row for each of the list's lines, which are its entry and then its continuations.
 pub fn lay_out(key: Str, lines: [Line], items: [Text], history: History) -> List<Row> {
   claim result.size == lines.size
@@ -19,10 +23,19 @@ pub fn lay_out(key: Str, lines: [Line], items: [Text], history: History) -> List
     row.comment.is_empty() or any line in lines { line.comment() == row.comment }
   }
 
+  // No comment is lost, wherever the items go.
+  claim every line in lines {
+    any row in result { row.has_comment(line.comment()) }
+  }
+
   before = lines.map(line => places_on(line))
   groups = grouped(items, homes_of(history.places_of(items, before.flat_map(held => held)), before))
   var rows = List<Row>()
-  for index, share in share_out(groups, seats_of(groups), lines.size) {
+  shares = share_out(groups, seats_of(groups), lines.size)
+  for index, share in shares {
+    invariant rows.size == index
+      and every at in 0..index { rows[at].keeps_comments(shares[at], at, lines) }
+
     line = lines[index]
 
     // A line that's left with no items still has its comment.
@@ -39,7 +52,24 @@ pub fn lay_out(key: Str, lines: [Line], items: [Text], history: History) -> List
     })
   }
 
+  prove every group in groups {
+    lines.is_empty() or any share in shares { (share.own + share.below).has(group) }
+  }
+
+  prove every index in 0..lines.size {
+    shares[index].own.is_empty() or any group in groups { group.home == index }
+  }
+
+  prove every group in groups {
+    lines.is_empty() or any row in rows { row.has_comment(group.comment(lines)) }
+  }
+
   rows
+}
+
+spec fn Row.keeps_comments(self, share: Share, index: Size, lines: [Line]) -> Bool {
+  (not share.own.is_empty() or @comment == lines[index].comment())
+    and every group in share.own + share.below { @has_comment(group.comment(lines)) }
 }
 
 // A line that can't be read counts as one item.
@@ -105,6 +135,10 @@ fn Group.comment(self, lines: [Line]) -> List<u8> {
 // The line that each group goes on. Those that have a home fill their homes from the top down, so
 // the blank lines and the comments between those lines stay where they are.
 fn seats_of(groups: [Group]) -> List<Size?> {
+  claim every seat in result {
+    seat is none or any group in groups { group.home == seat }
+  }
+
   var free = groups.filter_map(group => group.home).sorted().reversed(), seats = List<Size?>()
   for group in groups {
     seats.push(if group.home is none { none } else { free.pop() })
@@ -120,6 +154,7 @@ data Share { own: List<Group>, below: List<Group> }
 fn share_out(groups: [Group], seats: [Size?], line_count: Size) -> List<Share> {
   claim result.size == line_count
   claim if line_count > 0 { result.flat_map(share => share.own + share.below) == groups }
+  claim every line, share in result { share.own.is_empty() or seats.has(line) }
 
   var shares = List<Share>(), start = 0
   housed = housed_count(seats)
@@ -130,7 +165,7 @@ fn share_out(groups: [Group], seats: [Size?], line_count: Size) -> List<Share> {
 
     ahead = seats[start..housed]
     size = ahead.find_where(seat => seat is some(other) and other > line) else ahead.size
-    split = start + housed_count(ahead[..size])
+    split = if ahead[..size].find(line) is some(at) { start + at + 1 } else { start }
     end = if line == line_count - 1 { groups.size } else { start + size }
     shares.push(Share { own: copy groups[start..split], below: copy groups[split..end] })
     start = end

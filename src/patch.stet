@@ -46,7 +46,7 @@ spec fn is_as_asked(change: Change, edits: Edits, lines: [Line], line_break: [u8
         some(:set(_, _)) if ini.is_set_below(lines, key, line.number) => change is :kept(_)
         some(:set(:list(_), _)) if ini.is_continued(lines, key) => change is :kept(_)
           or (line.continues(key) and is_cleared(line, change))
-          or is_list_line_rewritten(line, key, lines, change)
+          or is_list_line_rewritten(line, change)
         some(:set(value, _)) if line.sets(key) => is_rewritten(line, value.spelling(), change)
         some(:set(_, _) | :reset) => is_cleared(line, change)
       }
@@ -60,17 +60,11 @@ spec fn is_rewritten(line: Line, value: Str, change: Change) -> Bool {
   change is :replaced(_, bytes) and bytes == line.with_value(value)
 }
 
-// Any comment that the line has now is from one of its list's lines.
-spec fn is_list_line_rewritten(line: Line, key: Str, lines: [Line], change: Change) -> Bool {
+// It's lay_out that claims which comments a list's rows have.
+spec fn is_list_line_rewritten(line: Line, change: Change) -> Bool {
   change is :replaced(_, bytes) and any row: Row {
-    row.value is some(text)
-      and bytes == line.with_value_and_comment(text, row.comment)
-      and is_comment_of(lines, key, row.comment)
+    row.value is some(text) and bytes == line.with_value_and_comment(text, row.comment)
   }
-}
-
-spec fn is_comment_of(lines: [Line], key: Str, comment: [u8]) -> Bool {
-  comment.is_empty() or any line in lines { line.key() == key and line.comment() == comment }
 }
 
 spec fn is_cleared(line: Line, change: Change) -> Bool {
@@ -233,10 +227,6 @@ fn list_rows(lines: [Line], edits: Edits, entries: Map<Text, ini.Entry>) -> Map<
         and lines[number - 1].key() == key
         and edits.get(key) is some(:set(:list(_), _))
     }
-  }
-
-  claim every number, row in result {
-    lines[number - 1].key() is some(key) and is_comment_of(lines, key, row.comment)
   }
 
   var rows = Map<Size, Row>()
