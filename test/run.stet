@@ -107,6 +107,17 @@ fn edit_long_list() {
     panic("it saved the wrong list")
   }
 
+  // This mends a stray comma, and moves an item past one that has its own comment.
+  io.save("user.ini", "[files]\nexclude =\n    first,, last  # both\n{folders}")
+  terminal.add("s".bytes)
+  wait_for(terminal, edit screen, "nothing to save")
+  terminal.add("\r\x1b[B]\rsy".bytes)
+  wait_for(terminal, edit screen, "Saved.")
+  moved = folders.replace("dir0  # why\n", "dir0  # why\n    last\n")
+  if io.read_text("user.ini") != "[files]\nexclude =\n    first  # both\n{moved}" {
+    panic("it mended the list wrongly")
+  }
+
   quit(child, terminal)
 }
 
