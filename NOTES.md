@@ -1,9 +1,7 @@
 # Notes
 
 ## Open questions
-- Should an emptied header go even if the next header would then be read as part of the setting
-  above, because it's indented further? The ticket lists no such exception, but rule 8 outranks it,
-  so that header stays, with the line above it.
+None.
 
 ## Rules that must always hold
 1. The value I see is the project's if it has one, or else mine, or else the default, and the
@@ -89,7 +87,8 @@
 - The two files are saved one after the other, the project's first, so a failure can leave just
   that one saved. The dialog keeps the edits that weren't saved.
 - The project file counts as written if it reads back with the new bytes, even if its own save
-  failed at the last step. The warning then begins the same way, even with no edit to the user file.
+  failed at the last step. The warning then begins "Saved the project file, but not the user file."
+  even if the user file had no edit. If it can't be read back either, it counts as not written.
 - Nothing is saved if a reset would bring a stray UTF-16 byte order mark to the top of a file, since
   the dialog couldn't open that file again.
 - A missing file counts as empty, and is made when it has an edit to save. Its folder has to exist.
