@@ -178,8 +178,8 @@ The rules:
   as far as that header.
   *Only tested:* that the save uses that place and indent, and that no save changes how another
   setting or header is read.
-- **Lists over several lines.** An edit never removes the list's first line. The layout that's worked
-  out for the list has each of its comments, however the items were moved.
+- **Lists over several lines.** An edit never removes the list's first line. The layout that's
+  worked out for the list has each of its comments, however the items were moved.
   *Only tested:* that the save follows that layout, that the saved list has all of your items in
   order, which line gets which item and which comment, and that untouched lines keep their bytes.
 - **Resets.** After a reset, that file gives the setting no value, and inherits one from the layers
