@@ -1,10 +1,9 @@
 // Searches, changes views, edits and saves at random, on generated files. A model that's written
 // from the rules, on the second reader, says which rows have to be listed.
-import io
 import system { FakeDisk }
 import ./app { App }
 import ./field { Field, File }
-import ./helpers { Dialog, down, escape, right, up }
+import ./helpers { Dialog, down, escape, on_disk, right, up }
 import ./reference { texts_of, value_of }
 import ./results { View }
 import ./samples { Sample }
@@ -33,8 +32,6 @@ table Step   | keys: Str | kind: Kind {
 }
 
 type Steps = List<Step> where it.size <= 20
-
-fn on_disk(file: File) -> List<u8> { io.read(helpers.paths().of_file(file)) }
 
 fn is_found(search: Str, texts: [Str]) -> Bool {
   search.upper_ascii().words().all(word => texts.any(text => text.upper_ascii().contains(word)))

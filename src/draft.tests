@@ -1,9 +1,9 @@
 // Makes generated edits to generated files, and reads back what would be saved.
-import ./reference
-import ./values { Value }
 import ./helpers
+import ./reference
+import ./samples { Break, Item }
+import ./values { Value }
 
-// These are all lists, since a list can hold the most awkward text.
 table Key | text: Str {
   top     | "a"
   first   | "s.a"
@@ -29,12 +29,6 @@ table Piece      | text: Str                | comment: Str {
   invalid        | `b = "open # unfinished` | "# unfinished"
 }
 
-table Break | text: Str {
-  unix      | "\n"
-  windows   | "\r\n"
-  old_mac   | "\r"
-}
-
 data Sample { lines: List<(Piece, Break)>, last_line: Piece }
 
 fn Sample.text(self) -> Text {
@@ -56,21 +50,11 @@ fn Sample.real_lines(self) -> List<(Piece, Text)> {
   lines
 }
 
-// The dialog can't put a line break in an item.
-type Item = Text where not it.has('\n') and not it.has('\r')
 type Action = set(List<Item>) | reset | undo
 data Step { file: File, key: Key, action: Action }
 
 fn draft_of(user: [u8], project: [u8]) -> Draft {
-  settings = Key.all.map(key => {
-    description.Setting { key: key.text, label: "", help: "", kind: :list, default: :list([]) }
-  })
-
-  var draft =
-    Draft.new(Description { title: "", pages: [description.Page { title: "", settings }] })
-  draft.load(:user, copy user)
-  draft.load(:project, copy project)
-  draft
+  helpers.draft_of_lists(Key.all.map(key => key.text), user, project)
 }
 
 fn edited(user: Sample, project: Sample, steps: [Step]) -> Draft {
@@ -156,9 +140,7 @@ test "other lines and all comments are saved, in order" (sample: Sample, steps: 
 
 // The bytes that the dialog holds for a file's keys.
 fn key_bytes(file: [u8]) -> Int {
-  var draft = Draft.new(description.parse(helpers.example))
-  draft.load(:project, copy file)
-  draft.document(:project).lines.sum(line => line.key()?.size else 0)
+  helpers.example_draft("", file).document(:project).lines.sum(line => line.key()?.size else 0)
 }
 
 test "a long header isn't copied into every line below it" {

@@ -1,4 +1,5 @@
 // Reads a review off the screen, as a person would, and checks a saved file against it.
+import io
 import unicode
 import extra/term_ui as ui
 import ./field { File }
@@ -42,6 +43,21 @@ pub fn rows_for(file: File, lines: [Text]) -> List<Row> {
 
   rows
 }
+
+// The user file, once these keys have been pressed and the edits saved as the review drew them.
+pub fn saved(user: [u8], keys: Str, project: [u8] = "") -> Text {
+  var dialog = helpers.open(user, project)
+  _ = dialog.press("{keys}s")
+  rows = rows_for(:user, review_lines(dialog))
+  screen = dialog.press("y")
+  expect screen.contains("Saved.") or (screen.contains("Saved, but") and not project.is_empty())
+  expect dialog.app.draft.edit_count() == 0
+  expect_saved_as_drawn(rows, user, helpers.on_disk(:user))
+  io.read_text("user.ini")
+}
+
+// The same, for keys that are pressed in the editor of the example's list.
+pub fn saved_list(user: [u8], keys: Str) -> Text { saved(user, "{helpers.back_tab}\r{keys}\r") }
 
 // Changes the old file's lines by hand, as the rows say to, and expects to get the new file's.
 pub fn expect_saved_as_drawn(rows: [Row], before: [u8], after: [u8]) {

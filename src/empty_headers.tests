@@ -1,7 +1,7 @@
 // Resets that empty a header, from the keys to the saved file.
 import io
 import system { FakeDisk }
-import ./drawn { review_lines, rows_for }
+import ./drawn { review_lines, rows_for, saved }
 import ./helpers { Dialog, back_tab, down, escape, example_project, example_user, open, right }
 
 with Fs, Disk, FileInfo, FileControl = FakeDisk.new()
@@ -9,17 +9,6 @@ with Fs, Disk, FileInfo, FileControl = FakeDisk.new()
 const to_font_size = "\t{down}"
 
 fn Dialog.save(edit self) { expect @press("sy").contains("Saved.") }
-
-// The user file, once these keys have been pressed and the edits saved as the review drew them.
-fn saved(user: [u8], keys: Str) -> Text {
-  var dialog = open(user, example_project)
-  _ = dialog.press("{keys}s")
-  rows = rows_for(:user, review_lines(dialog))
-  _ = dialog.press("y")
-  expect dialog.app.draft.edit_count() == 0
-  drawn.expect_saved_as_drawn(rows, user, io.read("user.ini"))
-  io.read_text("user.ini")
-}
 
 fn first_nine_lines() -> Text { example_user.utf8_lossy().lines()[..9].join("\n") + "\n" }
 
@@ -44,12 +33,12 @@ test "trying a setting and resetting it leaves the project file as it was" {
 }
 
 test "a header stays if the same save adds a setting below it" {
-  expect saved(example_user, "{to_font_size}r{down}\r1.3\r")
+  expect saved(example_user, "{to_font_size}r{down}\r1.3\r", example_project)
     == "{first_nine_lines()}\n[font]\nline_height = 1.3\n"
 }
 
 test "a new section doesn't keep the header above it" {
-  expect saved(example_user, "{to_font_size}r\t{down}\r500\r")
+  expect saved(example_user, "{to_font_size}r\t{down}\r500\r", example_project)
     == "{first_nine_lines()}\n[files]\nautosave_ms = 500\n"
 }
 
@@ -58,31 +47,37 @@ test "a comment keeps its header" {
   _ = dialog.press("f{back_tab}r")
   dialog.save()
   expect io.read_text("project.ini").ends_with("\n\n[files]\n  # these slow searches down\n")
-  expect saved("[font]  # mine\nsize = 14\n", "{to_font_size}r") == "[font]  # mine\n"
+  expect saved("[font]  # mine\nsize = 14\n", "{to_font_size}r", example_project)
+    == "[font]  # mine\n"
 }
 
 test "each of a section's headers is judged on its own" {
   user = "[font]\nsize = 10\n\n[editor]\n\n[font]\nsize = 14\nline_height = 1.5\n"
-  expect saved(user, "{to_font_size}r") == "\n[editor]\n\n[font]\nline_height = 1.5\n"
+  expect saved(user, "{to_font_size}r", example_project)
+    == "\n[editor]\n\n[font]\nline_height = 1.5\n"
 }
 
 test "only one blank line goes with a header" {
   user =
     "theme = dark\r\n\r\n\r\n[files]\r\nexclude = a,\r\n  b\r\n\r\n[editor]\r\nkeymap = vim\r\n"
-  expect saved(user, "{back_tab}r") == "theme = dark\r\n\r\n\r\n[editor]\r\nkeymap = vim\r\n"
+  expect saved(user, "{back_tab}r", example_project)
+    == "theme = dark\r\n\r\n\r\n[editor]\r\nkeymap = vim\r\n"
 }
 
 test "a file that loses all of its lines is saved empty" {
-  expect saved("[font]\nsize = 14\n\n[editor]\nkeymap = vim\n", "{down}{down}r{to_font_size}r")
-    == ""
+  expect saved(
+    "[font]\nsize = 14\n\n[editor]\nkeymap = vim\n",
+    "{down}{down}r{to_font_size}r",
+    example_project,
+  ) == ""
 }
 
 test "a comment above the header stays" {
-  expect saved("# type\n[font]\nsize = 14\n", "{to_font_size}r") == "# type\n"
+  expect saved("# type\n[font]\nsize = 14\n", "{to_font_size}r", example_project) == "# type\n"
 }
 
 test "undoing the reset leaves the header and the blank line in place" {
-  expect saved(example_user, "{to_font_size}rs{escape}u\t{down}{right}")
+  expect saved(example_user, "{to_font_size}rs{escape}u\t{down}{right}", example_project)
     == example_user.utf8_lossy() + "\n[files]\nautosave_ms = 1250\n"
 }
 

@@ -3,7 +3,9 @@ import io
 import extra/term_ui as ui
 import extra/tui
 import ./app { App }
-import ./description
+import ./description { Description, Page, Setting }
+import ./draft { Draft }
+import ./field { File }
 import ./storage { Paths }
 import ./view
 
@@ -32,9 +34,31 @@ pub fn utf16(text: Str, is_big_endian: Bool) -> List<u8> {
   })
 }
 
+// The example's settings with these two files, for a test that needs no disk and no screen.
+pub fn example_app(user: [u8], project: [u8] = "") -> App {
+  loaded(description.parse(example), user, project)
+}
+
+pub fn example_draft(user: [u8], project: [u8] = "") -> Draft { example_app(user, project).draft }
+
+// The same for settings with these keys. They're all lists, which can hold the most awkward text.
+pub fn draft_of_lists(keys: [Str], user: [u8], project: [u8] = "") -> Draft {
+  settings = keys.map(key => Setting { key, label: "", help: "", kind: :list, default: :list([]) })
+  loaded(Description { title: "", pages: [Page { title: "", settings }] }, user, project).draft
+}
+
+fn loaded(described: Description, user: [u8], project: [u8]) -> App {
+  var app = App.new(described)
+  app.draft.load(:user, copy user)
+  app.draft.load(:project, copy project)
+  app
+}
+
 pub data Dialog { app: App, session: ui.Session }
 
 pub fn paths() -> Paths { Paths { user: "user.ini", project: "project.ini" } }
+
+pub fn on_disk(file: File) -> List<u8> { io.read(paths().of_file(file)) }
 
 pub fn open(user: [u8] = "", project: [u8] = "") -> Dialog {
   io.save(paths().user, user)

@@ -1,9 +1,8 @@
 // Opens the editor on generated lists, valid or not, and checks that no item is lost.
 import ./app { App }
-import ./description
 import ./field { File }
-import ./helpers
-import ./reference { lines_of, value_of }
+import ./helpers { example_app }
+import ./reference { comments_of, value_of }
 
 // What stands between two commas. `item` is empty if it gives none.
 table Piece | text: Str    | item: Str {
@@ -46,8 +45,9 @@ fn file_of(lines: [Line]) -> Text {
 
 // Opens the list's editor and, if that worked, finishes it with no change.
 fn finish_editing(file: File, contents: [u8]) -> App {
-  var app = App { ..App.new(description.parse(helpers.example)), target: file, page: 2 }
-  app.draft.load(file, copy contents)
+  var app = if file is :user { example_app(contents) } else { example_app("", contents) }
+  app.target = file
+  app.open_page(2)
   app.activate()
   if copy app.mode is :editing(:list(editor)) { app.set(:list(editor.items)) }
   app
@@ -64,14 +64,10 @@ test "finishing a list keeps every item, and only spells the lines with stray co
   after = app.draft.patch(file).bytes().utf8_lossy()
   items = lines.flat_map(line => line.pieces.map(piece => copy piece.item))
   expect value_of(after, app.selected().setting) == :list(items.filter(item => not item.is_empty()))
-  expect comments(after) == comments(before)
+  expect comments_of(after) == comments_of(before)
   for index, line in lines {
     expect line.has_stray_comma() or after.lines().has(before.lines()[index + 1])
   }
-}
-
-fn comments(file: [u8]) -> List<List<u8>> {
-  lines_of(file).map(line => line.comment).filter(comment => not comment.is_empty())
 }
 
 test "a list whose items can't all be read isn't opened" (

@@ -1,9 +1,8 @@
 // Edits generated lists that go over several lines, and compares the file with a model's.
 import ./app { App }
-import ./description
 import ./helpers
 import ./list_editor { ListEditor }
-import ./reference { lines_of, value_of }
+import ./reference { comments_of, lines_of, value_of }
 
 // There are so few that most lists repeat one.
 type Word = a | b | c
@@ -58,8 +57,7 @@ fn Model.file(self, items: Items) -> Text {
 }
 
 fn opened(model: Model) -> App {
-  var app = App.new(description.parse(helpers.example))
-  app.draft.load(:user, model.file(model.items()).into_bytes())
+  var app = helpers.example_app(model.file(model.items()))
   app.open_page(2)
   app.activate()
   app
@@ -200,10 +198,6 @@ fn has_to_itself(line: reference.Line, comment: Str) -> Bool {
   not line.value.trim_chars(",").has(',') and line.content.ends_with(concat([line.value, comment]))
 }
 
-fn all_comments(file: [u8]) -> List<List<u8>> {
-  lines_of(file).map(line => line.comment).filter(comment => not comment.is_empty()).sorted()
-}
-
 test "after any edits, an item has its own comment and its line to itself, and no other's" (
   model: Model,
   actions: List<Action>,
@@ -212,7 +206,7 @@ test "after any edits, an item has its own comment and its line to itself, and n
   items = app.take_actions(actions, model)
   after = app.draft.patch(:user).bytes()
   expect value_of(after, app.selected().setting) == :list(items.map(item => copy item.0.name))
-  expect all_comments(after) == all_comments(model.file(model.items()))
+  expect comments_of(after).sorted() == comments_of(model.file(model.items())).sorted()
 
   owned = model.items().filter_map(item => model.own_comment(item.1))
   for index, line in lines_by_item(after) {
@@ -241,7 +235,7 @@ test "an item has its own comment after I keep my edits over someone else's, too
   app.draft.load(:user, copy theirs.bytes)
   after = app.draft.patch(:user).bytes()
   expect value_of(after, app.selected().setting) == :list(items.map(item => copy item.0.name))
-  expect all_comments(after) == all_comments(theirs)
+  expect comments_of(after).sorted() == comments_of(theirs).sorted()
 
   // An item that I changed may be matched by its new text.
   for index, line in lines_by_item(after) {

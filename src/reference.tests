@@ -61,6 +61,10 @@ pub fn lines_of(file: [u8]) -> List<Line> {
   lines
 }
 
+pub fn comments_of(file: [u8]) -> List<List<u8>> {
+  lines_of(file).map(line => line.comment).filter(comment => not comment.is_empty())
+}
+
 pub fn is_damaged_header(line: Line) -> Bool {
   (name, rest) = line.content.trim().cut(']')
   line.is_header and (rest is none or name[1..].trim().is_empty())

@@ -1,15 +1,11 @@
 // Edits every kind of setting in generated files, and has the reference reader judge the result.
 import ./description { Setting }
-import ./draft { Draft }
 import ./field { File, Resolved }
-import ./helpers
+import ./helpers { example_draft }
 import ./patch { Change }
-import ./reference { byte_order_mark, lines_of, texts_of, value_of }
-import ./samples { Sample }
+import ./reference { byte_order_mark, comments_of, lines_of, texts_of, value_of }
+import ./samples { Item, Sample }
 import ./values { Kind, Value }
-
-// The dialog can't put a line break in an item.
-type Item = Text where not it.has('\n') and not it.has('\r')
 
 // A value for whichever kind of setting it's given to.
 data Seed { number: Int, items: List<Item> }
@@ -26,15 +22,8 @@ fn Seed.value(self, kind: Kind) -> Value {
   }
 }
 
-fn opened(user: [u8], project: [u8]) -> Draft {
-  var draft = Draft.new(description.parse(helpers.example))
-  draft.load(:user, copy user)
-  draft.load(:project, copy project)
-  draft
-}
-
 fn expect_shown_as_written(user: [u8], project: [u8]) {
-  for shown in opened(user, project).fields {
+  for shown in example_draft(user, project).fields {
     (mine, ours) = (value_of(user, shown.setting), value_of(project, shown.setting))
     expect shown.user.value() == mine and shown.project.value() == ours
     expect shown.effective() == match (mine, ours) {
@@ -49,18 +38,14 @@ test "the dialog reads a file as the reference does" (user: Sample, project: Sam
   expect_shown_as_written(user.bytes(), project.bytes())
 }
 
-fn comments(file: [u8]) -> List<List<u8>> {
-  lines_of(file).map(line => line.comment).filter(comment => not comment.is_empty())
-}
-
 // They keep their order, except that one on an edited list's line may move with its items.
 fn expect_same_comments(before: [u8], after: [u8], asked: Map<Text, Value?>) {
   movable = lines_of(before)
     .filter(line => line.key is some(key) and asked.get(key) is some(some(:list(_))))
     .map(line => line.comment)
-  expect comments(after).sorted() == comments(before).sorted()
-  expect comments(after).filter(comment => not movable.has(comment))
-    == comments(before).filter(comment => not movable.has(comment))
+  expect comments_of(after).sorted() == comments_of(before).sorted()
+  expect comments_of(after).filter(comment => not movable.has(comment))
+    == comments_of(before).filter(comment => not movable.has(comment))
 }
 
 // Each line of another setting, with how it's read.
@@ -142,7 +127,7 @@ fn expect_saved_as_asked(before: [u8], after: [u8], asked: Map<Text, Value?>, se
 }
 
 fn expect_round_trip(user: [u8], project: [u8], steps: [Step]) {
-  var draft = opened(user, project), asked = File.all.map(_ => Map<Text, Value?>())
+  var draft = example_draft(user, project), asked = File.all.map(_ => Map<Text, Value?>())
   for step in steps {
     edit target = draft.fields[step.index % draft.fields.size]
     value: Value? = if step.action is :set(seed) { seed.value(target.setting.kind) } else { none }
@@ -174,7 +159,7 @@ test "a saved file has each edit, and means what it did otherwise" (
 test "a line with a byte order mark means the same when a reset makes it the first" {
   user = concat(["editor.tab_width = 8\n", byte_order_mark, "theme = dark\n"])
   resets = [0, each(0, 4)].map(index => Step { file: :user, index: u8(index), action: :reset })
-  expect opened(user, "").fields[4].user.value() == :choice("dark")
+  expect example_draft(user, "").fields[4].user.value() == :choice("dark")
   expect_round_trip(user, "", resets)
 }
 
@@ -223,27 +208,22 @@ test "a quoted item reads back after a form feed" {
 }
 
 // The one line that a file has for the list, whatever it's like, can be given any value.
-fn expect_rewritable(setting: Setting, before: [u8], value: Value) {
-  var draft = Draft.new(description.Description {
-    title: "",
-    pages: [description.Page { title: "", settings: [setting] }],
-  })
-
-  draft.load(:user, copy before)
+fn expect_rewritable(before: [u8], value: Value) {
+  var draft = helpers.draft_of_lists(["a"], before)
+  setting = copy draft.fields[0].setting
   expect draft.fields[0].user.value() == value_of(before, setting)
   draft.fields[0].set(:user, value)
   after = draft.patch(:user).bytes()
   draft.load(:user, after)
   expect draft.edit_count() == 0 and value_of(after, setting) == value
-  expect comments(after) == comments(before)
+  expect comments_of(after) == comments_of(before)
 }
 
 test "a new value reads back, whichever byte is around the old one" {
-  setting = Setting { key: "a", label: "", help: "", kind: :list, default: :list([]) }
   value = Value.list(each<List<Text>>([], ["x"], ["x # y", "z ; \\"]))
   line = each(`?a=x`, `a?=x`, `a=?x`, `a=?`, `a=x?`, `a=x? # "c"`, `a=?# c`, `a=x,?"y # z" ; c`)
     .replace("=", each("=", ":"))
   for byte in 0..256 {
-    expect_rewritable(setting, line.bytes.replace("?", [u8(byte)]), value)
+    expect_rewritable(line.bytes.replace("?", [u8(byte)]), value)
   }
 }

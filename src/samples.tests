@@ -23,11 +23,14 @@ table Layout | indent: Str | mark: Str | trailer: Str {
   tabbed     | "\t"        | "\t=\t"   | "\t; \"quoted\", = [x]"
 }
 
-table Break | text: Str {
-  unix      | "\n"
-  windows   | "\r\n"
-  old_mac   | "\r"
+pub table Break | text: Str {
+  unix          | "\n"
+  windows       | "\r\n"
+  old_mac       | "\r"
 }
+
+// The dialog can't put a line break in an item.
+pub type Item = Text where not it.has('\n') and not it.has('\r')
 
 table Oddity     | text: Str {
   blank          | ""

@@ -5,7 +5,7 @@ import ./description { Setting }
 import ./display
 import ./drawn { expect_saved_as_drawn, review_lines, rows_for }
 import ./field { File }
-import ./helpers { Dialog, down, left, right }
+import ./helpers { Dialog, down, left, on_disk, right }
 import ./reference { texts_of, value_of }
 import ./samples { Sample }
 
@@ -41,8 +41,6 @@ fn Dialog.take_steps(edit self, steps: [Step]) {
     })
   }
 }
-
-fn on_disk(file: File) -> List<u8> { io.read(helpers.paths().of_file(file)) }
 
 fn expect_review_is_saved(user: [u8], project: [u8], steps: [Step]) {
   var dialog = helpers.open(user, project)

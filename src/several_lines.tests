@@ -1,19 +1,12 @@
 // Values that go on over indented lines, from the keys to the saved file.
 import io
 import system { FakeDisk }
-import ./drawn { review_lines, rows_for }
+import ./drawn { review_lines, rows_for, saved, saved_list }
 import ./helpers { back_tab, down, escape, open, right, up }
 
 with Fs, Disk, FileInfo, FileControl = FakeDisk.new()
 
 const excludes = "[files]\nexclude =\n    build  # big\n\n    # old\n    dist\n"
-
-// The user file, once these keys have been pressed and the edits saved.
-fn saved(user: Str, keys: Str) -> Text {
-  var dialog = open(user)
-  expect dialog.press("{keys}sy").contains("Saved.")
-  io.read_text("user.ini")
-}
 
 test "a list has the items on its continuing lines" {
   var dialog = open(excludes)
@@ -71,9 +64,6 @@ test "someone else's change to a continuing line is a conflict" {
   expect screen.contains("Theirs build, dist2") and screen.contains("Mine build, dist, out")
   expect io.read_text("user.ini") == theirs
 }
-
-// The user file, once these keys have been pressed in the list's editor.
-fn saved_list(user: Str, keys: Str) -> Text { saved(user, "{back_tab}\r{keys}\r") }
 
 test "an item that's added at the end gets a line of its own" {
   var dialog = open(excludes)

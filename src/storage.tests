@@ -22,12 +22,12 @@ fn save_now(edit draft: Draft) {
   save(edit draft, approved, helpers.paths())
 }
 
-fn on_disk() -> (Text, Text) { (io.read_text("user.ini"), io.read_text("project.ini")) }
+fn both_files() -> (Text, Text) { (io.read_text("user.ini"), io.read_text("project.ini")) }
 
 test "each edit is saved in its own file" {
   var draft = both_edited()
   save_now(edit draft)
-  expect on_disk() == (new_user, new_project) and draft.edit_count() == 0
+  expect both_files() == (new_user, new_project) and draft.edit_count() == 0
 }
 
 test "if either file has changed, neither is saved until the next review" {
@@ -35,9 +35,9 @@ test "if either file has changed, neither is saved until the next review" {
   file = each(File.all)
   path = helpers.paths().of_file(file)
   io.append_lines(path, "# theirs\n")
-  before = on_disk()
+  before = both_files()
   expect save_now(edit draft) fails :changed_on_disk(_)
-  expect on_disk() == before
+  expect both_files() == before
 
   save_now(edit draft)
   expect io.read_text(path) == "{if file is :user { new_user } else { new_project }}# theirs\n"
@@ -53,14 +53,14 @@ test "a review isn't saved over other bytes, even if the draft has read them sin
     ..,
   })
 
-  expect on_disk() == ("{old_user}# theirs\n", old_project)
+  expect both_files() == ("{old_user}# theirs\n", old_project)
 }
 
 test "a full disk keeps the files and the edits" {
   var draft = both_edited()
   Fs.free_bytes = 0
   expect save_now(edit draft) fails :failed(io.Error { reason: :full, .. })
-  expect on_disk() == (old_user, old_project) and draft.edit_count() == 2
+  expect both_files() == (old_user, old_project) and draft.edit_count() == 2
 }
 
 test "whichever step of a save fails, another save finishes the job" {
@@ -71,7 +71,7 @@ test "whichever step of a save fails, another save finishes the job" {
     save_now(edit draft)
   }
 
-  expect on_disk() == (new_user, new_project) and draft.edit_count() == 0
+  expect both_files() == (new_user, new_project) and draft.edit_count() == 0
 }
 
 test "after a power cut each file is whole, and the user file is never ahead" {
@@ -79,7 +79,7 @@ test "after a power cut each file is whole, and the user file is never ahead" {
   Disk.power_loss_after = each(0..20)
   save_now(edit draft) catch _ {}
   Disk.restart(each(0..5))
-  found = on_disk()
+  found = both_files()
   expect found == (old_user, old_project)
     or found == (old_user, new_project)
     or found == (new_user, new_project)
@@ -99,7 +99,7 @@ test "on a sound disk, exactly one of two saves at once succeeds" {
   var has_saved = List<Bool>()
   simulate(only: [], () => { has_saved = save_at_once(drafts) })
   expect has_saved[0] != has_saved[1]
-  expect on_disk().0 == if has_saved[0] { copy new_user } else { "{old_user}word_wrap = true\n" }
+  expect both_files().0 == if has_saved[0] { copy new_user } else { "{old_user}word_wrap = true\n" }
 }
 
 test "of two dialogs that save one file at once, only one succeeds" {

@@ -1,14 +1,10 @@
 import ./description
-import ./draft { Draft }
 import ./helpers
 import ./reference
 import ./samples { Sample }
 
 fn unknown_in(user: [u8], project: [u8] = "") -> List<Unknown> {
-  var draft = Draft.new(description.parse(helpers.example))
-  draft.load(:user, copy user)
-  draft.load(:project, copy project)
-  draft.unknown_settings()
+  helpers.example_draft(user, project).unknown_settings()
 }
 
 fn listed(user: [u8], project: [u8] = "") -> List<Text> {
