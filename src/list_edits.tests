@@ -79,7 +79,12 @@ fn ListEditor.enter(edit self, word: Word) {
   @finish_typing()
 }
 
-type Step = add(Word) | change(at: u8, Word) | delete(at: u8) | reopen
+// The key that moves an item is pressed this many times.
+type Presses = Int where 1 <= it <= 4
+data Move { at: u8, is_up: Bool, presses: Presses }
+
+type Step = add(Word) | change(at: u8, Word) | delete(at: u8) | move(Move) | reopen
+type StepInPlace = Step where it is not :move(_)
 
 // Takes the step in the dialog, and in the model's items.
 fn App.take_step(edit self, step: Step, model: Model, edit items: Items) {
@@ -92,7 +97,7 @@ fn App.take_step(edit self, step: Step, model: Model, edit items: Items) {
 
       items.push((word, none))
     }
-    :change(_, _) | :delete(_) if items.is_empty() => {}
+    :change(_, _) | :delete(_) | :move(_) if items.is_empty() => {}
     :change(at, word) => {
       index = at % items.size
       @edit_list((edit editor) => {
@@ -112,6 +117,18 @@ fn App.take_step(edit self, step: Step, model: Model, edit items: Items) {
 
       _ = items.remove(index)
     }
+    :move(move) => {
+      var index = move.at % items.size
+      offset = if move.is_up { -1 } else { 1 }
+      @edit_list((edit editor) => editor.selected = index)
+      for _ in 0..move.presses {
+        @edit_list((edit editor) => editor.move_item(offset))
+        if 0 <= index + offset < items.size {
+          items.swap(index, index + offset)
+          index += offset
+        }
+      }
+    }
     :reopen => {
       @reopen()
 
@@ -121,18 +138,25 @@ fn App.take_step(edit self, step: Step, model: Model, edit items: Items) {
   }
 }
 
+// Returns the model's items, once the list has been accepted.
+fn App.take_steps(edit self, steps: [Step], model: Model) -> Items {
+  var items = model.items()
+  for step in steps + [Step.reopen] { @take_step(step, model, edit items) }
+  items
+}
+
 test "adding, changing and deleting items touches only their own lines" (
   model: Model,
-  steps: List<Step>,
+  steps: List<StepInPlace>,
 ) {
-  var app = opened(model), items = model.items()
-  for step in steps + [Step.reopen] { app.take_step(step, model, edit items) }
+  var app = opened(model)
+  items = app.take_steps(steps, model)
   expect app.draft.patch(:user).bytes() == model.file(items).bytes
 }
 
 test "moving items that have no comments of their own keeps a list on its lines" (
   drawn: Model,
-  moves: List<(u8, Bool)>,
+  moves: List<Move>,
 ) {
   var model = copy drawn
   for edit line in model.lines {
@@ -140,41 +164,10 @@ test "moving items that have no comments of their own keeps a list on its lines"
   }
 
   var app = opened(model)
-  for (at, is_up) in moves {
-    app.edit_list((edit editor) => {
-      editor.selected = at % editor.items.size
-      editor.move_item(if is_up { -1 } else { 1 })
-    })
-  }
-
-  app.reopen()
+  _ = app.take_steps(moves.map(move => Step.move(move)), model)
   (before, after) = (model.file(model.items()), app.draft.patch(:user).bytes())
   expect value_of(after, app.selected().setting) == app.target_value()
   expect lines_of(after).map(line => line.comment) == lines_of(before).map(line => line.comment)
-}
-
-type Action = move(at: u8, is_up: Bool) | other(Step)
-
-// Returns the model's items, once the list has been accepted.
-fn App.take_actions(edit self, actions: [Action], model: Model) -> Items {
-  var items = model.items()
-  for action in actions + [Action.other(:reopen)] {
-    match action {
-      :other(step) => @take_step(step, model, edit items)
-      :move(_, _) if items.is_empty() => {}
-      :move(at, is_up) => {
-        (index, offset) = (at % items.size, if is_up { -1 } else { 1 })
-        @edit_list((edit editor) => {
-          editor.selected = index
-          editor.move_item(offset)
-        })
-
-        if 0 <= index + offset < items.size { items.swap(index, index + offset) }
-      }
-    }
-  }
-
-  items
 }
 
 // The comment that belongs to an item from this line, with the space before it.
@@ -200,10 +193,10 @@ fn has_to_itself(line: reference.Line, comment: Str) -> Bool {
 
 test "after any edits, an item has its own comment and its line to itself, and no other's" (
   model: Model,
-  actions: List<Action>,
+  steps: List<Step>,
 ) {
   var app = opened(model)
-  items = app.take_actions(actions, model)
+  items = app.take_steps(steps, model)
   after = app.draft.patch(:user).bytes()
   expect value_of(after, app.selected().setting) == :list(items.map(item => copy item.0.name))
   expect comments_of(after).sorted() == comments_of(model.file(model.items())).sorted()
@@ -219,11 +212,11 @@ test "after any edits, an item has its own comment and its line to itself, and n
 
 test "an item has its own comment after I keep my edits over someone else's, too" (
   model: Model,
-  actions: List<Action>,
+  steps: List<Step>,
   adds_first: Bool,
 ) {
   var app = opened(model)
-  items = app.take_actions(actions, model)
+  items = app.take_steps(steps, model)
   if app.draft.edit_count() == 0 { return }
   before = model.file(model.items())
   theirs = if adds_first {
@@ -246,12 +239,12 @@ test "an item has its own comment after I keep my edits over someone else's, too
 
 test "moving items that have a line each leaves every other line where it is" (
   drawn: Model,
-  moves: List<(u8, Bool)>,
+  moves: List<Move>,
 ) {
   var model = copy drawn
   for edit line in model.lines { line.others = [] }
   var app = opened(model)
-  _ = app.take_actions(moves.map(((at, is_up)) => Action.move(at, is_up)), model)
+  _ = app.take_steps(moves.map(move => Step.move(move)), model)
   (before, after) = (lines_of(model.file(model.items())), lines_of(app.draft.patch(:user).bytes()))
   expect after.size == before.size
   for index, line in before {

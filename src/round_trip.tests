@@ -10,8 +10,27 @@ import ./values { Kind, Value }
 // A value for whichever kind of setting it's given to.
 data Seed { number: Int, items: List<Item> }
 
+// The example's settings.
+table Key        | text: Str {
+  tab_width      | "editor.tab_width"
+  word_wrap      | "editor.word_wrap"
+  keymap         | "editor.keymap"
+  format_on_save | "editor.format_on_save"
+  theme          | "theme"
+  font_size      | "font.size"
+  line_height    | "font.line_height"
+  exclude        | "files.exclude"
+  autosave_ms    | "files.autosave_ms"
+}
+
+test "the steps can edit each of the example's settings" {
+  expect example_draft("").fields.map(each => each.setting.key) == Key.all.map(key => copy key.text)
+}
+
 type Action = set(Seed) | reset
-data Step { file: File, index: u8, action: Action }
+data Step { file: File = :user, key: Key, action: Action }
+
+const set_something = Action.set(Seed { number: 2, items: [] })
 
 fn Seed.value(self, kind: Kind) -> Value {
   match kind {
@@ -129,7 +148,7 @@ fn expect_saved_as_asked(before: [u8], after: [u8], asked: Map<Text, Value?>, se
 fn expect_round_trip(user: [u8], project: [u8], steps: [Step]) {
   var draft = example_draft(user, project), asked = File.all.map(_ => Map<Text, Value?>())
   for step in steps {
-    edit target = draft.fields[step.index % draft.fields.size]
+    edit target = draft.fields[Int(step.key)]
     value: Value? = if step.action is :set(seed) { seed.value(target.setting.kind) } else { none }
     if value is some(wanted) { target.set(step.file, wanted) } else { target.reset(step.file) }
     asked[Int(step.file)][target.setting.key] = value
@@ -158,8 +177,8 @@ test "a saved file has each edit, and means what it did otherwise" (
 
 test "a line with a byte order mark means the same when a reset makes it the first" {
   user = concat(["editor.tab_width = 8\n", byte_order_mark, "theme = dark\n"])
-  resets = [0, each(0, 4)].map(index => Step { file: :user, index: u8(index), action: :reset })
-  expect example_draft(user, "").fields[4].user.value() == :choice("dark")
+  resets = [Key.tab_width, each(:tab_width, :theme)].map(key => Step { key, action: :reset })
+  expect example_draft(user).fields[Int(Key.theme)].user.value() == :choice("dark")
   expect_round_trip(user, "", resets)
 }
 
@@ -169,15 +188,17 @@ test "however its lines are indented, a save changes how no other line is read" 
     user.add(each("", " ", "\t ") + each("[editor]", "keymap = vim", "stray") + "\n")
   }
 
-  // These set the tab width, the keymap and the theme, or reset the keymap and set the tab width.
-  set = Action.set(Seed { number: 2, items: [] })
-  for actions in [[(0, set), (2, set), (4, set)], [(2, :reset), (0, set), (0, set)]] {
-    expect_round_trip(user, "", actions[..].map(((index, action)) => Step {
-      file: :user,
-      index: u8(index),
-      action,
-    }))
-  }
+  expect_round_trip(user, "", [
+    Step { key: :tab_width, action: set_something },
+    Step { key: :keymap, action: set_something },
+    Step { key: :theme, action: set_something },
+  ])
+
+  expect_round_trip(user, "", [
+    Step { key: :keymap, action: :reset },
+    Step { key: :tab_width, action: set_something },
+    Step { key: :tab_width, action: set_something },
+  ])
 }
 
 test "however they're indented, removing emptied headers changes how no other line is read" {
@@ -186,21 +207,19 @@ test "however they're indented, removing emptied headers changes how no other li
     + "{outer}[font]\n{inner}size = 14\n\n{each("", inner)}[files]\n{inner}exclude = a\n"
     + "{each("", " ", "  ")}[editor]\nword_wrap = on\n"
 
-  // Each resets the font size, and does something to the theme and to the excluded files.
-  set = Action.set(Seed { number: 2, items: [] })
-  for theme in [set, :reset] {
-    for excluded in [set, :reset] {
+  for theme in [set_something, :reset] {
+    for excluded in [set_something, :reset] {
       expect_round_trip(user, "", [
-        Step { file: :user, index: 5, action: :reset },
-        Step { file: :user, index: 4, action: theme },
-        Step { file: :user, index: 7, action: excluded },
+        Step { key: :font_size, action: :reset },
+        Step { key: :theme, action: theme },
+        Step { key: :exclude, action: excluded },
       ])
     }
   }
 }
 
 fn set_excluded(items: [Item]) -> Step {
-  Step { file: :user, index: 7, action: :set(Seed { number: 0, items }) }
+  Step { key: :exclude, action: :set(Seed { number: 0, items }) }
 }
 
 test "a quoted item reads back after a form feed" {
