@@ -14,14 +14,6 @@ import extra/tui
 
 const example: [u8] = embed "../example/description.json"
 
-// Plays the program's output on `screen`, which is a terminal emulator, until that shows `text`.
-fn wait_for(terminal: net.Conn, edit screen: tui.Pane, text: Str) {
-  while not screen.frame(0).text().contains(text) {
-    output = tasks.limit_waits(10s, () => terminal.next()) catch _ { none }
-    _ = screen.push(output else panic("it didn't show {text}, but {screen.frame(0).text()}"))
-  }
-}
-
 fn large_file(tab_width: Int) -> List<u8> {
   var bytes: List<u8> = ['#', 0xff, '\r', '\n']
   for n in 0..125_000 {
@@ -34,8 +26,11 @@ fn large_file(tab_width: Int) -> List<u8> {
 
 fn mode_of(path: Path) -> Int? { file_details.metadata(path, follow: true)?.mode }
 
-// Starts the program on a terminal of its own.
-fn start() -> exec.Child {
+// The running program. `screen` is a terminal emulator.
+type Dialog { child: exec.Child, screen: tui.Pane }
+
+// Starts the program on a terminal of its own, and waits until it shows `text`.
+fn start(text: Str) -> Dialog {
   program = settings.program("PROGRAM") else panic("PROGRAM isn't set")
   options = exec.Start {
     input: :terminal,
@@ -48,15 +43,34 @@ fn start() -> exec.Child {
 
   :started(child) = exec.start("{program} description.json user.ini project.ini", options)
     else panic("it didn't start")
-  child
+  var dialog = Dialog { child, screen: tui.Pane.new(80, 24, 0) }
+  dialog.wait_for(text)
+  dialog
 }
 
-fn quit(child: exec.Child, terminal: net.Conn) {
-  terminal.add("q".bytes)
+fn Dialog.terminal(self) -> net.ConnId {
+  Exec.stream(@child, :input) else panic("it has no terminal")
+}
+
+// Plays the program's output on the screen, until that shows `text`.
+fn Dialog.wait_for(edit self, text: Str) {
+  while not @screen.frame(0).text().contains(text) {
+    output = tasks.limit_waits(10s, () => @terminal().next()) catch _ { none }
+    _ = @screen.push(output else panic("it didn't show {text}, but {@screen.frame(0).text()}"))
+  }
+}
+
+fn Dialog.press(edit self, keys: Str, answer: Str) {
+  @terminal().add(keys.bytes)
+  @wait_for(answer)
+}
+
+fn Dialog.quit(self) {
+  @terminal().add("q".bytes)
 
   // Read to the end, since it can't end while the terminal's buffer is full.
-  while tasks.limit_waits(10s, () => terminal.next()) is not none {}
-  if not exec.wait_for_end(child) is :exited(0) { panic("it didn't end cleanly") }
+  while tasks.limit_waits(10s, () => @terminal().next()) is not none {}
+  if not exec.wait_for_end(@child) is :exited(0) { panic("it didn't end cleanly") }
 }
 
 fn main() {
@@ -72,21 +86,14 @@ fn edit_large_file() {
   io.save("dotfile.ini", large_file(8))
   file_details.chmod("dotfile.ini", 0o640)
   file_details.make_symlink("dotfile.ini", "user.ini")
-  child = start()
-  terminal = Exec.stream(child, :input) else panic("it has no terminal")
-  var screen = tui.Pane.new(80, 24, 0)
-  wait_for(terminal, edit screen, "Tab width")
+  var dialog = start("Tab width")
   io.save("dotfile.ini", large_file(3))
-  terminal.add("\r12\rs".bytes)
-  wait_for(terminal, edit screen, "Theirs  3")
-  terminal.add("k".bytes)
-  wait_for(terminal, edit screen, "replace 500003     - tab_width  =  3  ; mine")
-  wait_for(terminal, edit screen, "500003 + tab_width  =  12  ; mine")
-  terminal.add("y".bytes)
-  wait_for(terminal, edit screen, "Saved.")
-  terminal.add("f\r2\rsy".bytes)
-  wait_for(terminal, edit screen, "line 2│")
-  quit(child, terminal)
+  dialog.press("\r12\rs", "Theirs  3")
+  dialog.press("k", "replace 500003     - tab_width  =  3  ; mine")
+  dialog.wait_for("500003 + tab_width  =  12  ; mine")
+  dialog.press("y", "Saved.")
+  dialog.press("f\r2\rsy", "line 2│")
+  dialog.quit()
   if io.read("dotfile.ini") != large_file(12) { panic("it saved the wrong bytes") }
 
   // A new file has the usual permissions, and an old one keeps its own.
@@ -97,53 +104,39 @@ fn edit_large_file() {
 fn edit_long_list() {
   folders = List.filled_by(100_000, n => "    dir{n}  # why\n").join("")
   io.save("user.ini", "[files]\nexclude =\n    first\n{folders}")
-  child = start()
-  terminal = Exec.stream(child, :input) else panic("it has no terminal")
-  var screen = tui.Pane.new(80, 24, 0)
-  wait_for(terminal, edit screen, "Tab width")
-  terminal.add("\x1b[Z\rdaout\r\rsy".bytes)
-  wait_for(terminal, edit screen, "Saved.")
+  var dialog = start("Tab width")
+  dialog.press("\x1b[Z\rdaout\r\rsy", "Saved.")
   if io.read_text("user.ini") != "[files]\nexclude =\n{folders}    out\n" {
     panic("it saved the wrong list")
   }
 
   // This mends a stray comma, and moves an item past one that has its own comment.
   io.save("user.ini", "[files]\nexclude =\n    first,, last  # both\n{folders}")
-  terminal.add("s".bytes)
-  wait_for(terminal, edit screen, "nothing to save")
-  terminal.add("\r\x1b[B]\rsy".bytes)
-  wait_for(terminal, edit screen, "Saved.")
+  dialog.press("s", "nothing to save")
+  dialog.press("\r\x1b[B]\rsy", "Saved.")
   moved = folders.replace("dir0  # why\n", "dir0  # why\n    last\n")
   if io.read_text("user.ini") != "[files]\nexclude =\n    first  # both\n{moved}" {
     panic("it mended the list wrongly")
   }
 
-  quit(child, terminal)
+  dialog.quit()
 }
 
 fn empty_many_headers() {
   io.save("user.ini", "\n[font]\nsize = 14\n".repeat(170_000))
-  child = start()
-  terminal = Exec.stream(child, :input) else panic("it has no terminal")
-  var screen = tui.Pane.new(80, 24, 0)
-  wait_for(terminal, edit screen, "Tab width")
-  terminal.add("\t\x1b[Brs".bytes)
-  wait_for(terminal, edit screen, "remove   2     - [font]")
-  terminal.add("y".bytes)
-  wait_for(terminal, edit screen, "Saved.")
+  var dialog = start("Tab width")
+  dialog.press("\t\x1b[Brs", "remove   2     - [font]")
+  dialog.press("y", "Saved.")
   if not io.read("user.ini").is_empty() { panic("it left some lines behind") }
 
-  quit(child, terminal)
+  dialog.quit()
 }
 
 fn refuse_pipe() {
   io.remove("user.ini")
   file_details.make_pipe("user.ini", 0o644)
-  child = start()
-  terminal = Exec.stream(child, :input) else panic("it has no terminal")
-  var screen = tui.Pane.new(80, 24, 0)
-  wait_for(terminal, edit screen, "named pipe")
-  if not exec.wait_for_end(child) is :exited(1) { panic("it didn't refuse the pipe") }
+  dialog = start("named pipe")
+  if not exec.wait_for_end(dialog.child) is :exited(1) { panic("it didn't refuse the pipe") }
 }
 
 fn large_description() -> Text {
@@ -177,22 +170,18 @@ fn search_many_settings() {
   io.remove("project.ini")
   io.save("description.json", large_description())
   io.save("user.ini", List.filled_by(500_000, n => "plugin.x{n} = value {n}\n").join(""))
-  child = start()
-  terminal = Exec.stream(child, :input) else panic("it has no terminal")
-  var screen = tui.Pane.new(80, 24, 0)
-  wait_for(terminal, edit screen, "Pages")
+  var dialog = start("Pages")
 
   // The best of three rounds counts, since the machine may be busy with something else.
   var times = List.filled(search_steps.size, 10s)
   for _ in 0..3 {
     for index, (key, answer) in search_steps {
       pressed = Clock.monotonic()
-      terminal.add(key.bytes)
-      wait_for(terminal, edit screen, answer)
+      dialog.press(key, answer)
       times[index] = min(times[index], Clock.monotonic() - pressed)
     }
   }
 
   if times.any(time => time > 1s) { panic("a key took over a second: {times}") }
-  quit(child, terminal)
+  dialog.quit()
 }
