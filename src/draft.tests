@@ -137,25 +137,3 @@ test "other lines and all comments are saved, in order" (sample: Sample, steps: 
     at += offset + part.size
   }
 }
-
-// The bytes that the dialog holds for a file's keys.
-fn key_bytes(file: [u8]) -> Int {
-  helpers.example_draft("", file).document(:project).lines.sum(line => line.key()?.size else 0)
-}
-
-test "a long header isn't copied into every line below it" {
-  file = "[{"s".repeat(4000)}]\n" + "a=\n".repeat(1000)
-  expect key_bytes(file) <= 10 * file.size
-}
-
-test "a long name isn't copied into every line that continues it" {
-  file = "{"s".repeat(4000)} =\n" + " a\n".repeat(1000)
-  expect key_bytes(file) <= 10 * file.size
-}
-
-test "under any header, the keys' size is in proportion to the file's" {
-  name = each("s", "é", "s.", " s").repeat(each(1, 10, 100, 1000))
-  header = each("[{name}]", "[{name}", "[]{name}", "[s]{name}")
-  file = "{header}\n" + "a=\n".repeat(500)
-  expect key_bytes(file) <= 10 * file.size
-}

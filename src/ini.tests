@@ -1,3 +1,9 @@
+import io
+import system { FakeDisk }
+import ./helpers { back_tab, right }
+
+with Fs, Disk, FileInfo, FileControl = FakeDisk.new()
+
 fn entries_of(source: [u8]) -> Text {
   parse(source)
     .entries()
@@ -13,6 +19,16 @@ test "a key begins with its section" {
 
 test "a name ends at the first equals sign or colon" {
   expect entries_of("a: 1\nb = c:d\ne:f=g\n[h:i]\nj :") == "1:a=<1> 2:b=<c:d> 3:e=<f=g> 5:h:i.j=<>"
+}
+
+test "a setting with a colon is read, and an edit replaces its line" {
+  var dialog = helpers.open("[editor]\ntab_width: 8\n[files]\nexclude = a:b\n")
+  expect dialog.press(back_tab).contains("Excluded files a:b user")
+  expect dialog.press("\t").contains("Tab width 8 user")
+  screen = dialog.press("{right}s")
+  expect screen.contains("replace 2 - tab_width: 8") and screen.contains("with 2 + tab_width: 9")
+  _ = dialog.press("y")
+  expect io.read_text("user.ini") == "[editor]\ntab_width: 9\n[files]\nexclude = a:b\n"
 }
 
 test "the last line for a key counts" {
@@ -80,4 +96,26 @@ test "any bytes can be read" (source: List<u8>) {
   document = parse(source)
   _ = document.entries()
   expect document.byte_order_mark + document.lines.flat_map(line => line.bytes) == source
+}
+
+// The bytes that the dialog holds for a file's keys.
+fn key_bytes(file: [u8]) -> Int {
+  helpers.example_draft("", file).document(:project).lines.sum(line => line.key()?.size else 0)
+}
+
+test "a long header isn't copied into every line below it" {
+  file = "[{"s".repeat(4000)}]\n" + "a=\n".repeat(1000)
+  expect key_bytes(file) <= 10 * file.size
+}
+
+test "a long name isn't copied into every line that continues it" {
+  file = "{"s".repeat(4000)} =\n" + " a\n".repeat(1000)
+  expect key_bytes(file) <= 10 * file.size
+}
+
+test "under any header, the keys' size is in proportion to the file's" {
+  name = each("s", "é", "s.", " s").repeat(each(1, 10, 100, 1000))
+  header = each("[{name}]", "[{name}", "[]{name}", "[s]{name}")
+  file = "{header}\n" + "a=\n".repeat(500)
+  expect key_bytes(file) <= 10 * file.size
 }

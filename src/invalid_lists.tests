@@ -1,8 +1,33 @@
-// Opens the editor on generated lists, valid or not, and checks that no item is lost.
+// Opens the editor on lists with stray commas and other flaws, and checks that no item is lost.
+import system { FakeDisk }
 import ./app { App }
+import ./drawn { saved_list }
 import ./field { File }
-import ./helpers { example_app }
+import ./helpers { back_tab, escape, example_app, open }
 import ./reference { comments_of, value_of }
+
+with Fs, Disk, FileInfo, FileControl = FakeDisk.new()
+
+test "a list with stray commas opens on its items, and finishing it mends it" {
+  user = "[files]\nexclude = a,, b\n  c  # why\n"
+  var dialog = open(user)
+  expect dialog.press("{back_tab}\r").contains("Excluded files .git default invalid")
+  expect dialog.app.mode is :editing(:list(editor)) and editor.items == ["a", "b", "c"]
+  expect not dialog.press(escape).contains("unsaved")
+  expect saved_list(user, "") == "[files]\nexclude = a, b\n  c  # why\n"
+  expect saved_list(user, "ax\r") == "[files]\nexclude = a, b\n  c  # why\n  x\n"
+}
+
+test "a list that's invalid in another way has to be corrected or reset" {
+  var dialog = open("[files]\nexclude = \"a, b\n  c\n")
+  screen = dialog.press("{back_tab}{each("\r", " ")}")
+  expect dialog.app.mode is :browsing and not screen.contains("unsaved")
+  expect dialog.app.notice is some(:warning(text))
+    and ["line 2", "correct it", "reset it"].all(part => text.contains(part))
+    and screen.contains(text)
+  _ = dialog.press("r\r")
+  expect dialog.app.mode is :editing(:list(editor)) and editor.items == [".git"]
+}
 
 // What stands between two commas. `item` is empty if it gives none.
 table Piece | text: Str    | item: Str {

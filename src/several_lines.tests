@@ -2,7 +2,7 @@
 import io
 import system { FakeDisk }
 import ./drawn { review_lines, rows_for, saved, saved_list }
-import ./helpers { back_tab, down, escape, open, right, up }
+import ./helpers { back_tab, down, open, right, up }
 
 with Fs, Disk, FileInfo, FileControl = FakeDisk.new()
 
@@ -150,25 +150,4 @@ test "an item's comment goes with it after a reset, or when I keep my list over 
   io.save("user.ini", "{user}  out\n")
   expect dialog.press("sky").contains("Saved.")
   expect io.read_text("user.ini") == "files.exclude = .env # secret\n  builds  # big\n"
-}
-
-test "a list with stray commas opens on its items, and finishing it mends it" {
-  user = "[files]\nexclude = a,, b\n  c  # why\n"
-  var dialog = open(user)
-  expect dialog.press("{back_tab}\r").contains("Excluded files .git default invalid")
-  expect dialog.app.mode is :editing(:list(editor)) and editor.items == ["a", "b", "c"]
-  expect not dialog.press(escape).contains("unsaved")
-  expect saved_list(user, "") == "[files]\nexclude = a, b\n  c  # why\n"
-  expect saved_list(user, "ax\r") == "[files]\nexclude = a, b\n  c  # why\n  x\n"
-}
-
-test "a list that's invalid in another way has to be corrected or reset" {
-  var dialog = open("[files]\nexclude = \"a, b\n  c\n")
-  screen = dialog.press("{back_tab}{each("\r", " ")}")
-  expect dialog.app.mode is :browsing and not screen.contains("unsaved")
-  expect dialog.app.notice is some(:warning(text))
-    and ["line 2", "correct it", "reset it"].all(part => text.contains(part))
-    and screen.contains(text)
-  _ = dialog.press("r\r")
-  expect dialog.app.mode is :editing(:list(editor)) and editor.items == [".git"]
 }
