@@ -1,5 +1,5 @@
 import system { FakeDisk }
-import ./helpers { back_tab, down, escape, open, up }
+import ./helpers { back_tab, down, escape, open, right, up }
 
 with Fs, Disk, FileInfo, FileControl = FakeDisk.new()
 
@@ -26,6 +26,14 @@ test "a number is refused until it's valid" {
 test "Enter alone pins the inherited number" {
   var dialog = open()
   expect dialog.press("f\r\r").contains("Tab width 4 project edited")
+}
+
+test "typing the number that the file has is no edit, however that spells it" {
+  var dialog = open("[font]\nsize = 1e1  # ten\n")
+  expect dialog.press("\t{down}").contains("Font size 10 user")
+  expect not dialog.press("\r10\r").contains("unsaved")
+  expect dialog.press("{right}sy").contains("Saved.")
+  expect helpers.on_disk(:user) == "[font]\nsize = 11  # ten\n"
 }
 
 test "a list's items are added, changed, moved and deleted" {

@@ -3,7 +3,7 @@ import system { FakeDisk }
 import ./app { App }
 import ./drawn { saved_list }
 import ./field { File }
-import ./helpers { back_tab, escape, example_app, open }
+import ./helpers { back_tab, escape, example_app, on_disk, open }
 import ./reference { comments_of, value_of }
 
 with Fs, Disk, FileInfo, FileControl = FakeDisk.new()
@@ -16,6 +16,28 @@ test "a list with stray commas opens on its items, and finishing it mends it" {
   expect not dialog.press(escape).contains("unsaved")
   expect saved_list(user, "") == "[files]\nexclude = a, b\n  c  # why\n"
   expect saved_list(user, "ax\r") == "[files]\nexclude = a, b\n  c  # why\n  x\n"
+}
+
+test "a comma at the start of a line is a stray one, even with no item after it" {
+  expect saved_list("[files]\nexclude = a\n  , b\n  , c # why\n", "")
+    == "[files]\nexclude = a\n  b\n  c # why\n"
+  expect saved_list("[files]\nexclude = ,\n", "") == "[files]\nexclude =\n"
+}
+
+test "mending the project's list hides my edit to the user's" {
+  var dialog = open("[files]\nexclude = mine\n", "[files]\nexclude = p,, q # ours\n")
+  _ = dialog.press("{back_tab}\r")
+  expect dialog.app.mode is :editing(:list(editor)) and editor.items == ["mine"]
+  screen = dialog.press("ax\r\r")
+  expect screen.contains("Excluded files mine, x user") and not screen.contains("hidden")
+
+  _ = dialog.press("f\r")
+  expect dialog.app.mode is :editing(:list(editor)) and editor.items == ["p", "q"]
+  _ = dialog.press("\rsy")
+  expect dialog.app.notice
+    == :warning("Saved, but 1 edit is hidden by the project file: files.exclude.")
+  expect on_disk(:user) == "[files]\nexclude = mine, x\n"
+  expect on_disk(:project) == "[files]\nexclude = p, q # ours\n"
 }
 
 test "a list that's invalid in another way has to be corrected or reset" {

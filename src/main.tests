@@ -63,6 +63,13 @@ test "q is a success, and Ctrl-C isn't" with scenarios {
   })
 }
 
+test "a missing file name is a wrong command line" with scenarios {
+  on_machine(() => {
+    outcome = run_command("description.json user.ini")
+    expect outcome.exit_code == 2 and outcome.stderr.contains("too few arguments")
+  })
+}
+
 test "it says why it can't start" with scenarios {
   on_machine(() => {
     write_file("folder/empty.json", `{}`)
@@ -230,6 +237,22 @@ test "Alt with a key is no command in a search, or after it" with scenarios {
     browsing = screen_after(dialog, alt("r") + alt("q"))
     expect browsing.contains("Pages") and not browsing.contains("unsaved")
     press(dialog, "f", "(•) project")
+  })
+}
+
+test "Alt with a key edits a search and a number as in a shell" with scenarios {
+  on_machine(() => {
+    write_file("user.ini", example_user)
+    write_file("project.ini", example_project)
+    dialog = start_dialog()
+    searching = screen_after(dialog, "/font size{alt("b")}{alt("d")}")
+    expect searching.contains("enter go to the results")
+    expect searching.lines().any(line => line.trim() == "Search: font")
+
+    // The next character shows that the space is still there.
+    expect screen_after(dialog, "x").contains("Search: font x")
+    edited = screen_after(dialog, "\x7f\r\r12{alt("\x7f")}7\r").words().list().join(" ")
+    expect edited.contains("Font size 7 user") and edited.contains("1 unsaved edit ")
   })
 }
 

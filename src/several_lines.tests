@@ -120,6 +120,16 @@ test "a comment moves with its item, and one on a line of its own stays" {
     == "[files]\nexclude = .env # secret\n  # keep\n  build  # big\n"
 }
 
+test "a line keeps its indent and its break when its item moves" {
+  expect saved_list("[files]\r\nexclude =\r\n  a # one\r\n\tb  # two", "]")
+    == "[files]\r\nexclude =\r\n  b  # two\r\n\ta # one"
+}
+
+test "a deleted item's comment stays where it was when others move past it" {
+  expect saved_list("[files]\nexclude =\n a # 1\n b # 2\n c # 3\n", "{down}d[")
+    == "[files]\nexclude =\n c # 3\n # 2\n a # 1\n"
+}
+
 const shared_line = "[files]\nexclude = a, b  # both\n  c  # why\n"
 
 test "an item with a comment splits the line that it lands in, and no other" {

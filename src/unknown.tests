@@ -62,6 +62,10 @@ test "they're the keys that a second reader finds and the description lacks" (sa
   expect listed(file) == expected
 }
 
+test "an empty section isn't the same as none" {
+  expect suggestion(".size", ["font.size", "size"]) == "font.size"
+}
+
 test "a suggestion has the same last part, whatever its case, dashes and underscores" {
   described: List<Str> = ["a.tab_width", "b.Tab-Width", "tabwidth", "b.size"]
   expect suggestion("x.TAB__WIDTH-", described) == "a.tab_width"
