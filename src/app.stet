@@ -4,6 +4,7 @@ import ./draft { Conflict, Draft }
 import ./field { Field, File }
 import ./list_editor { ListEditor }
 import ./list_history { History }
+import ./patch { NewValue }
 import ./results { Filter, Results }
 import ./review { Review }
 import ./unknown { Unknown }
@@ -152,11 +153,10 @@ spec fn edits_only_selected(before: App, after: App) -> Bool {
     }
 }
 
-pub fn App.set(edit self, value: Value) {
+pub fn App.set(edit self, new: NewValue) {
   claim edits_only_selected(old self, self)
 
-  history = if @mode is :editing(:list(editor)) { copy editor.history } else { History {} }
-  @selected().set(@target, value, history)
+  @selected().set(@target, new)
 }
 
 // Returns whether a described setting is selected, and says why not if it's an unknown one.
@@ -173,7 +173,7 @@ pub fn App.step(edit self, direction: Direction) {
 
   if not @check_editable() { return }
   next = @selected().setting.kind.step(@target_value(), direction)
-  if next != @target_value() { @set(next) }
+  if next != @target_value() { @set(:single(next)) }
 }
 
 // Flips a toggle, and opens an editor for anything else.
@@ -208,8 +208,8 @@ fn App.open_list(edit self, take shown: List<Text>) {
   }
 
   history = match slot.pending {
-    some(:set(_, so_far)) => copy so_far
-    some(:reset) | none => History { original: items }
+    some(:set(:list(_, so_far))) => copy so_far
+    else => History { original: items }
   }
 
   @mode = :editing(:list(ListEditor { items, history }))

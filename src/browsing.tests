@@ -42,7 +42,7 @@ fn is_in(view: View, field: Field) -> Bool {
   given = File.all.filter(file => not texts_of(on_disk(file), field.setting.key).is_empty())
   invalid = given.filter(file => value_of(on_disk(file), field.setting) is none)
   project_wins = match field.project.pending {
-    some(wanted) => wanted is :set(_, _)
+    some(wanted) => wanted is :set(_)
     none => given.has(:project) and not invalid.has(:project)
   }
 

@@ -2,7 +2,6 @@
 import ./helpers
 import ./reference
 import ./samples { Break, Item }
-import ./values { Value }
 
 table Key | text: Str {
   top     | "a"
@@ -62,7 +61,7 @@ fn edited(user: Sample, project: Sample, steps: [Step]) -> Draft {
   for step in steps {
     edit target = draft.fields[Int(step.key)]
     match step.action {
-      :set(items) => target.set(step.file, Value.list(items.map(item => "{item}")))
+      :set(items) => target.set(step.file, helpers.new_value(:list(items.map(item => "{item}"))))
       :reset => target.reset(step.file)
       :undo => target.undo(step.file)
     }

@@ -5,9 +5,10 @@ import ./description { Setting }
 import ./display { escaped, muted, problem }
 import ./field { File }
 import ./list_editor { ListEditor }
-import ./values { Kind, Value }
+import ./patch { NewValue }
+import ./values { Kind }
 
-pub type Outcome = still_open | accepted(Value) | canceled
+pub type Outcome = still_open | accepted(NewValue) | canceled
 
 pub fn show(edit editor: Editor, setting: Setting, target: File) -> Outcome {
   var outcome = Outcome.still_open
@@ -31,7 +32,7 @@ fn choice(options: [Text], edit selected: Size) -> Outcome {
     ui.label(escaped(options[index]))
   })
 
-  if ui.is_pressed(:enter, help: "choose") { return :accepted(:choice(options[selected])) }
+  if ui.is_pressed(:enter, help: "choose") { return :accepted(:single(:choice(options[selected]))) }
   :still_open
 }
 
@@ -39,7 +40,11 @@ fn number(edit state: NumberEditor, kind: Kind) -> Outcome {
   var outcome = Outcome.still_open
   if ui.text_input("number", edit state.text, placeholder: state.current.spelling()) {
     value = if state.text.is_empty() { copy state.current } else { kind.parse(state.text) }
-    if value is some(valid) { outcome = :accepted(valid) } else { state.was_refused = true }
+    if value is some(valid) {
+      outcome = :accepted(:single(valid))
+    } else {
+      state.was_refused = true
+    }
   }
 
   if state.was_refused {
@@ -73,6 +78,6 @@ fn list(edit state: ListEditor) -> Outcome {
   if ui.is_pressed(:char('d'), help: "delete") { state.delete() }
   if ui.is_pressed(:char('['), help: "move up") { state.move_item(-1) }
   if ui.is_pressed(:char(']'), help: "move down") { state.move_item(1) }
-  if ui.is_pressed(:enter, help: "done") { return :accepted(:list(state.items)) }
+  if ui.is_pressed(:enter, help: "done") { return :accepted(:list(state.items, state.history)) }
   :still_open
 }

@@ -1,8 +1,7 @@
 // One setting across the three layers, with the edits to it that aren't saved yet.
 import ./description { Setting }
 import ./ini
-import ./list_history { History }
-import ./patch { Edit }
+import ./patch { Edit, NewValue }
 import ./values { Value }
 
 pub type Layer = default | user | project
@@ -55,14 +54,15 @@ pub fn Slot.has_conflict(self) -> Bool {
 
 // The value that the file will give once it's saved.
 pub fn Slot.value(self) -> Value? {
-  claim if @pending is some(:set(value, _)) { result == value }
+  claim if @pending is some(:set(new)) { result == new.value() }
   claim if @pending is some(:reset) { result is none }
   claim if @pending is none {
     if @saved is :valid(_, value) { result == value } else { result is none }
   }
 
   match (@pending, @saved) {
-    (some(:set(value, _)), _) | (none, :valid(_, value)) => value
+    (some(:set(new)), _) => new.value()
+    (none, :valid(_, value)) => value
     else => none
   }
 }
@@ -73,7 +73,7 @@ fn Slot.request(edit self, wanted: Edit) {
   if @pending is none { @seen = @saved }
 
   is_already_so = match wanted {
-    :set(value, _) => @saved is :valid(_, held) and held == value
+    :set(new) => @saved is :valid(_, held) and held == new.value()
     :reset => @saved is :absent
   }
 
@@ -155,8 +155,8 @@ pub fn Field.is_hidden_in(self, file: File) -> Bool {
 pub fn Field.has_hidden_edit(self) -> Bool {
   // With no warning, each value that was set is the one in effect, and comes from its own file.
   claim every file: File {
-    if not result and @slot(file).pending is some(:set(value, _)) {
-      @effective() == Resolved { value, source: file.layer }
+    if not result and @slot(file).pending is some(:set(new)) {
+      @effective() == Resolved { value: new.value(), source: file.layer }
     }
   }
 
@@ -183,12 +183,12 @@ spec fn inherits_conflict(before: Slot, after: Slot) -> Bool {
     and after.has_conflict() == (before.has_conflict() and after.pending is not none)
 }
 
-pub fn Field.set(edit self, file: File, value: Value, history: History = History {}) {
+pub fn Field.set(edit self, file: File, new: NewValue) {
   claim inherits_conflict((old self).slot(file), @slot(file))
-  claim @seen_from(file) == Resolved { value, source: file.layer }
+  claim @seen_from(file) == Resolved { value: new.value(), source: file.layer }
   claim differs_only_in(file, old self, self)
 
-  @edit_slot(file, (edit slot) => slot.request(:set(value, history)))
+  @edit_slot(file, (edit slot) => slot.request(:set(new)))
 }
 
 pub fn Field.reset(edit self, file: File) {
@@ -219,7 +219,7 @@ pub spec fn carries_edit_over(before: Slot, after: Slot) -> Bool {
   wanted = before.pending else return after.pending is none
   if after.pending is none {
     return match wanted {
-      :set(value, _) => after.saved is :valid(_, held) and held == value
+      :set(new) => after.saved is :valid(_, held) and held == new.value()
       :reset => after.saved is :absent
     }
   }

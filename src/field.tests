@@ -41,15 +41,15 @@ test "each reset reveals the layer below" {
 
 test "going back to what the file has leaves no edit" {
   var field = field_with("+02", none)
-  for file in File.all { field.set(file, number(5)) }
-  field.set(:user, number(2))
+  for file in File.all { field.set(file, :single(number(5))) }
+  field.set(:user, :single(number(2)))
   field.reset(:project)
   expect field.edit_count() == 0
 }
 
 test "an edit is hidden even by an equal value, until that's reset" {
   var field = field_with(none, "3")
-  field.set(:user, number(each(2, 3)))
+  field.set(:user, :single(number(each(2, 3))))
   expect field.has_hidden_edit()
   field.reset(:project)
   expect not field.has_hidden_edit()
@@ -57,14 +57,14 @@ test "an edit is hidden even by an equal value, until that's reset" {
 
 test "an edit is hidden by a later edit to the project" {
   var field = field_with(none, none)
-  field.set(:user, number(2))
-  field.set(:project, number(3))
+  field.set(:user, :single(number(2)))
+  field.set(:project, :single(number(3)))
   expect field.has_hidden_edit()
 }
 
 test "an edit lasts until the file has it" {
   var field = field_with("2", none)
-  field.set(:user, number(5))
+  field.set(:user, :single(number(5)))
   field.load(:user, entry("4"))
   expect field.shown() == "5 from user" and field.edit_count() == 1
   field.load(:user, entry("5"))
@@ -74,7 +74,7 @@ test "an edit lasts until the file has it" {
 test "an edit has a conflict once someone else changes, adds or removes its line" {
   (before, after) = each(("2", "3"), ("2", "+2"), ("2", "wide"), ("2", ""), ("", "3"))
   var field = field_with(if before.is_empty() { none } else { before }, none)
-  field.set(:user, number(5))
+  field.set(:user, :single(number(5)))
   expect not field.user.has_conflict()
   field.load(:user, entry(if after.is_empty() { none } else { after }))
   expect field.user.has_conflict() and not field.project.has_conflict()
@@ -91,10 +91,10 @@ test "a line that only moves is no conflict, but a new one above it is" {
 
 test "a conflict outlasts more edits and loads, until the edit is kept" {
   var field = field_with("2", none)
-  field.set(:user, number(5))
+  field.set(:user, :single(number(5)))
   field.load(:user, entry("3"))
   field.load(:user, entry("3"))
-  field.set(:user, number(6))
+  field.set(:user, :single(number(6)))
   field.reset(:user)
   expect field.user.has_conflict()
   field.keep_edit(:user)
@@ -105,7 +105,7 @@ test "a conflict outlasts more edits and loads, until the edit is kept" {
 
 test "a conflict ends if the file goes back, or agrees with the edit" {
   var field = field_with("2", none)
-  field.set(:user, number(5))
+  field.set(:user, :single(number(5)))
   field.load(:user, entry("3"))
   field.load(:user, entry(each("2", "5")))
   expect not field.user.has_conflict() and field.shown() == "5 from user"

@@ -6,7 +6,10 @@ import ./app { App }
 import ./description { Description, Page, Setting }
 import ./draft { Draft }
 import ./field { File }
+import ./list_history { History }
+import ./patch { NewValue }
 import ./storage { Paths }
+import ./values { Value }
 import ./view
 
 pub const example: [u8] = embed "../example/description.json"
@@ -52,6 +55,11 @@ fn loaded(described: Description, user: [u8], project: [u8]) -> App {
   app.draft.load(:user, copy user)
   app.draft.load(:project, copy project)
   app
+}
+
+// A list has no history, as if it had been typed afresh.
+pub fn new_value(value: Value) -> NewValue {
+  if value is :list(items) { :list(items, History {}) } else { :single(value) }
 }
 
 pub data Dialog { app: App, session: ui.Session }

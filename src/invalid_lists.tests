@@ -96,7 +96,7 @@ fn finish_editing(file: File, contents: [u8]) -> App {
   app.target = file
   app.open_page(2)
   app.activate()
-  if copy app.mode is :editing(:list(editor)) { app.set(:list(editor.items)) }
+  if copy app.mode is :editing(:list(editor)) { app.set(:list(editor.items, editor.history)) }
   app
 }
 

@@ -70,7 +70,7 @@ fn App.edit_list(edit self, change: fn(edit ListEditor)) {
 // Accepts the list, and opens its editor again.
 fn App.reopen(edit self) {
   :editing(:list(editor)) = copy @mode else panic("no list is open")
-  @set(:list(editor.items))
+  @set(:list(editor.items, editor.history))
   @activate()
 }
 

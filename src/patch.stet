@@ -8,8 +8,19 @@ import ./list_layout { Row }
 import ./placement { NewEntry, NewLine, section_after, section_of }
 import ./values { Value }
 
-// Only a list has a history.
-pub type Edit = set(Value, History) | reset
+pub type Edit = set(NewValue) | reset
+
+// A list comes with the history of its editing, which decides the lines that its items go on.
+pub type NewValue = single(SingleValue) | list(List<Text>, History)
+
+pub type SingleValue = Value where it is not :list(_)
+
+pub fn NewValue.value(self) -> Value {
+  match self {
+    :single(value) => value
+    :list(items, _) => :list(items)
+  }
+}
 
 // The edits to one file, by key.
 pub type Edits = Map<Text, Edit>
@@ -43,12 +54,12 @@ spec fn is_as_asked(change: Change, edits: Edits, lines: [Line], line_break: [u8
       key = line.key() else return change is :kept(_)
       match edits.get(key) {
         none => change is :kept(_)
-        some(:set(_, _)) if ini.is_set_below(lines, key, line.number) => change is :kept(_)
-        some(:set(:list(_), _)) if ini.is_continued(lines, key) => change is :kept(_)
+        some(:set(_)) if ini.is_set_below(lines, key, line.number) => change is :kept(_)
+        some(:set(:list(_, _))) if ini.is_continued(lines, key) => change is :kept(_)
           or (line.continues(key) and is_cleared(line, change))
           or is_list_line_rewritten(line, change)
-        some(:set(value, _)) if line.sets(key) => is_rewritten(line, value.spelling(), change)
-        some(:set(_, _) | :reset) => is_cleared(line, change)
+        some(:set(new)) if line.sets(key) => is_rewritten(line, new.value().spelling(), change)
+        some(:set(_) | :reset) => is_cleared(line, change)
       }
     }
     :added(line, bytes) => is_spelled_as_asked(line, edits)
@@ -75,9 +86,9 @@ spec fn is_cleared(line: Line, change: Change) -> Bool {
 }
 
 spec fn is_spelled_as_asked(line: NewLine, edits: Edits) -> Bool {
-  if line.role is :continuation(key) { return edits.get(key) is some(:set(:list(_), _)) }
+  if line.role is :continuation(key) { return edits.get(key) is some(:set(:list(_, _))) }
   :entry(key) = line.role else return line.is_spelled([])
-  edits.get(key) is some(:set(value, _)) and line.is_spelled(value.spelling())
+  edits.get(key) is some(:set(new)) and line.is_spelled(new.value().spelling())
 }
 
 spec fn added_for(changes: [Change], key: Str) -> Int {
@@ -87,7 +98,7 @@ spec fn added_for(changes: [Change], key: Str) -> Int {
 // A key gets one new line if it has a new value and no line yet, and otherwise none.
 spec fn adds_missing_keys(changes: [Change], edits: Edits, lines: [Line]) -> Bool {
   every key: Text {
-    is_missing = edits.get(key) is some(:set(_, _)) and every line in lines { not line.sets(key) }
+    is_missing = edits.get(key) is some(:set(_)) and every line in lines { not line.sets(key) }
     added_for(changes, key) == if is_missing { 1 } else { 0 }
   }
 }
@@ -201,17 +212,17 @@ fn change_settings(document: Document, edits: Edits) -> List<Change> {
 // The edits that have no line to replace.
 fn missing_entries(edits: Edits, entries: Map<Text, ini.Entry>) -> List<NewEntry> {
   claim every entry in result {
-    edits.get(entry.key) is some(:set(value, _)) and entry.value == value.spelling()
+    edits.get(entry.key) is some(:set(new)) and entry.value == new.value().spelling()
   }
 
   claim every key: Text {
     result.count(entry => entry.key == key)
-      == if edits.get(key) is some(:set(_, _)) and not entries.has(key) { 1 } else { 0 }
+      == if edits.get(key) is some(:set(_)) and not entries.has(key) { 1 } else { 0 }
   }
 
   edits.filter_map((key, wanted) => {
-    if wanted is :set(value, _) and not entries.has(key) {
-      NewEntry { key, value: value.spelling() }
+    if wanted is :set(new) and not entries.has(key) {
+      NewEntry { key, value: new.value().spelling() }
     } else {
       none
     }
@@ -225,13 +236,13 @@ fn list_rows(lines: [Line], edits: Edits, entries: Map<Text, ini.Entry>) -> Map<
     1 <= number <= lines.size and every new in row.below {
       new.role is :continuation(key)
         and lines[number - 1].key() == key
-        and edits.get(key) is some(:set(:list(_), _))
+        and edits.get(key) is some(:set(:list(_, _)))
     }
   }
 
   var rows = Map<Size, Row>()
   for key, wanted in edits {
-    :set(:list(items), history) = wanted else continue
+    :set(:list(items, history)) = wanted else continue
     entry = entries.get(key) else continue
     if not entry.is_continued { continue }
     own = lines[entry.line_number - 1..].filter(line => line.key() == key)
@@ -254,14 +265,14 @@ fn change_to(
   key = line.key() else return :kept(line)
   wanted = edits.get(key) else return :kept(line)
   match wanted {
-    :set(_, _) if line.number < entries[key].line_number => :kept(line)
-    :set(:list(_), _) if entries[key].is_continued => match rows[line.number].value {
+    :set(_) if line.number < entries[key].line_number => :kept(line)
+    :set(:list(_, _)) if entries[key].is_continued => match rows[line.number].value {
       none => :kept(line)
       some("") if line.role is :continuation(_) => cleared(line)
       some(text) => :replaced(line, line.with_value_and_comment(text, rows[line.number].comment))
     }
-    :set(value, _) if line.role is :entry(_) => :replaced(line, line.with_value(value.spelling()))
-    :set(_, _) => cleared(line)
+    :set(new) if line.role is :entry(_) => :replaced(line, line.with_value(new.value().spelling()))
+    :set(_) => cleared(line)
     // Every line for the key has to go, or an earlier one would become the override.
     :reset => cleared(line)
   }

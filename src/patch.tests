@@ -2,7 +2,7 @@ fn patched(source: [u8], edits: [(Text, Edit)]) -> List<u8> {
   plan(ini.parse(source), Map.of_pairs(edits)).bytes()
 }
 
-fn set(key: Str, number: Int) -> (Text, Edit) { (copy key, :set(:number(number, 0), History {})) }
+fn set(key: Str, number: Int) -> (Text, Edit) { (copy key, :set(:single(:number(number, 0)))) }
 
 fn reset(key: Str) -> (Text, Edit) { (copy key, :reset) }
 

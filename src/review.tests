@@ -1,5 +1,4 @@
 import ./ini
-import ./list_history { History }
 
 fn rows_for(source: Str, edits: [(Text, patch.Edit)]) -> Text {
   reviewed =
@@ -15,7 +14,7 @@ fn rows_for(source: Str, edits: [(Text, patch.Edit)]) -> Text {
 }
 
 const sample = "[r]\na = 1\n[s]\na = 1\nb = 2\nc = 3\nd = 4\ne = 5\nf = 6\n"
-const turn_on = patch.Edit.set(:toggle(true), History {})
+const turn_on = patch.Edit.set(:single(:toggle(true)))
 
 test "a file with no edits has no rows" { expect rows_for(sample, []) == "" }
 

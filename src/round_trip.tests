@@ -1,7 +1,7 @@
 // Edits every kind of setting in generated files, and has the reference reader judge the result.
 import ./description { Setting }
 import ./field { File, Resolved }
-import ./helpers { example_draft }
+import ./helpers { example_draft, new_value }
 import ./patch { Change }
 import ./reference { byte_order_mark, comments_of, lines_of, texts_of, value_of }
 import ./samples { Item, Sample }
@@ -150,7 +150,12 @@ fn expect_round_trip(user: [u8], project: [u8], steps: [Step]) {
   for step in steps {
     edit target = draft.fields[Int(step.key)]
     value: Value? = if step.action is :set(seed) { seed.value(target.setting.kind) } else { none }
-    if value is some(wanted) { target.set(step.file, wanted) } else { target.reset(step.file) }
+    if value is some(wanted) {
+      target.set(step.file, new_value(wanted))
+    } else {
+      target.reset(step.file)
+    }
+
     asked[Int(step.file)][target.setting.key] = value
   }
 
@@ -231,7 +236,7 @@ fn expect_rewritable(before: [u8], value: Value) {
   var draft = helpers.draft_of_lists(["a"], before)
   setting = copy draft.fields[0].setting
   expect draft.fields[0].user.value() == value_of(before, setting)
-  draft.fields[0].set(:user, value)
+  draft.fields[0].set(:user, new_value(value))
   after = draft.patch(:user).bytes()
   draft.load(:user, after)
   expect draft.edit_count() == 0 and value_of(after, setting) == value

@@ -95,7 +95,7 @@ fn editor_dialog(edit app: App) {
   setting = app.selected().setting
   if edit app.mode is :editing(editor) {
     outcome = editor_views.show(edit editor, setting, app.target)
-    if outcome is :accepted(value) { app.set(value) }
+    if outcome is :accepted(new) { app.set(new) }
     if outcome is not :still_open { app.mode = :browsing }
   }
 }
