@@ -1,6 +1,17 @@
 // Decides which line each item goes on, when a list that has several lines is edited.
+//
+// 1. Each item gets a Home, from list_homes: one of the old lines, or a new one.
+// 2. Neighbors whose home is the same line form a Group, which has that line's comment.
+// 3. The groups are dealt out to the old lines, in their new order. So a group that has moved isn't
+//    on its home, and takes the comment with it.
+// 4. Each old line gets a Row, which spells the groups that it was dealt.
+//
+// Say that the lines are `a, b # both` and `c # why`, and c is moved to the top. The groups are c,
+// whose home is line 1, and a and b, whose home is line 0. They're dealt to lines 0 and 1, which
+// become `c # why` and `a, b # both`.
 import ./ini { Line }
-import ./list_history { History, Place, known }
+import ./list_history { History }
+import ./list_homes { Home, SavedItem }
 import ./placement { NewLine }
 import ./values { Value }
 
@@ -28,23 +39,25 @@ pub fn lay_out(key: Str, lines: [Line], items: [Text], history: History) -> List
     any row in result { row.has_comment(line.comment()) }
   }
 
-  before = lines.map(line => places_on(line))
-  groups = grouped(items, homes_of(history.places_of(items, before.flat_map(held => held)), before))
+  saved = List.filled_by(lines.size, index => items_on(lines[index], index))
+  groups = grouped(items, list_homes.homes_of(items, history, saved.flat_map(held => held)))
+  homes = Set.of(groups.map(group => group.home))
+  hands = deal(groups, lines.size)
   var rows = List<Row>()
-  shares = share_out(groups, seats_of(groups), lines.size)
-  for index, share in shares {
-    invariant rows.size == index
-      and every at in 0..index { rows[at].keeps_comments(shares[at], at, lines) }
+  for index, hand in hands {
+    invariant rows.size == index and every at in 0..index {
+      (homes.has(:line(at)) or rows[at].comment == lines[at].comment())
+        and every group in hands[at] { rows[at].has_comment(group.comment(lines)) }
+    }
 
+    // A line that's no group's home is left with no items, but still has its comment.
     line = lines[index]
-
-    // A line that's left with no items still has its comment.
-    own = share.own.first() else Group { items: [], home: index }
-    below = share.own[min(1, share.own.size)..] + share.below
+    is_filled = homes.has(:line(index))
+    own = if is_filled { copy hand[0] } else { Group { items: [], home: :line(index) } }
+    below = if is_filled { hand[1..] } else { hand[..] }
     comment = own.comment(lines)
-    is_untouched = before[index].map(place => place.text) == known(own.items)
-      and comment == line.comment()
-      and is_valid(line)
+    is_untouched =
+      list_homes.are_same(saved[index], own.items) and comment == line.comment() and is_valid(line)
     rows.push(Row {
       value: if is_untouched { none } else { spelled_like(line, own.items) },
       comment,
@@ -53,75 +66,48 @@ pub fn lay_out(key: Str, lines: [Line], items: [Text], history: History) -> List
   }
 
   prove every group in groups {
-    lines.is_empty() or any share in shares { (share.own + share.below).has(group) }
-  }
-
-  prove every index in 0..lines.size {
-    shares[index].own.is_empty() or any group in groups { group.home == index }
+    any hand in hands { hand.has(group) }
   }
 
   prove every group in groups {
-    lines.is_empty() or any row in rows { row.has_comment(group.comment(lines)) }
+    any row in rows { row.has_comment(group.comment(lines)) }
   }
 
   rows
 }
 
-spec fn Row.keeps_comments(self, share: Share, index: Size, lines: [Line]) -> Bool {
-  (not share.own.is_empty() or @comment == lines[index].comment())
-    and every group in share.own + share.below { @has_comment(group.comment(lines)) }
-}
-
 // A line that can't be read counts as one item.
-fn places_on(line: Line) -> List<Place> {
-  words =
-    values.recover_items(line.value()) else return [Place { text: none, has_own_comment: false }]
+fn items_on(line: Line, index: Size) -> List<SavedItem> {
+  words = values.recover_items(line.value())
+    else return [SavedItem { text: none, line: index, has_own_comment: false }]
+
   has_own_comment = words.size == 1 and not line.comment().is_empty()
-  words.map(word => Place { text: word, has_own_comment })
+  words.map(word => SavedItem { text: word, line: index, has_own_comment })
 }
 
 fn is_valid(line: Line) -> Bool {
   line.value().into_text() is some(text) and values.split_words(text) is not none
 }
 
-// The line that each of the places is on. Each place that's past the end gets another line.
-fn homes_of(places: [Size?], before: [List<Place>]) -> List<Size?> {
-  var line_of_place = List<Size>()
-  for index, held in before { line_of_place.grow_by(held.size, index) }
-
-  var homes = List<Size?>(), above = 0
-  for found in places {
-    place = found else {
-      homes.push(none)
-      continue
-    }
-
-    // A new item only joins an old line if it has to, to come before one of that line's items.
-    line = line_of_place.get(place) else before.size + place
-    if line == above and not before[line][0].has_own_comment {
-      for edit home in homes[housed_count(homes)..] { home = line }
-    }
-
-    homes.push(line)
-    above = line
-  }
-
-  homes
-}
-
-// The items that are to share a line. They have the comment of their `home`.
-data Group { items: List<Text>, home: Size? }
+// The items that are to share a line.
+data Group { items: List<Text>, home: Home }
 
 // Where a line's items are parted, only the first part has it as its home.
-fn grouped(items: [Text], homes: [Size?]) -> List<Group> {
-  var groups = List<Group>(), begun = Set<Size?>()
+fn grouped(items: [Text], homes: [Home]) -> List<Group> {
+  var groups = List<Group>(), begun = Set<Size>()
   for index, item in items {
-    home = homes[index]
-    if index > 0 and home is not none and home == homes[index - 1] {
-      groups[groups.size - 1].items.push(item)
-    } else {
-      groups.push(Group { items: [item], home: if begun.has(home) { none } else { home } })
-      begun.add(home)
+    match homes[index] {
+      :line(_) if index > 0 and homes[index] == homes[index - 1] =>
+        groups[groups.size - 1].items.push(item)
+      :line(line) => {
+        groups.push(Group {
+          items: [item],
+          home: if begun.has(line) { :between } else { :line(line) },
+        })
+
+        begun.add(line)
+      }
+      :end | :between => groups.push(Group { items: [item], home: homes[index] })
     }
   }
 
@@ -129,54 +115,35 @@ fn grouped(items: [Text], homes: [Size?]) -> List<Group> {
 }
 
 fn Group.comment(self, lines: [Line]) -> List<u8> {
-  if @home is some(index) and lines.get(index) is some(line) { line.comment() } else { [] }
+  if @home is :line(index) { lines[index].comment() } else { [] }
 }
 
-// The line that each group goes on. Those that have a home fill their homes from the top down, so
-// the blank lines and the comments between those lines stay where they are.
-fn seats_of(groups: [Group]) -> List<Size?> {
-  claim every seat in result {
-    seat is none or any group in groups { group.home == seat }
-  }
-
-  var free = groups.filter_map(group => group.home).sorted().reversed(), seats = List<Size?>()
-  for group in groups {
-    seats.push(if group.home is none { none } else { free.pop() })
-  }
-
-  seats
-}
-
-// The groups up to the one whose seat is an old line, and those that come below that line.
-data Share { own: List<Group>, below: List<Group> }
-
-// A group with no seat goes below the line before it. Those at the end go below the last line.
-fn share_out(groups: [Group], seats: [Size?], line_count: Size) -> List<Share> {
+// Returns each line's hand, which is the groups that go on it and then below it.
+//
+// The groups fill the lines that are homes from the top down, so the blank lines and the comments
+// between those stay where they are. A group that's `between` goes below the one before it instead.
+// What's left over goes below the last line.
+fn deal(groups: [Group], line_count: Size) -> List<List<Group>> {
+  require line_count > 0
   claim result.size == line_count
-  claim if line_count > 0 { result.flat_map(share => share.own + share.below) == groups }
-  claim every line, share in result { share.own.is_empty() or seats.has(line) }
+  claim result.flat_map(hand => hand) == groups
 
-  var shares = List<Share>(), start = 0
-  housed = housed_count(seats)
-  for line in 0..line_count {
-    invariant start <= groups.size
-      and shares.flat_map(share => share.own + share.below) == groups[..start]
-    invariant if 0 < line == line_count { start == groups.size }
+  last_line = line_count - 1
+  last_placed = groups.find_last_where(group => group.home is not :between) else -1
+  var free =
+    groups.filter_map(group => if group.home is :line(at) { at } else { none }).sorted().reversed()
+  var hands: List<List<Group>> = [[]], line = 0
+  for index, group in groups {
+    invariant 0 < hands.size <= line_count and hands.flat_map(hand => hand) == groups[..index]
 
-    ahead = seats[start..housed]
-    size = ahead.find_where(seat => seat is some(other) and other > line) else ahead.size
-    split = if ahead[..size].find(line) is some(at) { start + at + 1 } else { start }
-    end = if line == line_count - 1 { groups.size } else { start + size }
-    shares.push(Share { own: copy groups[start..split], below: copy groups[split..end] })
-    start = end
+    if group.home is not :between { line = free.pop() else last_line }
+    if index > last_placed { line = last_line }
+    hands.grow_to(line + 1, [])
+    hands[line].push(group)
   }
 
-  shares
-}
-
-// How many there are up to the last one that has a line.
-fn housed_count(homes: [Size?]) -> Size {
-  homes.find_last_where(home => home is not none).map(index => index + 1) else 0
+  hands.grow_to(line_count, [])
+  hands
 }
 
 // A line that ended in a comma still does.
