@@ -92,7 +92,21 @@ pub fn save(edit draft: Draft, approved: Review, paths: Paths) fails SaveError {
     fails SaveError.failed_after_project(_)
   }
 
-  // A file with no edits is checked too, since a change to it may hide an edit to the other.
+  check_unchanged(edit draft, paths)
+  check_readable(approved)
+
+  // The project goes first. Otherwise a failure between the two could leave a saved user edit
+  // hidden behind an override that was about to be removed.
+  save_project(edit draft, approved, paths.project)
+  save_user(edit draft, approved, paths.user)
+}
+
+spec fn is_write_of(approved: FileReview, seen: Snapshot, bytes: [u8]) -> Bool {
+  seen.bytes == approved.original.value and bytes == approved.patch.bytes()
+}
+
+// A file with no edits is checked too, since a change to it may hide an edit to the other.
+fn check_unchanged(edit draft: Draft, paths: Paths) {
   changed = refresh(edit draft, paths) catch e {
     match e {
       Refusal(refusal) => fail SaveError.refused(refusal)
@@ -101,35 +115,36 @@ pub fn save(edit draft: Draft, approved: Review, paths: Paths) fails SaveError {
   }
 
   if changed.first() is some(file) { fail SaveError.changed_on_disk(file) }
+}
 
-  // Removing a file's first line can bring a stray mark to the top.
+// Removing a file's first line can bring a stray mark to the top.
+fn check_readable(approved: Review) {
   for file in File.all {
     if has_utf16_mark(approved.of_file(file).patch.bytes()) {
       fail SaveError.would_be_refused(file)
     }
   }
+}
 
-  // The project goes first. Otherwise a failure between the two could leave a saved user edit
-  // hidden behind an override that was about to be removed.
-  save_file(edit draft, :project, approved.project, paths.project) catch cause {
-    // A file's save can still fail once it has been replaced, as when its folder can't be synced.
-    found = contents_of(paths.project) catch _ { fail SaveError.failed(cause) }
-    if cause.reason is :changed or found != approved.project.patch.bytes() {
-      fail SaveError.failed(cause)
-    }
-
-    draft.load(:project, found)
-    fail SaveError.failed_after_project(cause)
-  }
-
-  save_file(edit draft, :user, approved.user, paths.user) catch cause {
-    if approved.project.rows.is_empty() { fail SaveError.failed(cause) }
+fn save_project(edit draft: Draft, approved: Review, path: Path) {
+  save_file(edit draft, :project, approved.project, path) catch cause {
+    if not was_replaced(path, approved.project, cause) { fail SaveError.failed(cause) }
+    draft.load(:project, approved.project.patch.bytes())
     fail SaveError.failed_after_project(cause)
   }
 }
 
-spec fn is_write_of(approved: FileReview, seen: Snapshot, bytes: [u8]) -> Bool {
-  seen.bytes == approved.original.value and bytes == approved.patch.bytes()
+// A file's save can still fail once it has been replaced, as when its folder can't be synced.
+fn was_replaced(path: Path, approved: FileReview, cause: io.Error) -> Bool {
+  found = contents_of(path) catch _ { return false }
+  cause.reason is not :changed and found == approved.patch.bytes()
+}
+
+fn save_user(edit draft: Draft, approved: Review, path: Path) {
+  save_file(edit draft, :user, approved.user, path) catch cause {
+    if approved.project.rows.is_empty() { fail SaveError.failed(cause) }
+    fail SaveError.failed_after_project(cause)
+  }
 }
 
 // Others have to be able to read a project's file. The umask still applies.
