@@ -4,7 +4,7 @@ import ./app { App }
 import ./display { muted, one_line, warning }
 import ./draft { Conflict }
 import ./field { Saved, Slot }
-import ./review_view
+import ./saving
 import ./storage { Paths }
 
 // Neither answer is a key of another screen, so one that's typed ahead, such as y, settles nothing.
@@ -16,24 +16,18 @@ pub fn show(edit app: App, conflict: Conflict, paths: Paths) {
     versions(app.draft.fields[index].slot(file))
     if ui.is_pressed(:char('t'), help: "take theirs") {
       app.draft.fields[index].undo(file)
-      go_on(edit app, paths)
+      saving.start(edit app, paths)
     }
 
     if ui.is_pressed(:char('k'), help: "keep mine") {
       app.draft.fields[index].keep_edit(file)
-      go_on(edit app, paths)
+      saving.start(edit app, paths)
     }
 
     if ui.is_pressed(:escape, help: "back") { app.mode = :browsing }
     ui.separator()
     ui.key_help()
   })
-}
-
-// Opens the next conflict, or else the review.
-fn go_on(edit app: App, paths: Paths) {
-  app.mode = :browsing
-  review_view.open(edit app, paths)
 }
 
 // Theirs comes first, since it's the one that the user hasn't seen, and any of them may be long.

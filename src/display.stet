@@ -32,6 +32,10 @@ pub fn hidden_edit_warning(field: Field) -> Text {
   "Your edit to {field.setting.key} is hidden: the project file sets {winner}."
 }
 
+pub fn hidden_edits_text(count: Size) -> Text {
+  "{count.with_noun("edit is", "edits are")} hidden by the project file"
+}
+
 // Spells out the bytes that a terminal can't show, or would obey.
 pub fn escaped(bytes: [u8]) -> Text {
   var text = "", at = 0, can_join = false

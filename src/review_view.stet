@@ -1,12 +1,12 @@
-// The review screen, which is the only way to save.
-import io
+// Draws a review, and takes the key that approves it.
 import extra/term_ui as ui
 import extra/tui { Style }
-import ./app { App, Notice }
+import ./app { App }
 import ./display { muted, strong, warning }
 import ./field { File, Resolved }
 import ./review { Effect, Review, Row }
-import ./storage { Paths, Refusal }
+import ./saving
+import ./storage { Paths }
 
 table Action | verb: Str | sign: Str | style: Style {
   keep       | ""        | " "       | muted
@@ -21,28 +21,6 @@ type Item =
   | line(action: Action, old_number: Size?, new_number: Size?, bytes: [u8])
   | effect(read Effect)
 
-// The files are read again first, so that the review is of what's there now.
-pub fn open(edit app: App, paths: Paths) {
-  _ = storage.refresh(edit app.draft, paths) catch e {
-    app.notice = :warning(match e {
-      Refusal(refusal) => refusal_text(refusal)
-      io.Error(cause) => "Can't read {cause.unquoted()}."
-    })
-
-    // One of the files may have been read.
-    return app.update_results()
-  }
-
-  app.update_results()
-  if app.draft.first_conflict() is some(conflict) {
-    app.mode = :settling(conflict)
-  } else if app.draft.edit_count() == 0 {
-    app.notice = :news("There's nothing to save.")
-  } else {
-    app.mode = :reviewing(Frozen.of(Review.new(app.draft)))
-  }
-}
-
 pub fn show(edit app: App, shown: Review, paths: Paths) {
   items = items_of(shown, paths)
   ui.panel("Review", height: :fill, () => {
@@ -50,48 +28,13 @@ pub fn show(edit app: App, shown: Review, paths: Paths) {
   })
 
   // The warnings themselves can be scrolled out of sight.
-  if not shown.hidden.is_empty() { ui.text("{hidden_count(shown)}.", style: warning) }
+  if not shown.hidden.is_empty() {
+    ui.text("{display.hidden_edits_text(shown.hidden.size)}.", style: warning)
+  }
+
   ui.key_help()
-  if ui.is_pressed(:char('y'), help: "save") {
-    app.notice = save(edit app, shown, paths)
-    app.mode = :browsing
-    app.update_results()
-  }
-
+  if ui.is_pressed(:char('y'), help: "save") { saving.approve(edit app, shown, paths) }
   if ui.is_pressed(:escape, help: "back") { app.mode = :browsing }
-}
-
-fn save(edit app: App, approved: Review, paths: Paths) -> Notice {
-  // A plain "Saved." means that the save succeeded, and that no edit is hidden.
-  claim (result is :news(_)) == (storage.save returned _ and approved.hidden.is_empty())
-
-  storage.save(edit app.draft, approved, paths) catch e {
-    return :warning(match e {
-      :changed_on_disk(file) =>
-        "Not saved: the {file.name} file has changed. Press s to review again."
-      :refused(refusal) => "Not saved. {refusal_text(refusal)}"
-      :would_be_refused(file) =>
-        "Not saved: the {file.name} file would begin with a UTF-16 byte order mark."
-      :failed(cause) => failure_text(cause)
-      :failed_after_project(cause) =>
-        "Saved the project file, but not the user file. {failure_text(cause)}"
-    })
-  }
-
-  if approved.hidden.is_empty() { return :news("Saved.") }
-  keys = approved.hidden.map(each => each.setting.key).join(", ")
-  :warning("Saved, but {hidden_count(approved)}: {keys}.")
-}
-
-fn failure_text(cause: io.Error) -> Text {
-  if cause.reason is :missing { return "Make the folder for {cause.path}, and save again." }
-  "The save stopped at {cause.unquoted()}. Unsaved edits are still here."
-}
-
-fn refusal_text(refusal: Refusal) -> Text { "Can't read {refusal.path}: {refusal.flaw.message()}." }
-
-fn hidden_count(shown: Review) -> Text {
-  "{shown.hidden.size.with_noun("edit is", "edits are")} hidden by the project file"
 }
 
 fn items_of(shown: Review, paths: Paths) -> List<Item> {

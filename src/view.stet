@@ -9,6 +9,7 @@ import ./field { Field, File }
 import ./field_table
 import ./layers_view
 import ./review_view
+import ./saving
 import ./storage { Paths }
 
 // A panel needs a row inside its borders, and the table needs one more for its heading.
@@ -80,11 +81,7 @@ fn search_input(edit app: App) {
 fn quit_dialog(edit app: App, paths: Paths) {
   ui.dialog("quit", "Quit without saving?", width: :fixed(60), () => {
     if ui.is_pressed(:char('d'), help: "discard and quit") { ui.quit() }
-    if ui.is_pressed(:char('s'), help: "review and save") {
-      app.mode = :browsing
-      review_view.open(edit app, paths)
-    }
-
+    if ui.is_pressed(:char('s'), help: "review and save") { saving.start(edit app, paths) }
     if ui.is_pressed(:escape, help: "stay") { app.mode = :browsing }
     ui.key_help()
   })
@@ -117,7 +114,7 @@ fn commands(edit app: App, paths: Paths) {
   }
 
   if ui.is_pressed(:char('f'), help: "file") { app.switch_file() }
-  if ui.is_pressed(:char('s'), help: "save") { review_view.open(edit app, paths) }
+  if ui.is_pressed(:char('s'), help: "save") { saving.start(edit app, paths) }
   if ui.is_pressed(:char('q'), help: "quit") {
     if app.draft.edit_count() == 0 { ui.quit() } else { app.mode = :confirming_quit }
   }
