@@ -1,9 +1,16 @@
-// A terminal sends Alt as an Esc before the key. term_ui takes that for the Esc key if what follows
-// is Esc itself, or a key that it doesn't know. So those never reach it.
+// Keeps Alt with a key from acting as a command. That takes two filters: `is_ignored` for the keys
+// that term_ui knows to have Alt, and AltFilter for those that it would mistake for Esc.
 import screen_io { ScreenIo }
 import extra/tui
 
-// Stands between term_ui and the real screen.
+// Only a line of text has a use for Alt. view.show asks this before anything else sees the event.
+pub fn is_ignored(event: tui.Event, is_typing: Bool) -> Bool {
+  event is :key(_, mods) and mods.has_alt and not is_typing
+}
+
+// A terminal sends Alt as an Esc before the key. term_ui takes that for the Esc key if what follows
+// is Esc itself, or a key that it doesn't know. So main puts this between term_ui and the real
+// screen, to drop those.
 pub data AltFilter {}
 
 pub AltFilter is ScreenIo {

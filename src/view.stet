@@ -7,6 +7,7 @@ import ./display { layer_style, muted, strong, warning }
 import ./editor_views
 import ./field { Field, File }
 import ./field_table
+import ./keyboard
 import ./layers_view
 import ./review_view
 import ./saving
@@ -19,7 +20,8 @@ const min_table_rows = min_panel_rows + 1
 // This runs several times for each key, so the state only changes inside handlers.
 pub fn show(edit app: App, paths: Paths) {
   ui.intercept_keys(event => {
-    if event is :key(_, mods) and mods.has_alt and not app.is_typing() { return true }
+    // Alt with a key is never a command, and doesn't even clear the notice.
+    if keyboard.is_ignored(event, app.is_typing()) { return true }
     app.notice = none
 
     // The list of pages would take these from the search line, and turn the page.
