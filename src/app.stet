@@ -198,7 +198,7 @@ fn App.open_list(edit self, take shown: List<Text>) {
   var items = shown
 
   // An invalid list is ignored, but finishing the edit would replace its items.
-  if slot is field.Slot { saved: :invalid(entry), pending: none, .. } {
+  if slot.invalid_entry() is some(entry) {
     items = values.recover_items(entry.text) else {
       @notice = :warning(
         "The list at line {entry.line_number} is invalid, so correct it and press s, or reset it."

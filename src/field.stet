@@ -67,6 +67,11 @@ pub fn Slot.value(self) -> Value? {
   }
 }
 
+// The file's invalid value, which doesn't count once there's an edit to replace it.
+pub fn Slot.invalid_entry(self) -> read ini.Entry? {
+  if @pending is none and @saved is :invalid(entry) { entry } else { none }
+}
+
 // Asking for what the file already has is no edit, so that line keeps its own spelling.
 fn Slot.request(edit self, wanted: Edit) {
   // The screen shows an edit in place of the file's value, so a second edit has seen nothing new.
@@ -165,9 +170,8 @@ pub fn Field.has_hidden_edit(self) -> Bool {
   @user.pending is not none and @is_hidden_in(:user)
 }
 
-// An invalid value doesn't count once there's an edit to replace it.
 pub fn Field.has_invalid_value(self) -> Bool {
-  File.all.any(file => @slot(file) is Slot { saved: :invalid(_), pending: none, .. })
+  File.all.any(file => @slot(file).invalid_entry() is not none)
 }
 
 pub fn Field.edit_count(self) -> Size { File.all.count(file => @slot(file).pending is not none) }

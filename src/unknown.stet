@@ -60,17 +60,17 @@ pub fn find(file: File, document: ini.Document, described: Set<Text>) -> List<Un
 // The described key whose last part is spelled nearly like this one's. One in the same section is
 // preferred, and then the first.
 pub fn suggestion(key: [u8], described: [Str]) -> Str? {
-  (section, name) = (section_of(key), loose_name(key))
+  (section, name) = (section_and_dot(key), loose_name(key))
   alike = described.filter(each => loose_name(each) == name)
-  alike.first_where(each => section_of(each) == section) else alike.first()
+  alike.first_where(each => section_and_dot(each) == section) else alike.first()
 }
 
-// All that comes before the last part, with its dot.
-fn section_of(key: [u8]) -> [u8] {
+// All that comes before the last part. The dot tells an empty section, as in `.size`, from none.
+fn section_and_dot(key: [u8]) -> [u8] {
   dot = key.find_last('.') else return []
   key[..=dot]
 }
 
 fn loose_name(key: [u8]) -> List<u8> {
-  key[section_of(key).size..].lower_ascii().filter(byte => byte is not '_' | '-')
+  key[section_and_dot(key).size..].lower_ascii().filter(byte => byte is not '_' | '-')
 }
