@@ -3,6 +3,7 @@ import ./description { Description }
 import ./empty_headers
 import ./field { Field, File }
 import ./ini
+import ./ini_entries { entries_of }
 import ./patch { Edits, Patch }
 import ./unknown { Unknown }
 
@@ -29,7 +30,7 @@ pub fn Draft.load(edit self, file: File, take contents: Contents) {
   // Each field takes its own key's entry, and keeps what its edit was meant to replace.
   claim @fields.size == (old @fields).size and every index, each in @fields {
     before = (old @fields)[index]
-    each.slot(file).saved.is_from(@document(file).entries().get(before.setting.key))
+    each.slot(file).saved.is_from(entries_of(@document(file)).get(before.setting.key))
       and (each.slot(file).pending is none or each.slot(file).seen == before.slot(file).seen)
   }
 
@@ -45,7 +46,7 @@ pub fn Draft.load(edit self, file: File, take contents: Contents) {
     other == file or @contents(other).value == (old self).contents(other).value
   }
 
-  entries = ini.parse(contents else [], @longest_key).entries()
+  entries = entries_of(ini.parse(contents else [], @longest_key))
   for edit each in @fields { each.load(file, entries.get(each.setting.key)) }
   match file {
     :user => @user = Frozen.of(contents)

@@ -1,6 +1,6 @@
 // One setting across the three layers, with the edits to it that aren't saved yet.
 import ./description { Setting }
-import ./ini
+import ./ini_entries { Entry }
 import ./patch { Edit, NewValue }
 import ./values { Value }
 
@@ -13,9 +13,9 @@ pub table File | layer: Layer {
 }
 
 // What a file says about a setting.
-pub type Saved = absent | valid(ini.Entry, Value) | invalid(ini.Entry)
+pub type Saved = absent | valid(Entry, Value) | invalid(Entry)
 
-pub spec fn Saved.is_from(self, found: ini.Entry?) -> Bool {
+pub spec fn Saved.is_from(self, found: Entry?) -> Bool {
   match self {
     :absent => found is none
     :valid(entry, _) | :invalid(entry) => found is some(read_entry) and entry == read_entry
@@ -68,7 +68,7 @@ pub fn Slot.value(self) -> Value? {
 }
 
 // The file's invalid value, which doesn't count once there's an edit to replace it.
-pub fn Slot.invalid_entry(self) -> read ini.Entry? {
+pub fn Slot.invalid_entry(self) -> read Entry? {
   if @pending is none and @saved is :invalid(entry) { entry } else { none }
 }
 
@@ -232,7 +232,7 @@ pub spec fn carries_edit_over(before: Slot, after: Slot) -> Bool {
 }
 
 // Takes in what the file says now.
-pub fn Field.load(edit self, file: File, entry: ini.Entry?) {
+pub fn Field.load(edit self, file: File, entry: Entry?) {
   claim @slot(file).saved.is_from(entry)
   claim carries_edit_over((old self).slot(file), @slot(file))
   claim differs_only_in(file, old self, self)
@@ -244,7 +244,7 @@ pub fn Field.load(edit self, file: File, entry: ini.Entry?) {
   })
 }
 
-fn judge(found: ini.Entry?, kind: values.Kind) -> Saved {
+fn judge(found: Entry?, kind: values.Kind) -> Saved {
   entry = found else return :absent
   text = entry.text.utf8() else return :invalid(entry)
   value = kind.parse_lines(text.split('\n').list()) else return :invalid(entry)

@@ -1,4 +1,6 @@
 // A settings file, split into lines that keep every byte. Any bytes at all can be read.
+part line_parts
+
 import ./values
 
 pub data Line {
@@ -140,28 +142,14 @@ fn split_lines(source: [u8], longest_key: Int) -> List<Line> {
   lines
 }
 
-fn first_line_size(source: [u8]) -> Size {
+// The size includes the line break.
+pub fn first_line_size(source: [u8]) -> Size {
   claim result <= source.size
   claim is_one_line(source[..result])
   claim result == source.size or ends_in_break(source[..result])
 
   at = source.find_in(breaks) else return source.size
   if source[at..].starts_with("\r\n") { at + 2 } else { at + 1 }
-}
-
-// The number of the line where a merge's conflict markers begin, if the file has any.
-pub fn unfinished_merge(source: [u8]) -> Size? {
-  var rest = source, number = 0, opening: Size? = none
-  while not rest.is_empty() {
-    size = first_line_size(rest)
-    line = without_marks(rest[..size])
-    number += 1
-    if opening is none and line.starts_with("<<<<<<<") { opening = number }
-    if opening is not none and line.starts_with(">>>>>>>") { return opening }
-    rest = rest[size..]
-  }
-
-  none
 }
 
 fn role_of(line: [u8], section: Str, open: OpenEntry?, longest_key: Int) -> Role {
@@ -189,7 +177,7 @@ pub fn indent_of(line: [u8]) -> [u8] {
 
 // Files that were joined have a byte order mark in the middle. It's no part of a key there either,
 // or a line would change its meaning when a reset made it the first.
-fn without_marks(line: [u8]) -> [u8] {
+pub fn without_marks(line: [u8]) -> [u8] {
   var rest = line
   while rest.strip_prefix(utf8_mark) is some(after) { rest = after }
   rest
@@ -223,91 +211,6 @@ pub fn Line.is_bare_header(self) -> Bool {
   @role is :header(_) and @bytes.cut(']').1 is some(rest) and rest.trim().is_empty()
 }
 
-// A value as it's written, without the spaces or the comments around it, and with an LF between its
-// lines. `line_number` is its first line's, and `earlier` has its key's earlier values.
-pub data Entry {
-  line_number: Size,
-  text: List<u8>,
-  earlier: List<List<u8>> = [],
-  is_continued: Bool = false,
-}
-
-// Each key that a line sets has an entry, which is from the last such line, and no other key has
-// one.
-pub spec fn are_entries_of(entries: Map<Text, Entry>, lines: [Line]) -> Bool {
-  every line in lines {
-    if line.role is :entry(key) | :continuation(key) { entries.has(key) }
-  } and every key, entry in entries { is_last_for(lines, key, entry.line_number) }
-}
-
-// Each value that the lines give the key, with the text of all of its lines.
-spec fn texts_for(lines: [Line], key: Str) -> [List<u8>] {
-  line = lines.last() else return []
-  texts = texts_for(lines[..lines.size - 1], key)
-  if line.sets(key) { return texts + [line.value()] }
-  if not line.continues(key) { return texts }
-  last = texts.last() else return texts
-  texts[..texts.size - 1] + [with_line(last, line.value())]
-}
-
-// An empty first line adds nothing.
-pub fn with_line(take text: List<u8>, line: [u8]) -> List<u8> {
-  claim result == if (old text).is_empty() { line } else { old text + "\n".bytes + line }
-
-  if not text.is_empty() { text.push('\n') }
-  text.extend(line)
-  text
-}
-
-// If a key is given several times, the last one counts.
-pub fn Document.entries(self) -> Map<Text, Entry> {
-  claim are_entries_of(result, @lines)
-  claim every key, entry in result { entry.earlier + [entry.text] == texts_for(@lines, key) }
-  claim every key, entry in result { entry.is_continued == is_continued(@lines, key) }
-
-  var entries = Map<Text, Entry>()
-  for index, line in @lines {
-    invariant are_entries_of(entries, @lines[..index])
-    invariant every key: Text {
-      entries.has(key) or texts_for(@lines[..index], key).is_empty()
-    }
-
-    invariant every key, entry in entries {
-      entry.is_continued == any at in entry.line_number..index { @lines[at].continues(key) }
-    }
-
-    invariant every key, entry in entries {
-      entry.earlier + [entry.text] == texts_for(@lines[..index], key)
-    }
-
-    prove @lines[..index + 1][..index] == @lines[..index]
-    prove every key: Text {
-      if not line.sets(key) and not line.continues(key) {
-        texts_for(@lines[..index + 1], key) == texts_for(@lines[..index], key)
-      }
-    }
-
-    if line.role is :continuation(continued) {
-      edit entry = entries.get(continued) else panic("a continuation follows its entry")
-      entry.text = with_line(replace(edit entry.text, []), line.value())
-      entry.is_continued = true
-      prove entry.earlier + [entry.text] == texts_for(@lines[..index + 1], continued)
-    }
-
-    :entry(key) = line.role else continue
-    text = line.value()
-    prove texts_for(@lines[..index + 1], key) == texts_for(@lines[..index], key) + [text]
-    if edit entries.get(key) is some(entry) {
-      entry.earlier.push(replace(edit entry.text, text))
-      (entry.line_number, entry.is_continued) = (line.number, false)
-    } else {
-      entries[key] = Entry { line_number: line.number, text }
-    }
-  }
-
-  entries
-}
-
 // The line break that new lines should have.
 pub fn Document.line_break(self) -> List<u8> {
   if @lines.first() is some(line) and line.has_break() { return copy line.line_break() }
@@ -320,63 +223,6 @@ pub fn Line.content(self) -> [u8] { @bytes[..(@bytes.find_in(breaks) else @bytes
 pub fn Line.line_break(self) -> [u8] { @bytes[@content().size..] }
 
 pub fn Line.has_break(self) -> Bool { not @line_break().is_empty() }
-
-pub fn Line.value(self) -> List<u8> { copy @parts().value }
-
-// Returns a setting's line with another value, and everything around the value as it was.
-pub fn Line.with_value(self, value: Str) -> List<u8> { @with_value_and_comment(value, @comment()) }
-
-pub fn Line.with_value_and_comment(self, value: Str, comment: [u8]) -> List<u8> {
-  parts = @parts()
-  gap = if value.is_empty() { "".bytes } else { parts.gap }
-  trailer = if comment == @comment() { parts.trailer } else { comment }
-  concat([parts.lead, gap, value, trailer, @line_break()])
-}
-
-// The comment on a setting's line, with the space before it. It's empty if there's none.
-pub fn Line.comment(self) -> List<u8> {
-  trailer = @parts().trailer
-  if trailer.trim().is_empty() { [] } else { copy trailer }
-}
-
-// Returns a setting's line with only its comment left, or none if it has no comment.
-pub fn Line.comment_alone(self) -> List<u8>? {
-  comment = @parts().trailer.trim_start()
-  if comment.is_empty() { return none }
-  concat([@indent(), comment, @line_break()])
-}
-
-// The line is the name, an equals sign and the value, with nothing else but spaces.
-pub spec fn spells_entry(content: [u8], name: [u8], value: [u8]) -> Bool {
-  is_indented(content, name + "=".bytes + value)
-    or is_indented(content, name + " = ".bytes + value)
-    or (value.is_empty() and is_indented(content, name + " =".bytes))
-}
-
-spec fn is_indented(content: [u8], text: [u8]) -> Bool {
-  width = content.size - text.size
-  width >= 0 and content[width..] == text and every at in 0..width { content[at] is ' ' | '\t' }
-}
-
-// The line is indented at least this far.
-pub spec fn has_indent(content: [u8], depth: Int) -> Bool {
-  depth <= content.size and every at in 0..depth { content[at] is ' ' | '\t' }
-}
-
-// Writes a new entry that's laid out like the entry `above`. It has no line break.
-pub fn new_entry(name: Str, value: Str, above: read Line?, below: read Line?) -> List<u8> {
-  claim spells_entry(result, name, value)
-  claim if below is some(line) { has_indent(result, line.indent().size) }
-
-  // The line below would continue it, if that were indented further.
-  (usual, least) = (above?.indent() else [], below?.indent() else [])
-  indent = if usual.size < least.size { least } else { usual }
-  if above is some(line) and line.parts().gap.is_empty() {
-    return concat([indent, name, "=", value])
-  }
-
-  concat([indent, name, if value.is_empty() { " =" } else { " = " }, value])
-}
 
 pub fn Line.indent(self) -> [u8] { indent_of(@bytes) }
 
@@ -391,41 +237,4 @@ pub fn Line.key(self) -> Str? {
     :entry(key) | :continuation(key) => key
     :blank | :comment | :header(_) | :unrecognized => none
   }
-}
-
-// A setting's line is a lead, a gap, its value, and a trailer of spaces and perhaps a comment. An
-// entry's lead ends at its equals sign or colon, and a continuation's is its indent.
-data Parts { lead: [u8], gap: [u8], value: [u8], trailer: [u8] }
-
-fn Line.parts(self) -> Parts {
-  content = @content()
-  lead_size = if @role is :continuation(_) {
-    content.size - without_marks(content).trim_start().size
-  } else {
-    (content.find_in(name_ends) else panic("an entry has an equals sign or a colon")) + 1
-  }
-
-  (lead, rest) = (content[..lead_size], content[lead_size..])
-  padded = rest[..comment_start(rest)].trim_end()
-  value = padded.trim_start()
-
-  // A missing value has no gap to go by. It gets one after a colon, or to mirror the other side of
-  // an equals sign.
-  needs_gap = value.is_empty() and (lead.ends_with(":") or lead.ends_with(" ="))
-  gap = if needs_gap { " ".bytes } else { padded[..padded.size - value.size] }
-  Parts { lead, gap, value, trailer: rest[padded.size..] }
-}
-
-// A comment starts at a # or ; that follows a space and isn't inside a quoted word.
-fn comment_start(text: [u8]) -> Size {
-  var at = 0, is_before_word = true
-  while at < text.size {
-    byte = text[at]
-    if comment_marks.has(byte) and at > 0 and spaces.has(text[at - 1]) { return at }
-    if byte == '"' and is_before_word and values.closing_quote(text, at) is some(end) { at = end }
-    if not byte.is_space() { is_before_word = byte == ',' }
-    at += 1
-  }
-
-  text.size
 }

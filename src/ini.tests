@@ -1,12 +1,12 @@
 import io
 import system { FakeDisk }
 import ./helpers { back_tab, right }
+import ./ini_entries
 
 with Fs, Disk, FileInfo, FileControl = FakeDisk.new()
 
 fn entries_of(source: [u8]) -> Text {
-  parse(source)
-    .entries()
+  ini_entries.entries_of(parse(source))
     .map((key, entry) => "{entry.line_number}:{key}=<{entry.text.utf8_lossy()}>")
     .join(" ")
 }
@@ -36,7 +36,8 @@ test "the last line for a key counts" {
 }
 
 test "an entry remembers the values that it overrides" {
-  expect parse("a = 1\nb = 2\na = 3 # why\na = 4").entries()["a"].earlier == ["1", "3"]
+  expect ini_entries.entries_of(parse("a = 1\nb = 2\na = 3 # why\na = 4"))["a"].earlier
+    == ["1", "3"]
 }
 
 test "a line that's indented further continues a setting, and a tab counts as one space" {
@@ -86,15 +87,9 @@ test "a comment can outlive its entry" {
   expect line_of("a = 1  \n").comment_alone() is none
 }
 
-test "a new entry is laid out like its neighbor" {
-  expect new_entry("b", "2", line_of("\ta = 1 # one\n"), none) == "\tb = 2"
-  expect new_entry("b", "2", line_of("a=1\n"), none) == "b=2"
-  expect new_entry("b", "2", line_of("a: 1\n"), none) == "b = 2"
-}
-
 test "any bytes can be read" (source: List<u8>) {
   document = parse(source)
-  _ = document.entries()
+  _ = ini_entries.entries_of(document)
   expect document.byte_order_mark + document.lines.flat_map(line => line.bytes) == source
 }
 

@@ -3,6 +3,7 @@ part proofs/patch
 
 import ./empty_headers { is_litter }
 import ./ini { Document, Line }
+import ./ini_entries { Entry, entries_of }
 import ./list_history { History }
 import ./list_layout { Row }
 import ./placement { NewEntry, NewLine, section_after, section_of }
@@ -168,7 +169,7 @@ fn change_settings(document: Document, edits: Edits) -> List<Change> {
   claim adds_missing_keys(result, edits, document.lines)
   claim every index in 0..result.size { is_well_placed(result, index) }
 
-  entries = document.entries()
+  entries = entries_of(document)
   placed = placement.place(document, missing_entries(edits, entries))
   rows = list_rows(document.lines, edits, entries)
   line_break = document.line_break()
@@ -210,7 +211,7 @@ fn change_settings(document: Document, edits: Edits) -> List<Change> {
 }
 
 // The edits that have no line to replace.
-fn missing_entries(edits: Edits, entries: Map<Text, ini.Entry>) -> List<NewEntry> {
+fn missing_entries(edits: Edits, entries: Map<Text, Entry>) -> List<NewEntry> {
   claim every entry in result {
     edits.get(entry.key) is some(:set(new)) and entry.value == new.value().spelling()
   }
@@ -230,7 +231,7 @@ fn missing_entries(edits: Edits, entries: Map<Text, ini.Entry>) -> List<NewEntry
 }
 
 // Lays out each edited list that goes over several lines. The rows are by line number.
-fn list_rows(lines: [Line], edits: Edits, entries: Map<Text, ini.Entry>) -> Map<Size, Row> {
+fn list_rows(lines: [Line], edits: Edits, entries: Map<Text, Entry>) -> Map<Size, Row> {
   proved require every index, line in lines { line.number == index + 1 }
   claim every number, row in result {
     1 <= number <= lines.size and every new in row.below {
@@ -254,12 +255,7 @@ fn list_rows(lines: [Line], edits: Edits, entries: Map<Text, ini.Entry>) -> Map<
   rows
 }
 
-fn change_to(
-  line: Line,
-  edits: Edits,
-  entries: Map<Text, ini.Entry>,
-  rows: Map<Size, Row>,
-) -> Change {
+fn change_to(line: Line, edits: Edits, entries: Map<Text, Entry>, rows: Map<Size, Row>) -> Change {
   claim old_lines([result]) == [line] and is_allowed(result, edits)
 
   key = line.key() else return :kept(line)

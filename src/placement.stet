@@ -55,7 +55,7 @@ pub spec fn NewLine.is_spelled(self, value: [u8]) -> Bool {
   match @role {
     :blank => @content.is_empty()
     :header(section) => @content == "[".bytes + section.bytes + "]".bytes
-    :entry(key) => ini.spells_entry(@content, name_of(key), value)
+    :entry(key) => spells_entry(@content, name_of(key), value)
     :comment | :continuation(_) | :unrecognized => false
   }
 }
@@ -78,7 +78,7 @@ pub spec fn Insertion.fits(self, lines: [Line]) -> Bool {
 // The line splits no value, and nothing below is indented far enough to continue it.
 spec fn NewLine.captures_nothing(self, below: [Line]) -> Bool {
   next = below.first_where(line => not line.is_skipped()) else return true
-  next.role is :header(_) and ini.has_indent(@content, next.indent().size)
+  next.role is :header(_) and has_indent(@content, next.indent().size)
 }
 
 // Only blank lines and comments come between this line and the next header.
@@ -213,6 +213,36 @@ fn entry_after(end: Size, lines: [Line], entry: NewEntry) -> NewLine {
 
   above = lines[..end].last_where(line => line.role is :entry(_))
   below = lines[end..].first_where(line => not line.is_skipped())
-  content = ini.new_entry(name_of(entry.key), entry.value, above, below)
+  content = new_entry(name_of(entry.key), entry.value, above, below)
   NewLine { role: :entry(entry.key), content }
+}
+
+// The line is the name, an equals sign and the value, with nothing else but spaces.
+spec fn spells_entry(content: [u8], name: [u8], value: [u8]) -> Bool {
+  is_indented(content, name + "=".bytes + value)
+    or is_indented(content, name + " = ".bytes + value)
+    or (value.is_empty() and is_indented(content, name + " =".bytes))
+}
+
+spec fn is_indented(content: [u8], text: [u8]) -> Bool {
+  width = content.size - text.size
+  width >= 0 and content[width..] == text and every at in 0..width { content[at] is ' ' | '\t' }
+}
+
+// The line is indented at least this far.
+spec fn has_indent(content: [u8], depth: Int) -> Bool {
+  depth <= content.size and every at in 0..depth { content[at] is ' ' | '\t' }
+}
+
+// Writes a new entry that's laid out like the entry `above`. It has no line break.
+fn new_entry(name: Str, value: Str, above: read Line?, below: read Line?) -> List<u8> {
+  claim spells_entry(result, name, value)
+  claim if below is some(line) { has_indent(result, line.indent().size) }
+
+  // The line below would continue it, if that were indented further.
+  (usual, least) = (above?.indent() else [], below?.indent() else [])
+  indent = if usual.size < least.size { least } else { usual }
+  if above is some(line) and line.is_tight() { return concat([indent, name, "=", value]) }
+
+  concat([indent, name, if value.is_empty() { " =" } else { " = " }, value])
 }

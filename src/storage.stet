@@ -3,7 +3,7 @@ import file_changes { Snapshot }
 import io
 import ./draft { Contents, Draft }
 import ./field { File }
-import ./ini
+import ./merge_markers
 import ./review { FileReview, Review }
 
 pub data Paths { user: Path, project: Path }
@@ -36,7 +36,7 @@ fn contents_of(path: Path) -> Contents {
   refuse_pipe(path)
   contents = file_changes.snapshot(path).bytes
   if has_utf16_mark(contents else []) { fail Refusal { path: path.display(), flaw: :utf16 } }
-  if ini.unfinished_merge(contents else []) is some(line_number) {
+  if merge_markers.first_line(contents else []) is some(line_number) {
     fail Refusal { path: path.display(), flaw: :merge(line_number) }
   }
 

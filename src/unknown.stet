@@ -2,8 +2,9 @@
 import sha256 { Sha256 }
 import ./field { File }
 import ./ini
+import ./ini_entries
 
-// A key's last occurrence in a file. `value` is as in an ini.Entry.
+// A key's last occurrence in a file. `value` is as in an Entry.
 pub data Unknown {
   file: File,
   key: List<u8>,
@@ -45,7 +46,7 @@ pub fn find(file: File, document: ini.Document, described: Set<Text>) -> List<Un
       })
       :continuation(key) if not described.has(key) => {
         edit above = found[found.size - 1]
-        above.value = ini.with_line(replace(edit above.value, []), line.value())
+        above.value = ini_entries.with_line(replace(edit above.value, []), line.value())
       }
       else => {}
     }
