@@ -199,7 +199,7 @@ fn App.open_list(edit self, take shown: List<Text>) {
 
   // An invalid list is ignored, but finishing the edit would replace its items.
   if slot.invalid_entry() is some(entry) {
-    items = values.recover_items(entry.text) else {
+    items = values.recover_items(entry.lines.list()) else {
       @notice = :warning(
         "The list at line {entry.line_number} is invalid, so correct it and press s, or reset it."
       )

@@ -1,7 +1,7 @@
 // Asks what to do with an edit whose setting someone else has changed in the same file.
 import extra/term_ui as ui
 import ./app { App }
-import ./display { muted, one_line, warning }
+import ./display { escaped, muted, one_line, warning }
 import ./draft { Conflict }
 import ./field { Saved, Slot }
 import ./saving
@@ -34,7 +34,7 @@ pub fn show(edit app: App, conflict: Conflict, paths: Paths) {
 fn versions(slot: Slot) {
   ui.scroll("versions", height: :fit, () => {
     version("Theirs", saved_text(slot.saved))
-    version("Mine", slot.value().map(value => written_text(value.spelling())) else "not set")
+    version("Mine", slot.value().map(value => or_empty(escaped(value.spelling()))) else "not set")
     version("It was", saved_text(slot.seen))
   })
 }
@@ -49,9 +49,9 @@ fn version(title: Str, text: Str) {
 // A row for each time that the file gives the setting.
 fn saved_text(saved: Saved) -> Text {
   if saved is :absent { return "not set" }
-  saved.texts().map(text => written_text(text)).join("\n")
+  saved.texts().map(lines => or_empty(one_line(lines))).join("\n")
 }
 
-fn written_text(text: [u8]) -> Text {
-  if text.is_empty() { "(empty)" } else { one_line(text) }
+fn or_empty(take text: Text) -> Text {
+  if text.is_empty() { "(empty)" } else { text }
 }

@@ -2,6 +2,7 @@
 import unicode
 import extra/tui { Style }
 import ./field { Field, Layer }
+import ./value_lines { ValueLines }
 import ./values { Value }
 
 pub const strong = Style { bold: true }
@@ -25,7 +26,18 @@ pub fn value_text(value: Value) -> Text {
 }
 
 // A value as a file spells it, with a comma in place of each line break.
-pub fn one_line(text: [u8]) -> Text { escaped(text.replace(",\n", "\n").replace("\n", ", ")) }
+pub fn one_line(value: ValueLines) -> Text {
+  var joined = List<u8>()
+  for line in value.list() {
+    if not joined.is_empty() {
+      joined.extend(if joined.ends_with(",") { " " } else { ", " })
+    }
+
+    joined.extend(line)
+  }
+
+  escaped(joined)
+}
 
 pub fn hidden_edit_warning(field: Field) -> Text {
   winner = value_text(field.effective().value)
@@ -65,6 +77,6 @@ fn is_visible(char: Char) -> Bool {
 // Some scripts and emoji need these to be drawn properly. They do nothing for ASCII.
 fn is_joiner(char: Char) -> Bool { char is '\u{200c}' | '\u{200d}' | '\u{fe0e}' | '\u{fe0f}' }
 
-expect one_line("a,\nb\nc") == "a, b, c"
+expect one_line(ValueLines("a,").with_line("b").with_line("c")) == "a, b, c"
 expect escaped("a\u{200b}") == `a\xe2\x80\x8b`
 expect escaped(concat(["é\x1b[2J", [0xff]])) == `é\x1b[2J\xff`

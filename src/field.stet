@@ -2,6 +2,7 @@
 import ./description { Setting }
 import ./ini_entries { Entry }
 import ./patch { Edit, NewValue }
+import ./value_lines { ValueLines }
 import ./values { Value }
 
 pub type Layer = default | user | project
@@ -24,10 +25,10 @@ pub spec fn Saved.is_from(self, found: Entry?) -> Bool {
 
 // Each value that the file gives the setting, as it's written. That's all that a save can
 // overwrite, since it keeps their comments.
-pub fn Saved.texts(self) -> List<List<u8>> {
+pub fn Saved.texts(self) -> List<ValueLines> {
   match self {
     :absent => []
-    :valid(entry, _) | :invalid(entry) => entry.earlier + [entry.text]
+    :valid(entry, _) | :invalid(entry) => entry.earlier + [entry.lines]
   }
 }
 
@@ -44,7 +45,7 @@ pub fn Slot.has_conflict(self) -> Bool {
     match @saved {
       :absent => @seen is :absent
       :valid(now, _) | :invalid(now) => @seen is :valid(was, _) | :invalid(was)
-        and was.text == now.text
+        and was.lines == now.lines
         and was.earlier == now.earlier
     }
   }
@@ -246,8 +247,7 @@ pub fn Field.load(edit self, file: File, entry: Entry?) {
 
 fn judge(found: Entry?, kind: values.Kind) -> Saved {
   entry = found else return :absent
-  text = entry.text.utf8() else return :invalid(entry)
-  value = kind.parse_lines(text.split('\n').list()) else return :invalid(entry)
+  value = kind.parse_lines(entry.lines.list()) else return :invalid(entry)
   :valid(entry, value)
 }
 

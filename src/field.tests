@@ -1,6 +1,8 @@
 fn number(units: Int) -> Value { :number(units, 0) }
 
-fn entry(text: Str?) -> Entry? { Entry { line_number: 1, text: copy (try text).bytes } }
+fn entry(text: Str?) -> Entry? {
+  Entry { line_number: 1, lines: ValueLines((try text).bytes) }
+}
 
 // A number from 1 to 9 whose default is 1, with these texts in the two files.
 fn field_with(user: Str?, project: Str?) -> Field {
@@ -83,9 +85,9 @@ test "an edit has a conflict once someone else changes, adds or removes its line
 test "a line that only moves is no conflict, but a new one above it is" {
   var field = field_with("2", none)
   field.reset(:user)
-  field.load(:user, Entry { line_number: 7, text: "2" })
+  field.load(:user, Entry { line_number: 7, lines: ValueLines("2") })
   expect not field.user.has_conflict()
-  field.load(:user, Entry { line_number: 7, text: "2", earlier: ["3"] })
+  field.load(:user, Entry { line_number: 7, lines: ValueLines("2"), earlier: [ValueLines("3")] })
   expect field.user.has_conflict()
 }
 

@@ -2,12 +2,13 @@ import io
 import system { FakeDisk }
 import ./helpers { back_tab, right }
 import ./ini_entries
+import ./value_lines { ValueLines }
 
 with Fs, Disk, FileInfo, FileControl = FakeDisk.new()
 
 fn entries_of(source: [u8]) -> Text {
   ini_entries.entries_of(parse(source))
-    .map((key, entry) => "{entry.line_number}:{key}=<{entry.text.utf8_lossy()}>")
+    .map((key, entry) => "{entry.line_number}:{key}=<{entry.lines.list().join("\n").utf8_lossy()}>")
     .join(" ")
 }
 
@@ -37,7 +38,7 @@ test "the last line for a key counts" {
 
 test "an entry remembers the values that it overrides" {
   expect ini_entries.entries_of(parse("a = 1\nb = 2\na = 3 # why\na = 4"))["a"].earlier
-    == ["1", "3"]
+    == [ValueLines("1"), ValueLines("3")]
 }
 
 test "a line that's indented further continues a setting, and a tab counts as one space" {

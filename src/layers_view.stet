@@ -98,7 +98,7 @@ fn layer_row(field: Field, layer: Layer, columns: Size, max_rows: Size) {
 
 fn slot_text(slot: Slot) -> Text {
   if slot.value() is some(value) { return value_text(value) }
-  if slot.invalid_entry() is some(entry) { return display.one_line(entry.text) }
+  if slot.invalid_entry() is some(entry) { return display.one_line(entry.lines) }
 
   "not set"
 }

@@ -78,7 +78,7 @@ pub fn lay_out(key: Str, lines: [Line], items: [Text], history: History) -> List
 
 // A line that can't be read counts as one item.
 fn items_on(line: Line, index: Size) -> List<SavedItem> {
-  words = values.recover_items(line.value())
+  words = values.split_words(line.value())?.items
     else return [SavedItem { text: none, line: index, has_own_comment: false }]
 
   has_own_comment = words.size == 1 and not line.comment().is_empty()
@@ -86,7 +86,7 @@ fn items_on(line: Line, index: Size) -> List<SavedItem> {
 }
 
 fn is_valid(line: Line) -> Bool {
-  line.value().into_text() is some(text) and values.split_words(text) is not none
+  values.split_words(line.value()) is some(words) and not words.has_stray_comma
 }
 
 // The items that are to share a line.

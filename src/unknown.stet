@@ -2,15 +2,15 @@
 import sha256 { Sha256 }
 import ./field { File }
 import ./ini
-import ./ini_entries
+import ./value_lines { ValueLines }
 
-// A key's last occurrence in a file. `value` is as in an Entry.
+// A key's last occurrence in a file.
 pub data Unknown {
   file: File,
   key: List<u8>,
   digest: Digest,  // This is of the whole key, so it tells apart keys that were cut short.
   line_number: Size,
-  value: List<u8>,
+  value: ValueLines,
 }
 
 pub type Digest = [u8; 32]
@@ -42,11 +42,11 @@ pub fn find(file: File, document: ini.Document, described: Set<Text>) -> List<Un
         key: concat([prefix.shown, line.name()]),
         digest: prefix.hash.digest_with(line.name()),
         line_number: line.number,
-        value: line.value(),
+        value: ValueLines(line.value()),
       })
       :continuation(key) if not described.has(key) => {
         edit above = found[found.size - 1]
-        above.value = ini_entries.with_line(replace(edit above.value, []), line.value())
+        above.value = replace(edit above.value, ValueLines([])).with_line(line.value())
       }
       else => {}
     }

@@ -9,7 +9,7 @@ fn unknown_in(user: [u8], project: [u8] = "") -> List<Unknown> {
 
 fn listed(user: [u8], project: [u8] = "") -> List<Text> {
   unknown_in(user, project).map(each => {
-    "{each.file.name} {each.line_number} {each.key.utf8_lossy()}=<{each.value.utf8_lossy()}>"
+    "{each.file.name} {each.line_number} {each.key.utf8_lossy()}=<{each.value.list().join("\n").utf8_lossy()}>"
   })
 }
 

@@ -26,15 +26,20 @@ table truth_of(word: Str) -> Bool? {
 pub fn Kind.parse(self, text: Str) -> Value? {
   claim if result is some(value) { @allows(value) }
 
-  @parse_lines([text])
+  @parse_lines([text.bytes])
 }
 
 // A line break separates words as a comma does, and quotes don't span lines.
-pub fn Kind.parse_lines(self, lines: [Str]) -> Value? {
+pub fn Kind.parse_lines(self, lines: [[u8]]) -> Value? {
   claim if result is some(value) { @allows(value) }
 
   var words = List<Text>()
-  for line in lines { words.append(try split_words(line)) }
+  for line in lines {
+    found = try split_words(line)
+    if found.has_stray_comma { return none }
+    words.append(found.items)
+  }
+
   match (self, words[..]) {
     (:list, _) => :list(words)
     (:toggle, [word]) => :toggle(try truth_of(word.lower_ascii()))
@@ -130,31 +135,32 @@ pub fn spell_word(word: Str) -> Text {
   "\"{word.replace("\\", "\\\\").replace("\"", "\\\"")}\""
 }
 
-// Splits a text at its commas, into words that are either bare or in quotes.
-pub fn split_words(text: Str, skips_stray_commas: Bool = false) -> List<Text>? {
-  var words = List<Text>(), rest = text.trim()
+// A comma that doesn't follow a word is a stray one.
+pub data Words { items: List<Text>, has_stray_comma: Bool }
+
+// Splits a line at its commas, into words that are either bare or in quotes. Returns none if
+// anything but stray commas is wrong with it.
+pub fn split_words(line: [u8]) -> Words? {
+  var items = List<Text>(), has_stray_comma = false, rest = (try line.utf8()).trim()
   while not rest.is_empty() {
-    if skips_stray_commas and rest.strip_prefix(",") is some(others) {
-      rest = others.trim()
+    if rest.strip_prefix(",") is some(others) {
+      (has_stray_comma, rest) = (true, others.trim())
       continue
     }
 
     (word, after) = try first_word(rest)
-    words.push(word)
+    items.push(word)
     rest = after.trim()
     if not rest.is_empty() { rest = (try rest.strip_prefix(",")).trim() }
   }
 
-  words
+  Words { items, has_stray_comma }
 }
 
 // The items on these lines, or none if anything but stray commas is wrong with them.
-pub fn recover_items(lines: [u8]) -> List<Text>? {
+pub fn recover_items(lines: [[u8]]) -> List<Text>? {
   var items = List<Text>()
-  for line in (try lines.utf8()).split('\n') {
-    items.append(try split_words(line, skips_stray_commas: true))
-  }
-
+  for line in lines { items.append((try split_words(line)).items) }
   items
 }
 

@@ -28,7 +28,7 @@ test "a list is split at the commas that aren't in quotes" {
 
 test "a line break separates items, and ends any quotes" {
   expect Kind.list.parse_lines(["a,", "b, c", "d"]) == :list(["a", "b", "c", "d"])
-  expect Kind.list.parse_lines(each<List<Str>>([`"a`, `b"`], ["a", ", b"])) is none
+  expect Kind.list.parse_lines(each<List<[u8]>>([`"a`, `b"`], ["a", ", b"])) is none
   expect font_size.parse_lines(["", "8,"]) == :number(8, 0)
   expect font_size.parse_lines(["8", "9"]) is none
 }
