@@ -124,7 +124,7 @@ fn Group.comment(self, lines: [Line]) -> List<u8> {
 // between those stay where they are. A group that's `between` goes below the one before it instead.
 // What's left over goes below the last line.
 fn deal(groups: [Group], line_count: Size) -> List<List<Group>> {
-  require line_count > 0
+  require line_count > 0 and groups.all(group => not (group.home is :line(at) and at >= line_count))
   claim result.size == line_count
   claim result.flat_map(hand => hand) == groups
 
@@ -139,7 +139,7 @@ fn deal(groups: [Group], line_count: Size) -> List<List<Group>> {
     if group.home is not :between { line = free.pop() else last_line }
     if index > last_placed { line = last_line }
     hands.grow_to(line + 1, [])
-    hands[line].push(group)
+    hands[hands.size - 1].push(group)
   }
 
   hands.grow_to(line_count, [])
