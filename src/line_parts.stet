@@ -38,6 +38,8 @@ fn comment_start(text: [u8]) -> Size {
   text.size
 }
 
+pub fn Line.lead(self) -> [u8] { @parts().lead }
+
 pub fn Line.value(self) -> List<u8> { copy @parts().value }
 
 // Returns a setting's line with another value, and everything around the value as it was.

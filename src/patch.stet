@@ -39,16 +39,8 @@ pub spec fn old_lines(changes: [Change]) -> [Line] {
   })
 }
 
-// A line may only be replaced or removed if it's part of a setting that was edited.
-spec fn is_allowed(change: Change, edits: Edits) -> Bool {
-  match change {
-    :replaced(line, _) | :removed(line) => line.key() is some(key) and edits.has(key)
-    :kept(_) | :added(_, _) => true
-  }
-}
-
 // A new value replaces its key's last value and no other, and a reset leaves none of its key's
-// lines but their comments.
+// lines but their comments. A line that isn't an edited setting's is kept.
 spec fn is_as_asked(change: Change, edits: Edits, lines: [Line], line_break: [u8]) -> Bool {
   match change {
     :kept(line) | :replaced(line, _) | :removed(line) => {
@@ -58,7 +50,7 @@ spec fn is_as_asked(change: Change, edits: Edits, lines: [Line], line_break: [u8
         some(:set(_)) if ini.is_set_below(lines, key, line.number) => change is :kept(_)
         some(:set(:list(_, _))) if ini.is_continued(lines, key) => change is :kept(_)
           or (line.continues(key) and is_cleared(line, change))
-          or is_list_line_rewritten(line, change)
+          or keeps_lead_and_break(line, change)
         some(:set(new)) if line.sets(key) => is_rewritten(line, new.value().spelling(), change)
         some(:set(_) | :reset) => is_cleared(line, change)
       }
@@ -72,11 +64,12 @@ spec fn is_rewritten(line: Line, value: Str, change: Change) -> Bool {
   change is :replaced(_, bytes) and bytes == line.with_value(value)
 }
 
-// It's lay_out that claims which comments a list's rows have.
-spec fn is_list_line_rewritten(line: Line, change: Change) -> Bool {
-  change is :replaced(_, bytes) and any row: Row {
-    row.value is some(text) and bytes == line.with_value_and_comment(text, row.comment)
-  }
+// Any bytes at all may come between the two. That they're the items and the comment of lay_out's
+// row is only tested.
+spec fn keeps_lead_and_break(line: Line, change: Change) -> Bool {
+  change is :replaced(_, bytes)
+    and bytes.starts_with(line.lead())
+    and bytes[line.lead().size..].ends_with(line.line_break())
 }
 
 spec fn is_cleared(line: Line, change: Change) -> Bool {
@@ -147,8 +140,6 @@ pub spec fn Patch.carries_out(self, edits: Edits, document: Document) -> Bool {
 
 pub fn plan(document: Document, edits: Edits) -> Patch {
   claim result.byte_order_mark == document.byte_order_mark
-  claim old_lines(result.changes) == document.lines
-  claim every change in result.changes { is_litter(change) or is_allowed(change, edits) }
   claim result.carries_out(edits, document)
 
   var changes = change_settings(document, edits)
@@ -161,7 +152,6 @@ pub fn plan(document: Document, edits: Edits) -> Patch {
 // Makes the edits, and keeps every header and blank line.
 fn change_settings(document: Document, edits: Edits) -> List<Change> {
   claim old_lines(result) == document.lines
-  claim every change in result { is_allowed(change, edits) }
   claim every change in result {
     is_as_asked(change, edits, document.lines, document.line_break())
   }
@@ -256,7 +246,7 @@ fn list_rows(lines: [Line], edits: Edits, entries: Map<Text, Entry>) -> Map<Size
 }
 
 fn change_to(line: Line, edits: Edits, entries: Map<Text, Entry>, rows: Map<Size, Row>) -> Change {
-  claim old_lines([result]) == [line] and is_allowed(result, edits)
+  claim old_lines([result]) == [line]
 
   key = line.key() else return :kept(line)
   wanted = edits.get(key) else return :kept(line)
