@@ -2,9 +2,9 @@
 //
 // 1. Each item gets a Home, from list_homes: one of the old lines, or a new one.
 // 2. Neighbors whose home is the same line form a Group, which has that line's comment.
-// 3. The groups are dealt out to the old lines, in their new order. So a group that has moved isn't
-//    on its home, and takes the comment with it.
-// 4. Each old line gets a Row, which spells the groups that it was dealt.
+// 3. The groups are dealt out to the old lines, in their new order. A group that has moved lands on
+//    another line than its home, and takes the comment with it.
+// 4. Each old line gets a Row, which spells the hand of groups that it was dealt.
 //
 // Say that the lines are `a, b # both` and `c # why`, and c is moved to the top. The groups are c,
 // whose home is line 1, and a and b, whose home is line 0. They're dealt to lines 0 and 1, which

@@ -17,6 +17,9 @@ pub type NewValue = single(SingleValue) | list(List<Text>, History)
 pub type SingleValue = Value where it is not :list(_)
 
 pub fn NewValue.value(self) -> Value {
+  claim if self is :single(value) { result == value }
+  claim if self is :list(items, _) { result is :list(own) and own == items }
+
   match self {
     :single(value) => value
     :list(items, _) => :list(items)
